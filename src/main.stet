@@ -1,0 +1,74 @@
+// settings --listen HOST:PORT [--data DIR]
+//
+// A CoAP server that changes a controller's interdependent settings together.
+import cli
+import error
+import net
+import serving
+import system
+import tasks
+import server/saved_state
+import ./exchanges { Exchanges }
+import ./state { database }
+
+const max_datagram_size = 65_535
+
+// Further datagrams wait in the socket's buffer, and are dropped once that's full.
+const max_requests_at_once = 256
+
+data Options is cli.Cli {
+  listen: net.Address,  // where to receive requests, such as 127.0.0.1:5683
+  data: cli.File?,      // the folder that holds the settings (data by default)
+}
+
+data Datagram { sender: net.Peer, bytes: List<u8> }
+
+fn next_datagram(socket: net.Socket) -> tasks.Next<Datagram> {
+  var bytes = List<u8>()
+  match Udp.receive(socket, edit bytes, max_datagram_size) {
+    :ok(_, sender) => :ok(Datagram { sender, bytes })
+    :refused | :timed_out => :not_yet
+    :closed | :canceled | :malformed => :done
+  }
+}
+
+fn handle_datagram(socket: net.Socket, datagram: Datagram) {
+  reply = exchanges.reply_to(datagram.bytes) else return
+  _ = Udp.reply(socket, datagram.sender, reply)  // If it's lost, the client asks again.
+}
+
+// Returns true if it was canceled, and false if the socket failed.
+fn handle_datagrams(socket: net.Socket) -> Bool {
+  with Exchanges = exchanges.Memory.new() {
+    tasks.workers<Datagram>(
+      max_tasks: max_requests_at_once,
+      limits: tasks.request_limits,
+      () => next_datagram(socket),
+      datagram => handle_datagram(socket, datagram),
+    )
+  }
+
+  tasks.is_canceled()
+}
+
+fn serve(address: net.Address) {
+  _serving = serving.begin()
+  socket = net.listen_udp(address.host, address.port)
+  port = LocalPort.of_socket(socket) else panic("an open UDP socket has a port")
+  Console.line("listening on {address.line_with_port(port)}")
+
+  was_told_to_stop =
+    tasks.cancel_when(() => handle_datagrams(socket), () => { _ = Signal.wait_for_term() })
+  if not was_told_to_stop { fail error.other("the socket failed") }
+}
+
+// The exit code is 2 for a bad option, 3 if the data is in use, 4 if it's damaged, and 1 for any
+// other failure.
+fn main() {
+  system.private_file_modes()
+  options = cli.read<Options>("settings")
+  data: Path = options.data?.path() else "data"
+  with saved_state.Store = database.open_in(data) {
+    database.upkeep().run(() => serve(options.listen))
+  }
+}

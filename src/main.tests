@@ -1,0 +1,97 @@
+// These tests run the real main on a simulated network, disk and clock.
+import server/scenarios { checkpoint, send_sigterm, udp_connect_to, write_bytes }
+import ./coap { Message, Option }
+import ./requests { number_option }
+
+with scenarios
+
+fn with_server(scenario: fn()) {
+  scenarios.run(main, settings: ["--listen", "127.0.0.1:8090"], scenario)
+}
+
+// Sends a datagram from the named client, and returns the reply, which is empty if none came.
+fn send_bytes(client: Str, datagram: [u8]) -> List<u8> {
+  udp_connect_to(client, 8090)
+  write_bytes(client, datagram, 5s).bytes()
+}
+
+fn send(client: Str, message: Message) -> Message? {
+  reply = send_bytes(client, coap.encode(message))
+  if reply.is_empty() { return none }
+  coap.decode(reply) catch _ { panic("the server sent a malformed message") }
+}
+
+// Returns the reply's code and payload, as in "4.04 there's no such resource".
+fn ask(client: Str, message: Message) -> Text {
+  reply = send(client, message) else return "no reply"
+  "{reply.code >> 5}.{(reply.code & 31).zero_pad(2)} {reply.payload.utf8_lossy()}"
+}
+
+fn get(path: Str) -> Message {
+  options = path.split('/').map(part => Option { number: 11, value: copy part.bytes })
+  Message { kind: :confirmable, code: 1, id: 1, token: [7], options }
+}
+
+fn Message.plus(take self, take option: Option) -> Message {
+  Message { ..self, options: @options + [option] }
+}
+
+// ## CoAP
+
+test "a confirmable request is answered in its acknowledgment" {
+  with_server(() => {
+    reply = send_bytes("tool", concat([[0x42, 0x01, 0x12, 0x34, 0xaa, 0xbb, 0xb8], "settings"]))
+    expect reply.starts_with([0x62, 0x45, 0x12, 0x34, 0xaa, 0xbb, 0xc1, 50, 0xff, '{'])
+  })
+}
+
+test "a non-confirmable request gets a non-confirmable response, with an id of its own" {
+  with_server(() => {
+    request = Message { ..get("settings"), kind: :non_confirmable }
+    first = send("tool", request) else panic("no reply")
+    second = send("tool", Message { ..request, id: 2 }) else panic("no reply")
+    expect first.kind == :non_confirmable and first.code == 0x45 and first.token == [7]
+    expect first.id != second.id
+    expect ask("tool", request.plus(Option { number: 1, value: [1] })) == "no reply"
+  })
+}
+
+test "what isn't a request is reset if it's confirmable, and otherwise ignored" {
+  with_server(() => {
+    expect send_bytes("tool", [0x40, 0, 0, 9]) == [0x70, 0, 0, 9]  // A ping.
+    expect send_bytes("tool", [0x40, 1, 0, 9, 0xff]) == [0x70, 0, 0, 9]
+    expect send_bytes("tool", [0x40, 0x45, 0, 9]) == [0x70, 0, 0, 9]
+    for first in [0x50, 0x60, 0x70, 0x00] {
+      expect send_bytes("tool", [u8(first), 0, 0, 9]).is_empty()
+    }
+
+    expect ask("tool", Message { ..get("settings"), kind: :acknowledgment }) == "no reply"
+  })
+}
+
+test "a request that can't be served gets CoAP's code for the reason" {
+  with_server(() => {
+    settings = get("settings")
+    accept_json = number_option(:accept, 50)
+    expect ask("tool", get("settings/speed")) == "4.04 there's no such resource"
+    expect ask("tool", Message { ..settings, code: 4 }) == "4.05 use GET or POST"
+    expect ask("tool", settings.plus(number_option(:accept, 60))) == "4.06 the content format is 50"
+    expect ask("tool", settings.plus(accept_json)).starts_with("2.05")
+    expect ask("tool", settings.plus(accept_json).plus(accept_json)).starts_with("4.02")
+    expect ask("tool", settings.plus(number_option(:accept, 1 << 16))).starts_with("4.02")
+    expect ask("tool", settings.plus(Option { number: 35, value: ['x'] })).starts_with("5.05")
+
+    // An unknown option is ignored if its number is even, as Observe's is.
+    expect ask("tool", settings.plus(Option { number: 6, value: [] })).starts_with("2.05")
+    expect ask("tool", settings.plus(Option { number: 1, value: [] }))
+      == "4.02 option 1 isn't supported"
+  })
+}
+
+test "a shutdown is prompt" {
+  with_server(() => {
+    since = checkpoint()
+    send_sigterm()
+    expect since.exit_codes() == [0] and checkpoint().at - since.at < 1000
+  })
+}

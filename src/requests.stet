@@ -1,0 +1,108 @@
+// What a CoAP message asks for, and what's sent back (RFC 7252, section 5).
+import ./coap { Message, Option }
+
+pub table Method | code: u8 {
+  get            | 1
+  post           | 2
+}
+
+pub table Status         | class: u8 | detail: u8 {
+  content                | 2         | 5
+  bad_option             | 4         | 2
+  not_found              | 4         | 4
+  method_not_allowed     | 4         | 5
+  not_acceptable         | 4         | 6
+  proxying_not_supported | 5         | 5
+}
+
+pub table Format | number: Int {
+  json           | 50
+}
+
+// The options that this server knows, with the sizes that their values may have.
+pub table OptionName | number: u16 | min_size: Int | max_size: Int | may_repeat: Bool {
+  uri_host           | 3           | 1             | 255           | false
+  uri_port           | 7           | 0             | 2             | false
+  uri_path           | 11          | 0             | 255           | true
+  content_format     | 12          | 0             | 2             | false
+  accept             | 17          | 0             | 2             | false
+  proxy_uri          | 35          | 1             | 1034          | false
+  proxy_scheme       | 39          | 1             | 255           | false
+}
+
+pub data Request {
+  method: Method,
+  path: List<Text> = [],
+  content_format: Int? = none,
+  accept: Int? = none,
+  payload: List<u8> = [],
+}
+
+// With no format, the body is a message for a person.
+pub data Response { status: Status, format: Format? = none, body: Text }
+
+// A request that can't be served. The reason is sent as a diagnostic payload.
+pub data Problem { status: Status, reason: Text }
+
+pub fn Problem.response(self) -> Response { Response { status: @status, body: @reason } }
+
+pub fn is_request(message: Message) -> Bool { 1 <= message.code <= 31 }
+
+pub fn parse(message: Message) -> Request fails Problem {
+  method = Method.all.first_where(method => method.code == message.code)
+    else fail Problem { status: :method_not_allowed, reason: "use GET or POST" }
+
+  var request = Request { method, payload: message.payload }
+  for at, option in message.options {
+    is_repeat = at > 0 and message.options[at - 1].number == option.number
+    if recognize(option, is_repeat) is some(name) {
+      request.set_option(name, option.value)
+    } else if is_critical(option) {
+      fail Problem { status: :bad_option, reason: "option {option.number} isn't supported" }
+    }
+  }
+
+  request
+}
+
+// An option of the wrong size, or one too many, counts as unknown (sections 5.4.3 and 5.4.5).
+fn recognize(option: Option, is_repeat: Bool) -> OptionName? {
+  name = try OptionName.all.first_where(name => name.number == option.number)
+  fits = name.min_size <= option.value.size <= name.max_size
+  if fits and (name.may_repeat or not is_repeat) { name } else { none }
+}
+
+fn is_critical(option: Option) -> Bool { option.number % 2 == 1 }
+
+fn Request.set_option(edit self, name: OptionName, value: [u8]) fails Problem {
+  match name {
+    :uri_host | :uri_port => {}  // There's one controller, by whatever name it's reached.
+    :uri_path => @path.push(value.utf8_lossy())
+    :content_format => @content_format = read_number(value)
+    :accept => @accept = read_number(value)
+    :proxy_uri | :proxy_scheme => {
+      fail Problem { status: :proxying_not_supported, reason: "this isn't a proxy" }
+    }
+  }
+}
+
+fn read_number(value: [u8]) -> Int {
+  var number = 0
+  for byte in value { number = number * 256 + byte }
+  number
+}
+
+// A number is written in as few bytes as it takes, so 0 takes none.
+pub fn number_option(name: OptionName, number: Int) -> Option {
+  bytes = u32(number).be_bytes()
+  first = bytes.find_where(byte => byte != 0) else bytes.size
+  Option { number: name.number, value: copy bytes[first..] }
+}
+
+pub fn Response.to_message(self, kind: coap.Kind, id: u16, token: [u8]) -> Message {
+  var options = List<Option>()
+  if @format is some(format) { options.push(number_option(:content_format, format.number)) }
+
+  code = (@status.class << 5) | @status.detail
+  Message { kind, code, id, token, options, payload: copy @body.bytes }
+}
