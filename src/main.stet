@@ -1,13 +1,18 @@
-// settings --listen HOST:PORT [--data DIR]
+// settings --listen HOST:PORT --constraints FILE [--data DIR]
 //
 // A CoAP server that changes a controller's interdependent settings together.
 import cli
 import error
+import io
+import json
 import net
 import serving
 import system
 import tasks
+import server/config
+import server/rules
 import server/saved_state
+import ./declaration { Declaration }
 import ./exchanges { Exchanges }
 import ./state { database }
 
@@ -17,8 +22,9 @@ const max_datagram_size = 65_535
 const max_requests_at_once = 256
 
 data Options is cli.Cli {
-  listen: net.Address,  // where to receive requests, such as 127.0.0.1:5683
-  data: cli.File?,      // the folder that holds the settings (data by default)
+  listen: net.Address,    // where to receive requests, such as 127.0.0.1:5683
+  constraints: cli.File,  // the JSON file that declares the settings and their constraints
+  data: cli.File?,        // the folder that holds the settings (data by default)
 }
 
 data Datagram { sender: net.Peer, bytes: List<u8> }
@@ -62,13 +68,30 @@ fn serve(address: net.Address) {
   if not was_told_to_stop { fail error.other("the socket failed") }
 }
 
-// The exit code is 2 for a bad option, 3 if the data is in use, 4 if it's damaged, and 1 for any
-// other failure.
+fn read_declaration(file: Path) -> Declaration {
+  text = io.read(file) catch e { fail config.exit_error(2, "{e}") }
+
+  // allow(mass-assignment): The file is the operator's, and is meant to set every field.
+  declaration = json.decode_strict<Declaration>(text) catch e {
+    fail config.exit_error(2, "{file.display()}: {e}")
+  }
+
+  declaration.validate() catch mistake {
+    fail config.exit_error(2, "{file.display()}: {mistake.name} {mistake.reason}")
+  }
+
+  declaration
+}
+
+// The exit code is 2 for a bad option or declaration, 3 if the data is in use, 4 if it's damaged,
+// and 1 for any other failure.
 fn main() {
   system.private_file_modes()
   options = cli.read<Options>("settings")
+  declaration = read_declaration(options.constraints.path())
   data: Path = options.data?.path() else "data"
   with saved_state.Store = database.open_in(data) {
+    database.change(rules.no_caller(), (state, _) => state.declare(declaration))
     database.upkeep().run(() => serve(options.listen))
   }
 }

@@ -5,8 +5,15 @@ import ./requests { number_option }
 
 with scenarios
 
+const conveyor: [u8] = embed "../conveyor.json"
+
 fn with_server(scenario: fn()) {
-  scenarios.run(main, settings: ["--listen", "127.0.0.1:8090"], scenario)
+  scenarios.run(
+    main,
+    settings: ["--listen", "127.0.0.1:8090", "--constraints", "conveyor.json"],
+    files: [("conveyor.json", conveyor)],
+    scenario,
+  )
 }
 
 // Sends a datagram from the named client, and returns the reply, which is empty if none came.
@@ -93,5 +100,16 @@ test "a shutdown is prompt" {
     since = checkpoint()
     send_sigterm()
     expect since.exit_codes() == [0] and checkpoint().at - since.at < 1000
+  })
+}
+
+// ## The declaration
+
+test "a tool can find the resources, and read the declaration" {
+  with_server(() => {
+    expect ask("tool", get(".well-known/core")) == "2.05 </settings>;ct=50,</constraints>;ct=50"
+    served = send("tool", get("constraints")) else panic("no reply")
+    expect json.decode<Declaration>(served.payload) == json.decode<Declaration>(conveyor)
+    expect ask("tool", Message { ..get("constraints"), code: 2 }) == "4.05 use GET"
   })
 }

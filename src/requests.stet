@@ -16,6 +16,7 @@ pub table Status         | class: u8 | detail: u8 {
 }
 
 pub table Format | number: Int {
+  link_format    | 40
   json           | 50
 }
 

@@ -5,22 +5,28 @@ import ./state { database }
 
 data Revision is Json { revision: Int }
 
+const links = `</settings>;ct=50,</constraints>;ct=50`
+
 pub fn respond(request: Request) -> Response fails Problem {
   match request.path {
-    ["settings"] => {
-      require_get(request, :json)
-      body = json.encode(Revision { revision: database.state().revision })
-      Response { status: :content, format: :json, body }
-    }
+    ["settings"] =>
+      content(request, :json, json.encode(Revision { revision: database.state().revision }))
+    ["constraints"] => content(request, :json, json.encode(database.state().declaration.value))
+    [".well-known", "core"] => content(request, :link_format, links)
     else => fail Problem { status: :not_found, reason: "there's no such resource" }
   }
 }
 
-fn require_get(request: Request, format: Format) fails Problem {
+fn content(request: Request, format: Format, take body: Text) -> Response fails Problem {
   if request.method is not :get {
     fail Problem { status: :method_not_allowed, reason: "use GET" }
   }
 
+  check_accept(request, format)
+  Response { status: :content, format, body }
+}
+
+fn check_accept(request: Request, format: Format) fails Problem {
   if request.accept is some(number) and number != format.number {
     fail Problem { status: :not_acceptable, reason: "the content format is {format.number}" }
   }

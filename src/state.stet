@@ -2,7 +2,13 @@
 import server/saved_state
 import server/store
 
-pub type State { pub readonly revision: Int = 0 }
+import ./declaration { Declaration }
+
+// The declaration is stored too, so that the store's rules can check every change against it.
+pub type State {
+  pub readonly declaration: Frozen<Declaration> = Frozen.of(Declaration {}),
+  pub readonly revision: Int = 0,
+}
 
 pub State is store.Tables
 
@@ -11,3 +17,5 @@ pub const database = saved_state.Database<State>.new()
 pub State is saved_state.Stored {
   fn rules(_before: State, _after: State, edit _tx: saved_state.Tx) {}
 }
+
+pub fn State.declare(edit self, declaration: Declaration) { @declaration = Frozen.of(declaration) }
