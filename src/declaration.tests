@@ -1,4 +1,4 @@
-const conveyor_json: [u8] = embed "../conveyor.json"
+import ./samples { conveyor_json }
 
 // Returns what's wrong with the sample, once one piece of it has been replaced.
 fn mistake_after(from: Str, to: Str) -> Text {

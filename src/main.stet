@@ -14,7 +14,7 @@ import server/rules
 import server/saved_state
 import ./declaration { Declaration }
 import ./exchanges { Exchanges }
-import ./state { database }
+import ./state { database, Misfit }
 
 const max_datagram_size = 65_535
 
@@ -83,6 +83,16 @@ fn read_declaration(file: Path) -> Declaration {
   declaration
 }
 
+fn declare(declaration: Declaration) {
+  database.change(
+    rules.no_caller(),
+    (state, _) => state.declare(declaration),
+  ) catch Misfit(misfit) {
+    names = misfit.broken.join(", ")
+    fail config.exit_error(2, "the stored or initial values break these constraints: {names}")
+  }
+}
+
 // The exit code is 2 for a bad option or declaration, 3 if the data is in use, 4 if it's damaged,
 // and 1 for any other failure.
 fn main() {
@@ -91,7 +101,7 @@ fn main() {
   declaration = read_declaration(options.constraints.path())
   data: Path = options.data?.path() else "data"
   with saved_state.Store = database.open_in(data) {
-    database.change(rules.no_caller(), (state, _) => state.declare(declaration))
+    declare(declaration)
     database.upkeep().run(() => serve(options.listen))
   }
 }

@@ -1,17 +1,18 @@
 // These tests run the real main on a simulated network, disk and clock.
-import server/scenarios { checkpoint, send_sigterm, udp_connect_to, write_bytes }
+import server/scenarios {
+  checkpoint, run_command, send_sigterm, start, udp_connect_to, write_bytes, write_file,
+}
 import ./coap { Message, Option }
 import ./requests { number_option }
+import ./samples { conveyor, conveyor_json }
 
 with scenarios
-
-const conveyor: [u8] = embed "../conveyor.json"
 
 fn with_server(scenario: fn()) {
   scenarios.run(
     main,
     settings: ["--listen", "127.0.0.1:8090", "--constraints", "conveyor.json"],
-    files: [("conveyor.json", conveyor)],
+    files: [("conveyor.json", conveyor_json)],
     scenario,
   )
 }
@@ -109,7 +110,47 @@ test "a tool can find the resources, and read the declaration" {
   with_server(() => {
     expect ask("tool", get(".well-known/core")) == "2.05 </settings>;ct=50,</constraints>;ct=50"
     served = send("tool", get("constraints")) else panic("no reply")
-    expect json.decode<Declaration>(served.payload) == json.decode<Declaration>(conveyor)
+    expect json.decode<Declaration>(served.payload) == conveyor()
     expect ask("tool", Message { ..get("constraints"), code: 2 }) == "4.05 use GET"
+  })
+}
+
+const initial_settings = `2.05 {"revision":1,"running":false,"values":{"belt_speed":500,`
+  + `"infeed_speed":450,"ramp_up":1000,"ramp_down":1000,"stop_distance":400,"clearance":200}}`
+
+test "the settings begin at their initial values, and a restart leaves the revision alone" {
+  with_server(() => {
+    expect ask("tool", get("settings")) == initial_settings
+    start([])
+    expect ask("tool", get("settings")) == initial_settings
+  })
+}
+
+test "a new declaration keeps the stored values, and adds and drops settings" {
+  with_server(() => {
+    write_file("conveyor.json", concat([
+      `{"settings":[{"name":"belt_speed","min":0,"max":900,"initial":0},`,
+      `{"name":"tilt","min":-9,"max":9,"initial":-1}]}`,
+    ]))
+    start([])
+    expect ask("tool", get("settings"))
+      == `2.05 {"revision":2,"running":false,"values":{"belt_speed":500,"tilt":-1}}`
+  })
+}
+
+test "the server won't start on a declaration that's wrong, or that the stored values break" {
+  (from, to, message) = each(
+    ("0.75", "0.25", "break these constraints: acceleration"),
+    ("cycle_time", "clearance", "clearance is declared twice"),
+    ("while_running", "when_running", "line 37: the name at column 7 isn't allowed"),
+  )
+  with_server(() => {
+    send_sigterm()
+    write_file("edited.json", conveyor_json.replace(from, to))
+    result = run_command("--listen 127.0.0.1:8090 --constraints edited.json")
+    expect result.exit_code == 2 and result.stderr.contains(message)
+
+    start([])
+    expect ask("tool", get("settings")) == initial_settings
   })
 }

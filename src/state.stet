@@ -1,13 +1,14 @@
 // What's stored, and the rules that every change to it has to follow.
 import server/saved_state
 import server/store
-
+import ./constraints { Setup }
 import ./declaration { Declaration }
 
 // The declaration is stored too, so that the store's rules can check every change against it.
 pub type State {
   pub readonly declaration: Frozen<Declaration> = Frozen.of(Declaration {}),
   pub readonly revision: Int = 0,
+  pub readonly setup: Setup = Setup {},
 }
 
 pub State is store.Tables
@@ -15,7 +16,35 @@ pub State is store.Tables
 pub const database = saved_state.Database<State>.new()
 
 pub State is saved_state.Stored {
-  fn rules(_before: State, _after: State, edit _tx: saved_state.Tx) {}
+  // This runs after every change, and nothing is saved if a rule is broken.
+  fn rules(before: State, after: State, edit tx: saved_state.Tx) {
+    agree = constraints.broken_at_rest(after.declaration, after.setup).is_empty()
+    tx.guard_rule("the settings satisfy every constraint", agree)
+
+    is_same = after.setup == before.setup and after.revision == before.revision
+    tx.guard_rule(
+      "each change makes the next revision",
+      is_same or after.revision - 1 == before.revision,
+    )
+  }
 }
 
-pub fn State.declare(edit self, declaration: Declaration) { @declaration = Frozen.of(declaration) }
+pub data Misfit { broken: List<Text> }
+
+// Takes up the operator's declaration at startup. Stored values are kept, and are never adjusted to
+// fit. A new setting gets its initial value, and one that's no longer declared is dropped.
+pub fn State.declare(edit self, declaration: Declaration) fails Misfit {
+  if declaration == @declaration.value { return }
+
+  var setup = Setup { running: @setup.running }
+  for setting in declaration.settings {
+    setup.values[setting.name] = @setup.values.get(setting.name) else setting.initial
+  }
+
+  broken = constraints.broken_at_rest(declaration, setup)
+  if not broken.is_empty() { fail Misfit { broken } }
+
+  @declaration = Frozen.of(declaration)
+  @setup = setup
+  @revision += 1
+}

@@ -1,0 +1,68 @@
+// Finds the constraints that a move from one setup to another would break.
+import ./declaration { ChangeLimit, Constraint, Declaration, Ratio, Rule, Sum, Value }
+
+// A Factor has four decimal places, so this many of its units make 1.
+pub const factor_scale = 10_000
+
+pub data Setup { running: Bool = false, values: Map<Text, Value> = Map() }
+
+pub fn Setup.value(self, name: Str) -> Value {
+  @values.get(name) else panic("a setup has a value for each declared setting")
+}
+
+// Returns their names, in the declaration's order. A setting's own limits are named "NAME.range"
+// and "NAME.step".
+pub fn broken(declaration: Declaration, before: Setup, after: Setup) -> List<Text> {
+  var names = List<Text>()
+  for setting in declaration.settings {
+    value = after.value(setting.name)
+    if value < setting.min or value > setting.max { names.push("{setting.name}.range") }
+    if value % setting.step != 0 { names.push("{setting.name}.step") }
+  }
+
+  for constraint in declaration.constraints {
+    if is_broken(constraint, before, after) { names.push(constraint.name) }
+  }
+
+  names
+}
+
+// Returns the constraints that a setup breaks just as it stands.
+pub fn broken_at_rest(declaration: Declaration, setup: Setup) -> List<Text> {
+  broken(declaration, setup, setup)
+}
+
+pub fn is_broken(constraint: Constraint, before: Setup, after: Setup) -> Bool {
+  applies(constraint, before, after) and not holds(constraint.rule, before, after)
+}
+
+// The belt is still moving when a change that stops it arrives, so that can't get around a limit on
+// changes. The other rules are about the setup that a change leaves behind.
+pub fn applies(constraint: Constraint, before: Setup, after: Setup) -> Bool {
+  is_running = if constraint.rule is :change(_) { before.running } else { after.running }
+  is_running or not constraint.while_running
+}
+
+fn holds(rule: Rule, before: Setup, after: Setup) -> Bool {
+  match rule {
+    :sum(sum) => sum_holds(sum, after)
+    :ratio(ratio) => ratio_holds(ratio, after)
+    :change(limit) => (after.value(limit.of) - before.value(limit.of)).abs() <= limit.max
+  }
+}
+
+fn sum_holds(sum: Sum, setup: Setup) -> Bool {
+  total = sum.terms.sum(term => term.times * setup.value(term.of))
+  if sum.min is some(min) and total < min { return false }
+  if sum.max is some(max) and total > max { return false }
+  true
+}
+
+// It multiplies where it might divide, so nothing is rounded, and a speed can be 0.
+fn ratio_holds(ratio: Ratio, setup: Setup) -> Bool {
+  scaled = factor_scale * setup.value(ratio.of)
+  divisor = setup.value(ratio.to)
+  if ratio.min is some(min) and scaled < min.units * divisor { return false }
+  if ratio.max is some(max) and scaled > max.units * divisor { return false }
+  true
+}

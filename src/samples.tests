@@ -1,0 +1,18 @@
+// The sample conveyor, for the other tests.
+import json
+import ./constraints { Setup }
+import ./declaration { Declaration, Value }
+
+pub const conveyor_json: [u8] = embed "../conveyor.json"
+
+pub fn conveyor() -> Declaration {
+  json.decode_strict<Declaration>(conveyor_json) catch _ { panic("the sample can be read") }
+}
+
+// Returns the conveyor's initial values, apart from these.
+pub fn conveyor_with(values: [(Str, Int)], running: Bool = false) -> Setup {
+  var setup = Setup { running }
+  for setting in conveyor().settings { setup.values[setting.name] = setting.initial }
+  for (name, value) in values { setup.values[name] = Value(value) }
+  setup
+}
