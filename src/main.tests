@@ -1,6 +1,8 @@
 // These tests run the real main on a simulated network, disk and clock.
+import tasks
 import server/scenarios {
-  checkpoint, run_command, send_sigterm, start, udp_connect_to, write_bytes, write_file,
+  checkpoint, power_loss, set_disk_fault, run_command, send_sigterm, start, udp_connect_to,
+  write_bytes, write_file,
 }
 import ./coap { Message, Option }
 import ./requests { number_option }
@@ -38,6 +40,24 @@ fn ask(client: Str, message: Message) -> Text {
 fn get(path: Str) -> Message {
   options = path.split('/').map(part => Option { number: 11, value: copy part.bytes })
   Message { kind: :confirmable, code: 1, id: 1, token: [7], options }
+}
+
+fn post(body: Str, id: u16 = 1) -> Message {
+  Message { ..get("settings"), code: 2, id, payload: copy body.bytes }
+}
+
+fn set_clearance(revision: Int, clearance: Int) -> Message {
+  post(
+    concat([`{"revision":`, "{revision}", `,"values":{"clearance":`, "{clearance}", "}}"])
+      .utf8_lossy()
+  )
+}
+
+data Stored is json.Json { revision: Int, running: Bool, values: Map<Text, Int> }
+
+fn stored() -> Stored {
+  reply = send("reader", get("settings")) else panic("no reply")
+  json.decode<Stored>(reply.payload) catch _ { panic("those aren't the settings") }
 }
 
 fn Message.plus(take self, take option: Option) -> Message {
@@ -152,5 +172,109 @@ test "the server won't start on a declaration that's wrong, or that the stored v
 
     start([])
     expect ask("tool", get("settings")) == initial_settings
+  })
+}
+
+// ## Changes
+
+const speed_up = `{"revision":1,"values":{"belt_speed":700,"infeed_speed":650,"stop_distance":450}}`
+
+test "values that can't change one at a time change together" {
+  with_server(() => {
+    expect ask("tool", post(`{"revision":1,"values":{"belt_speed":700}}`))
+      .starts_with(`4.22 {"revision":1,"broken":["infeed_keeps_pace","room_to_stop"]`)
+    expect ask("tool", post(`{"revision":1,"values":{"infeed_speed":650}}`)).starts_with("4.22")
+    expect ask("tool", get("settings")) == initial_settings
+
+    expect ask("tool", post(speed_up)) == `2.04 {"revision":2}`
+    expect stored().values.values() == [700, 650, 1000, 1000, 450, 200]
+  })
+}
+
+test "a change based on any other revision gets the current settings, and changes nothing" {
+  with_server(() => {
+    expect ask("first", post(speed_up)) == `2.04 {"revision":2}`
+    current = ask("second", get("settings"))
+    expect ask("second", set_clearance(each(-1, 0, 1, 3, Int.max_value()), 300))
+      == current.replace("2.05", "4.09")
+    expect ask("second", get("settings")) == current
+  })
+}
+
+test "starting is a change, and brings in the restrictions for running" {
+  with_server(() => {
+    expect ask("tool", set_clearance(1, 100)) == `2.04 {"revision":2}`
+    expect ask("tool", post(`{"revision":2,"running":true}`)).contains(`["running_clearance"]`)
+    expect ask("tool", post(`{"revision":2,"running":true,"values":{"clearance":150}}`))
+      == `2.04 {"revision":3}`
+    expect ask("tool", set_clearance(3, 160)) == `2.04 {"revision":4}`
+
+    start([])
+    expect stored().running
+    expect ask("tool", post(`{"revision":4,"values":{"ramp_down":900}}`))
+      .contains(`["braking_is_locked"]`)
+    expect ask("tool", post(`{"revision":4,"running":false}`)) == `2.04 {"revision":5}`
+    expect ask("tool", post(`{"revision":5,"values":{"ramp_down":900}}`)) == `2.04 {"revision":6}`
+  })
+}
+
+test "a change that can't be understood changes nothing" {
+  with_server(() => {
+    for body in [
+      "",
+      `{"values":{"clearance":300}}`,
+      `{"revision":1,"value":{"clearance":300}}`,
+      `{"revision":1,"running":null}`,
+      `{"revision":1,"values":{"clearance":300.5}}`,
+      `{"revision":1,"values":{"clearance":"300"}}`,
+      `{"revision":1,"values":{"clearance":4294967596}}`,
+      `{"revision":1,"values":{"clearance":300,"clearance":305}}`,
+    ] {
+      expect ask("tool", post(body)).starts_with("4.00 ")
+    }
+
+    expect ask("tool", post(`{"revision":1,"values":{"clearance":300,"tilt":1}}`))
+      == `4.00 there's no setting named "tilt"`
+    expect ask("tool", post(speed_up).plus(number_option(:content_format, 60))) == "4.15 send JSON"
+    expect ask("tool", post(speed_up).plus(number_option(:accept, 60))).starts_with("4.06")
+    expect ask("tool", get("settings")) == initial_settings
+  })
+}
+
+test "when several tools change the same revision at once, just one succeeds" {
+  with_server(() => {
+    replies = simulate(only: [], () => {
+      tasks.map_index(3, i => ask("tool-{i}", set_clearance(1, 300 + 5 * i)))
+    })
+
+    winner = replies.find(`2.04 {"revision":2}`) else panic("nobody succeeded")
+    expect replies.count(reply => reply.starts_with(`4.09 {"revision":2,`)) == 2
+    expect stored().revision == 2 and stored().values["clearance"] == 300 + 5 * winner
+  })
+}
+
+test "a change that can't be saved is neither confirmed nor shown" {
+  with_server(() => {
+    set_disk_fault(:full)
+    expect ask("tool", post(speed_up)) == "5.03 the change wasn't saved"
+    expect ask("tool", get("settings")) == initial_settings
+
+    set_disk_fault(:ok)
+    expect ask("tool", post(speed_up, id: 2)) == `2.04 {"revision":2}`
+  })
+}
+
+test "whatever fails, a change is stored whole or not at all, and a confirmed one is kept" {
+  with_server(() => {
+    reply = simulate(() => ask("tool", post(speed_up)))
+    power_loss()
+    start([])
+
+    now = stored()
+    was_saved = now.revision == 2 and now.values.values() == [700, 650, 1000, 1000, 450, 200]
+    was_dropped = ask("reader", get("settings")) == initial_settings
+    expect was_saved or was_dropped
+    if reply.starts_with("2.04") { expect was_saved }
+    if reply.starts_with("5.03") { expect was_dropped }
   })
 }

@@ -7,11 +7,18 @@ pub table Method | code: u8 {
 }
 
 pub table Status         | class: u8 | detail: u8 {
+  changed                | 2         | 4
   content                | 2         | 5
+  bad_request            | 4         | 0
   bad_option             | 4         | 2
   not_found              | 4         | 4
   method_not_allowed     | 4         | 5
   not_acceptable         | 4         | 6
+  conflict               | 4         | 9
+  unsupported_format     | 4         | 15
+  unprocessable          | 4         | 22
+  internal_error         | 5         | 0
+  unavailable            | 5         | 3
   proxying_not_supported | 5         | 5
 }
 

@@ -1,20 +1,66 @@
 // The server's resources, and the JSON that they take and give.
 import json { Json }
+import server/rules
+import ./changes { Change }
 import ./declaration { Value }
-import ./requests { Format, Problem, Request, Response }
+import ./requests { Format, Problem, Request, Response, Status }
 import ./state { database, State }
 
 data Settings is Json { revision: Int, running: Bool, values: Map<Text, Value> }
+data Accepted is Json { revision: Int }
+data Refused is Json { revision: Int, broken: List<Text> }
 
 const links = `</settings>;ct=50,</constraints>;ct=50`
 
 pub fn respond(request: Request) -> Response fails Problem {
   match request.path {
+    ["settings"] if request.method is :post => post_change(request)
     ["settings"] => content(request, :json, json.encode(settings_in(database.state())))
     ["constraints"] => content(request, :json, json.encode(database.state().declaration.value))
     [".well-known", "core"] => content(request, :link_format, links)
     else => fail Problem { status: :not_found, reason: "there's no such resource" }
   }
+}
+
+// The response is sent only once the change is on disk.
+fn post_change(request: Request) -> Response fails Problem {
+  check_accept(request, :json)
+  change = read_change(request)
+  database.change(rules.no_caller(), (state, _) => submit(edit state, change)) catch e {
+    Log.line("can't save a change: {e}")
+    if e.had_no_effect() {
+      fail Problem { status: :unavailable, reason: "the change wasn't saved" }
+    }
+
+    fail Problem { status: :internal_error, reason: "the change may have been saved" }
+  }
+}
+
+fn read_change(request: Request) -> Change fails Problem {
+  if request.content_format is some(number) and number != Format.json.number {
+    fail Problem { status: :unsupported_format, reason: "send JSON" }
+  }
+
+  json.decode_strict<Change>(request.payload) catch e {
+    fail Problem { status: :bad_request, reason: e.public_message() }
+  }
+}
+
+fn submit(edit state: State, change: Change) -> Response {
+  match state.submit(change) {
+    :accepted(_) => json_response(:changed, Accepted { revision: state.revision })
+    :stale => json_response(:conflict, settings_in(state))
+    :undeclared(name) => {
+      Response { status: :bad_request, body: "there's no setting named {json.quote(name)}" }
+    }
+    :refused(refusal) => {
+      json_response(:unprocessable, Refused { revision: state.revision, broken: refusal.broken })
+    }
+  }
+}
+
+fn json_response<T: Json>(status: Status, body: T) -> Response {
+  Response { status, format: :json, body: json.encode(body) }
 }
 
 fn settings_in(state: State) -> Settings {

@@ -1,6 +1,7 @@
 // What's stored, and the rules that every change to it has to follow.
 import server/saved_state
 import server/store
+import ./changes { Change, Verdict }
 import ./constraints { Setup }
 import ./declaration { Declaration }
 
@@ -27,6 +28,16 @@ pub State is saved_state.Stored {
       is_same or after.revision - 1 == before.revision,
     )
   }
+}
+
+pub fn State.submit(edit self, change: Change) -> Verdict {
+  verdict = changes.judge(@declaration, @revision, @setup, change)
+  if verdict is :accepted(setup) {
+    @setup = setup
+    @revision += 1
+  }
+
+  verdict
 }
 
 pub data Misfit { broken: List<Text> }
