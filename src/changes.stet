@@ -1,7 +1,8 @@
-// Decides whether a proposed change is accepted.
+// Decides whether a proposed change is accepted, and if it isn't, what would have been.
 import json { Json }
 import ./constraints { Setup }
 import ./declaration { Declaration, Value }
+import ./ranges { Range }
 
 // What it leaves out stays as it is.
 pub data Change {
@@ -12,7 +13,16 @@ pub data Change {
 
 pub Change is Json { null_is_none = false }
 
-pub data Refusal { broken: List<Text> }
+// What one setting can do about a refusal, if the rest of the change stays as it is.
+// - `permitted`: with any of these values, the change is accepted.
+// - `partial`: these satisfy the constraints on this setting, but some other one is broken too.
+// - `impossible`: no value satisfies all the constraints on this setting.
+pub type Remedy = permitted(Range) | partial(Range) | impossible
+
+pub data Advice { setting: Text, remedy: Remedy }
+
+// It has advice for each setting that has a part in a broken constraint.
+pub data Refusal { broken: List<Text>, advice: List<Advice> }
 
 pub type Verdict = accepted(Setup) | stale | undeclared(name: Text) | refused(Refusal)
 
@@ -26,7 +36,32 @@ pub fn judge(declaration: Declaration, revision: Int, current: Setup, change: Ch
   proposed = change.applied_to(current)
   broken = constraints.broken(declaration, current, proposed)
   if broken.is_empty() { return :accepted(proposed) }
-  :refused(Refusal { broken })
+  :refused(Refusal { broken, advice: advise(declaration, current, proposed) })
+}
+
+fn advise(declaration: Declaration, before: Setup, after: Setup) -> List<Advice> {
+  misfits = declaration.settings.filter(setting => not constraints.fits(setting, after))
+  broken = declaration.constraints.filter(each => constraints.is_broken(each, before, after))
+
+  var advice = List<Advice>()
+  for setting in declaration.settings {
+    name = setting.name
+    if constraints.fits(setting, after) and not broken.any(each => each.rule.involves(name)) {
+      continue
+    }
+
+    is_enough =
+      misfits.all(each => each.name == name) and broken.all(each => each.rule.involves(name))
+    remedy: Remedy = match ranges.range_of(declaration, setting, before, after) {
+      some(range) if is_enough => :permitted(range)
+      some(range) => :partial(range)
+      none => :impossible
+    }
+
+    advice.push(Advice { setting: name, remedy })
+  }
+
+  advice
 }
 
 fn Change.applied_to(self, current: Setup) -> Setup {

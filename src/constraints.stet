@@ -1,5 +1,5 @@
 // Finds the constraints that a move from one setup to another would break.
-import ./declaration { ChangeLimit, Constraint, Declaration, Ratio, Rule, Sum, Value }
+import ./declaration { ChangeLimit, Constraint, Declaration, Ratio, Rule, Setting, Sum, Value }
 
 // A Factor has four decimal places, so this many of its units make 1.
 pub const factor_scale = 10_000
@@ -16,8 +16,8 @@ pub fn broken(declaration: Declaration, before: Setup, after: Setup) -> List<Tex
   var names = List<Text>()
   for setting in declaration.settings {
     value = after.value(setting.name)
-    if value < setting.min or value > setting.max { names.push("{setting.name}.range") }
-    if value % setting.step != 0 { names.push("{setting.name}.step") }
+    if not is_in_range(setting, value) { names.push("{setting.name}.range") }
+    if not is_on_step(setting, value) { names.push("{setting.name}.step") }
   }
 
   for constraint in declaration.constraints {
@@ -31,6 +31,16 @@ pub fn broken(declaration: Declaration, before: Setup, after: Setup) -> List<Tex
 pub fn broken_at_rest(declaration: Declaration, setup: Setup) -> List<Text> {
   broken(declaration, setup, setup)
 }
+
+// Whether a setting keeps to its own limits.
+pub fn fits(setting: Setting, setup: Setup) -> Bool {
+  value = setup.value(setting.name)
+  is_in_range(setting, value) and is_on_step(setting, value)
+}
+
+fn is_in_range(setting: Setting, value: Value) -> Bool { setting.min <= value <= setting.max }
+
+fn is_on_step(setting: Setting, value: Value) -> Bool { value % setting.step == 0 }
 
 pub fn is_broken(constraint: Constraint, before: Setup, after: Setup) -> Bool {
   applies(constraint, before, after) and not holds(constraint.rule, before, after)

@@ -191,6 +191,19 @@ test "values that can't change one at a time change together" {
   })
 }
 
+test "a refusal gives the ranges that would have been accepted" {
+  with_server(() => {
+    expect ask("tool", post(`{"revision":1,"values":{"belt_speed":700}}`))
+      == `4.22 {"revision":1,"broken":["infeed_keeps_pace","room_to_stop"],`
+        + `"permitted":{"belt_speed":{"min":450,"max":560,"step":10},`
+        + `"infeed_speed":null,"stop_distance":null},`
+        + `"partial":{"infeed_speed":{"min":560,"max":700,"step":10},`
+        + `"stop_distance":{"min":420,"max":1300,"step":5}}}`
+    expect ask("tool", post(`{"revision":1,"values":{"belt_speed":570}}`)).starts_with("4.22")
+    expect ask("tool", post(`{"revision":1,"values":{"belt_speed":560}}`)) == `2.04 {"revision":2}`
+  })
+}
+
 test "a change based on any other revision gets the current settings, and changes nothing" {
   with_server(() => {
     expect ask("first", post(speed_up)) == `2.04 {"revision":2}`

@@ -1,14 +1,22 @@
 // The server's resources, and the JSON that they take and give.
 import json { Json }
 import server/rules
-import ./changes { Change }
+import ./changes { Change, Refusal }
 import ./declaration { Value }
+import ./ranges { Range }
 import ./requests { Format, Problem, Request, Response, Status }
 import ./state { database, State }
 
 data Settings is Json { revision: Int, running: Bool, values: Map<Text, Value> }
 data Accepted is Json { revision: Int }
-data Refused is Json { revision: Int, broken: List<Text> }
+
+// `permitted` has every offending setting, with null if no value of it would be accepted.
+data Refused is Json {
+  revision: Int,
+  broken: List<Text>,
+  permitted: Map<Text, Range?> = Map(),
+  partial: Map<Text, Range> = Map(),
+}
 
 const links = `</settings>;ct=50,</constraints>;ct=50`
 
@@ -53,10 +61,18 @@ fn submit(edit state: State, change: Change) -> Response {
     :undeclared(name) => {
       Response { status: :bad_request, body: "there's no setting named {json.quote(name)}" }
     }
-    :refused(refusal) => {
-      json_response(:unprocessable, Refused { revision: state.revision, broken: refusal.broken })
-    }
+    :refused(refusal) => json_response(:unprocessable, refused(state.revision, refusal))
   }
+}
+
+fn refused(revision: Int, refusal: Refusal) -> Refused {
+  var body = Refused { revision, broken: refusal.broken }
+  for advice in refusal.advice {
+    body.permitted[advice.setting] = if advice.remedy is :permitted(range) { range } else { none }
+    if advice.remedy is :partial(range) { body.partial[advice.setting] = range }
+  }
+
+  body
 }
 
 fn json_response<T: Json>(status: Status, body: T) -> Response {
