@@ -1,22 +1,14 @@
 // Decides what to send back for a datagram (RFC 7252, section 4).
+import addr { Endpoint }
+import sha256
 import ./coap { Message }
-import ./requests
+import ./memory { Recent }
+import ./requests { Method }
 import ./resources
-
-pub shared port Exchanges = Memory { next_id }
-
-// What the server remembers between datagrams. None of it is saved.
-pub type Memory { last_id: u16 }
-
-pub fn Memory.new() -> Memory { Memory { last_id: u16(Random.below(1 << 16)) } }
-
-pub fn Memory.next_id(edit self) -> u16 {
-  @last_id +%= 1
-  @last_id
-}
+import ./state { Fingerprint }
 
 // Returns none if nothing should be sent.
-pub fn reply_to(datagram: [u8]) -> List<u8>? {
+pub fn reply_to(sender: Endpoint, datagram: [u8]) -> List<u8>? {
   (kind, id) = try coap.peek(datagram)
 
   // This server sends nothing that needs confirming, so it has no use for these.
@@ -24,7 +16,26 @@ pub fn reply_to(datagram: [u8]) -> List<u8>? {
 
   message = coap.decode(datagram) catch _ { return rejection(kind, id) }
   if not requests.is_request(message) { return rejection(kind, id) }
-  answer(message)
+
+  fingerprint = fingerprint_of(sender, datagram)
+  if message.code != Method.post.code { return answer(message, fingerprint) }
+
+  // A copy of a POST isn't judged again, so a change that its sender saw fail can't succeed later.
+  match Recent.begin(fingerprint, Clock.monotonic()) {
+    :first(_handling) => {
+      reply = try answer(message, fingerprint)
+      Recent.finish(fingerprint, reply, Clock.monotonic())
+      reply
+    }
+    :answered(reply) if kind is :confirmable => reply
+    :answered(_) | :in_progress => none
+  }
+}
+
+// It covers more than the message's id, since a tool that restarts may use an id again too soon,
+// and its new change mustn't be confirmed with the reply to an old one.
+fn fingerprint_of(sender: Endpoint, datagram: [u8]) -> Fingerprint {
+  sha256.sha256(concat(["{sender} ", datagram]))
 }
 
 // This is also the answer to a ping.
@@ -32,12 +43,15 @@ fn rejection(kind: coap.Kind, id: u16) -> List<u8>? {
   if kind is :confirmable { coap.encode(Message { kind: :reset, code: 0, id }) } else { none }
 }
 
-fn answer(message: Message) -> List<u8>? {
-  response = resources.respond(requests.parse(message)) catch problem { problem.response() }
+fn answer(message: Message, fingerprint: Fingerprint) -> List<u8>? {
+  response = resources.respond(requests.parse(message), fingerprint) catch problem {
+    problem.response()
+  }
+
   if message.kind is :confirmable {
     return coap.encode(response.to_message(:acknowledgment, message.id, message.token))
   }
 
   if response.status is :bad_option { return none }  // Section 5.4.1 gives it no response.
-  coap.encode(response.to_message(:non_confirmable, Exchanges.next_id(), message.token))
+  coap.encode(response.to_message(:non_confirmable, Recent.next_id(), message.token))
 }

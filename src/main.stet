@@ -13,7 +13,8 @@ import server/config
 import server/rules
 import server/saved_state
 import ./declaration { Declaration }
-import ./exchanges { Exchanges }
+import ./exchanges
+import ./memory { Memory, Recent }
 import ./state { database, Misfit }
 
 const max_datagram_size = 65_535
@@ -39,13 +40,14 @@ fn next_datagram(socket: net.Socket) -> tasks.Next<Datagram> {
 }
 
 fn handle_datagram(socket: net.Socket, datagram: Datagram) {
-  reply = exchanges.reply_to(datagram.bytes) else return
+  sender = datagram.sender.endpoint() else panic("only a Unix socket's peer has no address")
+  reply = exchanges.reply_to(sender, datagram.bytes) else return
   _ = Udp.reply(socket, datagram.sender, reply)  // If it's lost, the client asks again.
 }
 
 // Returns true if it was canceled, and false if the socket failed.
 fn handle_datagrams(socket: net.Socket) -> Bool {
-  with Exchanges = exchanges.Memory.new() {
+  with Recent = Memory.new() {
     tasks.workers<Datagram>(
       max_tasks: max_requests_at_once,
       limits: tasks.request_limits,

@@ -1,7 +1,7 @@
 // These tests run the real main on a simulated network, disk and clock.
 import tasks
 import server/scenarios {
-  checkpoint, power_loss, set_disk_fault, run_command, send_sigterm, start, udp_connect_to,
+  checkpoint, wait, power_loss, set_disk_fault, run_command, send_sigterm, start, udp_connect_to,
   write_bytes, write_file,
 }
 import ./coap { Message, Option }
@@ -289,5 +289,88 @@ test "whatever fails, a change is stored whole or not at all, and a confirmed on
     expect was_saved or was_dropped
     if reply.starts_with("2.04") { expect was_saved }
     if reply.starts_with("5.03") { expect was_dropped }
+  })
+}
+
+// ## Duplicates
+
+test "a duplicate is confirmed again and isn't applied again, however late it comes" {
+  with_server(() => {
+    expect ask("first", set_clearance(1, 300)) == `2.04 {"revision":2}`
+    expect ask("second", set_clearance(2, 400)) == `2.04 {"revision":3}`
+    match each("at once", "later", "after a power loss") {
+      "later" => wait(5m)
+      "after a power loss" => {
+        power_loss()
+        start([])
+      }
+      else => {}
+    }
+
+    expect ask("first", set_clearance(1, 300)) == `2.04 {"revision":2}`
+    expect stored().revision == 3 and stored().values["clearance"] == 400
+  })
+}
+
+test "another sender, another id or another body isn't a duplicate" {
+  with_server(() => {
+    expect ask("first", set_clearance(1, 300)) == `2.04 {"revision":2}`
+    expect ask("second", set_clearance(1, 300)).starts_with("4.09")
+    expect ask("first", Message { ..set_clearance(1, 300), id: 2 }).starts_with("4.09")
+    expect ask("first", set_clearance(1, 305)).starts_with("4.09")
+  })
+}
+
+test "a duplicate of a change that failed fails in the same way" {
+  with_server(() => {
+    early = ask("first", set_clearance(2, 300))
+    expect early.starts_with("4.09")
+    expect ask("second", set_clearance(1, 400)) == `2.04 {"revision":2}`
+    expect ask("first", set_clearance(2, 300)) == early
+
+    set_disk_fault(:full)
+    expect ask("first", set_clearance(2, 500)).starts_with("5.03")
+    set_disk_fault(:ok)
+    expect ask("first", set_clearance(2, 500)).starts_with("5.03")
+    expect stored().revision == 2
+  })
+}
+
+test "a duplicate of a non-confirmable change is ignored" {
+  with_server(() => {
+    change = Message { ..set_clearance(1, 300), kind: :non_confirmable }
+    expect ask("tool", change) == `2.04 {"revision":2}`
+    expect ask("tool", change) == "no reply"
+    expect stored().revision == 2
+  })
+}
+
+test "while a change is being saved, its duplicate is dropped and reads go on" {
+  with_server(() => {
+    set_disk_fault(:slow(2s))
+    udp_connect_to("tool", 8090)
+    change = coap.encode(set_clearance(1, 300))
+    for _ in 0..3 { expect write_bytes("tool", change, 100ms).bytes().is_empty() }
+    expect stored().revision == 1
+
+    expect send_bytes("tool", []).ends_with(`{"revision":2}`)
+    expect send_bytes("tool", []).is_empty()
+    expect stored().revision == 2
+  })
+}
+
+test "whatever fails, a tool that sends its change again is told the truth" {
+  with_server(() => {
+    first = simulate(() => ask("tool", post(speed_up)))
+    second = ask("tool", post(speed_up))
+    revision = stored().revision
+    if first.starts_with("2.04") { expect second == first }
+
+    // If the disk failed and that reply was lost, the duplicate gets the same reply.
+    match second {
+      `2.04 {"revision":2}` => expect revision == 2
+      "5.03 the change wasn't saved" => expect revision == 1
+      else => expect second == "5.00 the change may have been saved" and revision <= 2
+    }
   })
 }

@@ -5,7 +5,7 @@ import ./changes { Change, Refusal }
 import ./declaration { Value }
 import ./ranges { Range }
 import ./requests { Format, Problem, Request, Response, Status }
-import ./state { database, State }
+import ./state { database, Fingerprint, State }
 
 data Settings is Json { revision: Int, running: Bool, values: Map<Text, Value> }
 data Accepted is Json { revision: Int }
@@ -20,9 +20,9 @@ data Refused is Json {
 
 const links = `</settings>;ct=50,</constraints>;ct=50`
 
-pub fn respond(request: Request) -> Response fails Problem {
+pub fn respond(request: Request, fingerprint: Fingerprint) -> Response fails Problem {
   match request.path {
-    ["settings"] if request.method is :post => post_change(request)
+    ["settings"] if request.method is :post => post_change(request, fingerprint)
     ["settings"] => content(request, :json, json.encode(settings_in(database.state())))
     ["constraints"] => content(request, :json, json.encode(database.state().declaration.value))
     [".well-known", "core"] => content(request, :link_format, links)
@@ -31,10 +31,13 @@ pub fn respond(request: Request) -> Response fails Problem {
 }
 
 // The response is sent only once the change is on disk.
-fn post_change(request: Request) -> Response fails Problem {
+fn post_change(request: Request, fingerprint: Fingerprint) -> Response fails Problem {
   check_accept(request, :json)
   change = read_change(request)
-  database.change(rules.no_caller(), (state, _) => submit(edit state, change)) catch e {
+  database.change(
+    rules.no_caller(),
+    (state, _) => submit(edit state, change, fingerprint),
+  ) catch e {
     Log.line("can't save a change: {e}")
     if e.had_no_effect() {
       fail Problem { status: :unavailable, reason: "the change wasn't saved" }
@@ -54,8 +57,12 @@ fn read_change(request: Request) -> Change fails Problem {
   }
 }
 
-fn submit(edit state: State, change: Change) -> Response {
-  match state.submit(change) {
+fn submit(edit state: State, change: Change, fingerprint: Fingerprint) -> Response {
+  if state.has_applied(change, fingerprint) {
+    return json_response(:changed, Accepted { revision: change.revision + 1 })
+  }
+
+  match state.submit(change, fingerprint) {
     :accepted(_) => json_response(:changed, Accepted { revision: state.revision })
     :stale => json_response(:conflict, settings_in(state))
     :undeclared(name) => {

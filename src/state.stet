@@ -5,11 +5,21 @@ import ./changes { Change, Verdict }
 import ./constraints { Setup }
 import ./declaration { Declaration }
 
+const max_receipts = 10_000
+
+// A hash of a datagram and its sender's address, which a duplicate shares.
+pub type Fingerprint = [u8; 32]
+
+data Receipt { request: Fingerprint }
+
 // The declaration is stored too, so that the store's rules can check every change against it.
 pub type State {
   pub readonly declaration: Frozen<Declaration> = Frozen.of(Declaration {}),
   pub readonly revision: Int = 0,
   pub readonly setup: Setup = Setup {},
+
+  // The requests that made the latest changes, by the revision that each was based on.
+  receipts: store.Table<Int, Receipt> = store.Table(),
 }
 
 pub State is store.Tables
@@ -30,9 +40,20 @@ pub State is saved_state.Stored {
   }
 }
 
-pub fn State.submit(edit self, change: Change) -> Verdict {
+// Whether this very request has been accepted before. `submit` would call it stale, which keeps it
+// from being applied twice, but would tell its sender that it had failed.
+pub fn State.has_applied(self, change: Change, request: Fingerprint) -> Bool {
+  @receipts.get(change.revision) is some(receipt) and receipt.request == request
+}
+
+pub fn State.submit(edit self, change: Change, request: Fingerprint) -> Verdict {
   verdict = changes.judge(@declaration, @revision, @setup, change)
   if verdict is :accepted(setup) {
+    @receipts.put(@revision, Receipt { request })
+    for revision in @receipts.all().through(@revision - max_receipts).keys() {
+      @receipts.remove(revision)
+    }
+
     @setup = setup
     @revision += 1
   }
