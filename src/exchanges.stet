@@ -1,9 +1,10 @@
 // Decides what to send back for a datagram (RFC 7252, section 4).
 import addr { Endpoint }
 import sha256
+import ./blocks
 import ./coap { Message }
 import ./memory { Recent }
-import ./requests { Method }
+import ./requests { Method, Problem, Request, Response }
 import ./resources
 import ./state { Fingerprint }
 
@@ -18,12 +19,12 @@ pub fn reply_to(sender: Endpoint, datagram: [u8]) -> List<u8>? {
   if not requests.is_request(message) { return rejection(kind, id) }
 
   fingerprint = fingerprint_of(sender, datagram)
-  if message.code != Method.post.code { return answer(message, fingerprint) }
+  if message.code != Method.post.code { return answer(sender, message, fingerprint) }
 
   // A copy of a POST isn't judged again, so a change that its sender saw fail can't succeed later.
   match Recent.begin(fingerprint, Clock.monotonic()) {
     :first(_handling) => {
-      reply = try answer(message, fingerprint)
+      reply = try answer(sender, message, fingerprint)
       Recent.finish(fingerprint, reply, Clock.monotonic())
       reply
     }
@@ -43,8 +44,8 @@ fn rejection(kind: coap.Kind, id: u16) -> List<u8>? {
   if kind is :confirmable { coap.encode(Message { kind: :reset, code: 0, id }) } else { none }
 }
 
-fn answer(message: Message, fingerprint: Fingerprint) -> List<u8>? {
-  response = resources.respond(requests.parse(message), fingerprint) catch problem {
+fn answer(sender: Endpoint, message: Message, fingerprint: Fingerprint) -> List<u8>? {
+  response = respond(sender, requests.parse(message), fingerprint) catch problem {
     problem.response()
   }
 
@@ -54,4 +55,21 @@ fn answer(message: Message, fingerprint: Fingerprint) -> List<u8>? {
 
   if response.status is :bad_option { return none }  // Section 5.4.1 gives it no response.
   coap.encode(response.to_message(:non_confirmable, Recent.next_id(), message.token))
+}
+
+fn respond(sender: Endpoint, request: Request, fingerprint: Fingerprint) -> Response fails Problem {
+  if request.method is :get {
+    return blocks.cut(resources.respond(request, fingerprint), request.block)
+  }
+
+  // A request for a later block may repeat the POST's body, and mustn't be taken for a change.
+  if request.block is some(block) and block.number > 0 {
+    held = Recent.latest_response(sender, Clock.monotonic())
+      else fail Problem { status: :incomplete, reason: "that response is no longer held" }
+    return blocks.cut(held, block)
+  }
+
+  response = resources.respond(request, fingerprint) catch problem { problem.response() }
+  Recent.hold_response(sender, response, Clock.monotonic())
+  blocks.cut(response, request.block)
 }

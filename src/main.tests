@@ -53,6 +53,29 @@ fn set_clearance(revision: Int, clearance: Int) -> Message {
   )
 }
 
+fn Message.option(self, number: u16) -> List<u8>? {
+  @options.first_where(option => option.number == number)?.value
+}
+
+fn Message.for_block(take self, number: Int, size_exponent: Int) -> Message {
+  Message { ..self, id: u16(100 + number) }.plus(
+    number_option(:block2, number * 16 + size_exponent)
+  )
+}
+
+// Returns a response's whole body, which it asks for in blocks.
+fn fetch(client: Str, request: Message, size_exponent: Int) -> List<u8> {
+  var body = List<u8>(), number = 0
+  loop {
+    reply = send(client, request.for_block(number, size_exponent)) else panic("no reply")
+    body.extend(reply.payload)
+    block = reply.option(23) else panic("a block has a Block2 option")
+    if ((block.last() else 0) & 8) == 0 { return body }
+    expect reply.payload.size == 16 << size_exponent
+    number += 1
+  }
+}
+
 data Stored is json.Json { revision: Int, running: Bool, values: Map<Text, Int> }
 
 fn stored() -> Stored {
@@ -129,8 +152,7 @@ test "a shutdown is prompt" {
 test "a tool can find the resources, and read the declaration" {
   with_server(() => {
     expect ask("tool", get(".well-known/core")) == "2.05 </settings>;ct=50,</constraints>;ct=50"
-    served = send("tool", get("constraints")) else panic("no reply")
-    expect json.decode<Declaration>(served.payload) == conveyor()
+    expect json.decode<Declaration>(fetch("tool", get("constraints"), 6)) == conveyor()
     expect ask("tool", Message { ..get("constraints"), code: 2 }) == "4.05 use GET"
   })
 }
@@ -372,5 +394,51 @@ test "whatever fails, a tool that sends its change again is told the truth" {
       "5.03 the change wasn't saved" => expect revision == 1
       else => expect second == "5.00 the change may have been saved" and revision <= 2
     }
+  })
+}
+
+// ## Blocks
+
+test "a response of over 1,024 bytes comes in blocks, and a shorter one whole" {
+  with_server(() => {
+    long = send("tool", get("constraints")) else panic("no reply")
+    expect long.payload.size == 1024 and long.option(23) == [0x0e]
+    expect long.option(28)?.be16(0) == u16(json.encode(conveyor()).size)
+    expect send("tool", get("settings"))?.options.size == 1
+  })
+}
+
+test "blocks of any size add up to the whole body" {
+  with_server(() => {
+    expect "2.05 {fetch("tool", get("settings"), each(0..=6)).utf8_lossy()}" == initial_settings
+    expect ask("tool", get("settings").for_block(1, 6)) == "4.00 there's no such block"
+    expect ask("tool", get("settings").for_block(0, 7)) == "4.00 that block size is reserved"
+  })
+}
+
+test "blocks of different revisions have different ETags" {
+  with_server(() => {
+    first = send("reader", get("settings").for_block(0, 0))?.option(4)
+    expect first is not none and send("reader", get("settings").for_block(1, 0))?.option(4) == first
+    expect ask("tool", post(speed_up)) == `2.04 {"revision":2}`
+    expect send("reader", get("settings").for_block(2, 0))?.option(4) != first
+  })
+}
+
+test "a refusal comes in blocks, which other tools' changes don't disturb" {
+  with_server(() => {
+    too_fast = post(`{"revision":1,"values":{"belt_speed":700}}`)
+    whole = send("tool", too_fast)?.payload else panic("no reply")
+    expect fetch("tool", too_fast, 1) == whole
+
+    expect ask("other", post(speed_up)) == `2.04 {"revision":2}`
+    expect send("tool", post("").for_block(1, 1))?.payload == copy whole[32..64]
+  })
+}
+
+test "a request for a later block never makes a change" {
+  with_server(() => {
+    expect ask("tool", post(speed_up).for_block(1, 0)) == "4.08 that response is no longer held"
+    expect ask("tool", get("settings")) == initial_settings
   })
 }

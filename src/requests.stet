@@ -14,6 +14,7 @@ pub table Status         | class: u8 | detail: u8 {
   not_found              | 4         | 4
   method_not_allowed     | 4         | 5
   not_acceptable         | 4         | 6
+  incomplete             | 4         | 8
   conflict               | 4         | 9
   unsupported_format     | 4         | 15
   unprocessable          | 4         | 22
@@ -30,12 +31,31 @@ pub table Format | number: Int {
 // The options that this server knows, with the sizes that their values may have.
 pub table OptionName | number: u16 | min_size: Int | max_size: Int | may_repeat: Bool {
   uri_host           | 3           | 1             | 255           | false
+  etag               | 4           | 1             | 8             | true
   uri_port           | 7           | 0             | 2             | false
   uri_path           | 11          | 0             | 255           | true
   content_format     | 12          | 0             | 2             | false
   accept             | 17          | 0             | 2             | false
+  block2             | 23          | 0             | 3             | false
+  size2              | 28          | 0             | 4             | false
   proxy_uri          | 35          | 1             | 1034          | false
   proxy_scheme       | 39          | 1             | 255           | false
+}
+
+pub type BlockNumber = Int where 0 <= it < 1 << 20
+pub type SizeExponent = Int where 0 <= it <= 6
+pub data Block { number: BlockNumber, size_exponent: SizeExponent }
+
+pub fn Block.size(self) -> Int { 16 << @size_exponent }
+
+pub fn Block.option_value(self, has_more: Bool) -> Int {
+  (@number << 4) | (if has_more { 8 } else { 0 }) | @size_exponent
+}
+
+fn read_block(value: Int) -> Block fails Problem {
+  size_exponent = SizeExponent.of(value & 7)
+    else fail Problem { status: :bad_request, reason: "that block size is reserved" }
+  Block { number: value >> 4, size_exponent }
 }
 
 pub data Request {
@@ -43,16 +63,22 @@ pub data Request {
   path: List<Text> = [],
   content_format: Int? = none,
   accept: Int? = none,
+  block: Block? = none,  // which block of the response is wanted
   payload: List<u8> = [],
 }
 
 // With no format, the body is a message for a person.
-pub data Response { status: Status, format: Format? = none, body: Text }
+pub data Response {
+  status: Status,
+  format: Format? = none,
+  options: List<Option> = [],
+  body: List<u8>,
+}
 
 // A request that can't be served. The reason is sent as a diagnostic payload.
 pub data Problem { status: Status, reason: Text }
 
-pub fn Problem.response(self) -> Response { Response { status: @status, body: @reason } }
+pub fn Problem.response(self) -> Response { Response { status: @status, body: @reason.bytes } }
 
 pub fn is_request(message: Message) -> Bool { 1 <= message.code <= 31 }
 
@@ -88,6 +114,8 @@ fn Request.set_option(edit self, name: OptionName, value: [u8]) fails Problem {
     :uri_path => @path.push(value.utf8_lossy())
     :content_format => @content_format = read_number(value)
     :accept => @accept = read_number(value)
+    :block2 => @block = read_block(read_number(value))
+    :etag | :size2 => {}  // A server is free to ignore these in a request.
     :proxy_uri | :proxy_scheme => {
       fail Problem { status: :proxying_not_supported, reason: "this isn't a proxy" }
     }
@@ -108,9 +136,9 @@ pub fn number_option(name: OptionName, number: Int) -> Option {
 }
 
 pub fn Response.to_message(self, kind: coap.Kind, id: u16, token: [u8]) -> Message {
-  var options = List<Option>()
+  var options = @options
   if @format is some(format) { options.push(number_option(:content_format, format.number)) }
 
   code = (@status.class << 5) | @status.detail
-  Message { kind, code, id, token, options, payload: copy @body.bytes }
+  Message { kind, code, id, token, options, payload: @body }
 }

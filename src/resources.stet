@@ -66,7 +66,10 @@ fn submit(edit state: State, change: Change, fingerprint: Fingerprint) -> Respon
     :accepted(_) => json_response(:changed, Accepted { revision: state.revision })
     :stale => json_response(:conflict, settings_in(state))
     :undeclared(name) => {
-      Response { status: :bad_request, body: "there's no setting named {json.quote(name)}" }
+      Problem {
+        status: :bad_request,
+        reason: "there's no setting named {json.quote(name)}",
+      }.response()
     }
     :refused(refusal) => json_response(:unprocessable, refused(state.revision, refusal))
   }
@@ -83,20 +86,20 @@ fn refused(revision: Int, refusal: Refusal) -> Refused {
 }
 
 fn json_response<T: Json>(status: Status, body: T) -> Response {
-  Response { status, format: :json, body: json.encode(body) }
+  Response { status, format: :json, body: json.encode(body).into_bytes() }
 }
 
 fn settings_in(state: State) -> Settings {
   Settings { revision: state.revision, running: state.setup.running, values: state.setup.values }
 }
 
-fn content(request: Request, format: Format, take body: Text) -> Response fails Problem {
+fn content(request: Request, format: Format, body: Str) -> Response fails Problem {
   if request.method is not :get {
     fail Problem { status: :method_not_allowed, reason: "use GET" }
   }
 
   check_accept(request, format)
-  Response { status: :content, format, body }
+  Response { status: :content, format, body: body.bytes }
 }
 
 fn check_accept(request: Request, format: Format) fails Problem {
