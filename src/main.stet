@@ -22,6 +22,9 @@ const max_datagram_size = 65_535
 // Further datagrams wait in the socket's buffer, and are dropped once that's full.
 const max_requests_at_once = 256
 
+// A request that has begun gets this long to be saved and answered, even during a shutdown.
+const request_timeout = 10s
+
 data Options is cli.Cli {
   listen: net.Address,    // where to receive requests, such as 127.0.0.1:5683
   constraints: cli.File,  // the JSON file that declares the settings and their constraints
@@ -52,7 +55,7 @@ fn handle_datagrams(socket: net.Socket) -> Bool {
       max_tasks: max_requests_at_once,
       limits: tasks.request_limits,
       () => next_datagram(socket),
-      datagram => handle_datagram(socket, datagram),
+      datagram => tasks.uncanceled(request_timeout, () => handle_datagram(socket, datagram)),
     )
   }
 

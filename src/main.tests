@@ -314,6 +314,20 @@ test "whatever fails, a change is stored whole or not at all, and a confirmed on
   })
 }
 
+test "a shutdown answers a change that's being saved" {
+  with_server(() => {
+    set_disk_fault(:slow(1s))
+    (reply, _) = tasks.all(
+      () => ask("tool", post(speed_up)),
+      () => {
+        wait(100ms)
+        send_sigterm()
+      },
+    )
+    expect reply == `2.04 {"revision":2}`
+  })
+}
+
 // ## Duplicates
 
 test "a duplicate is confirmed again and isn't applied again, however late it comes" {
