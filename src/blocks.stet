@@ -4,26 +4,34 @@ import ./coap { Option }
 import ./requests { Block, number_option, OptionName, Problem, Response }
 
 // With blocks of 1,024 bytes, a datagram fits any IPv6 path.
-const first_block = Block { number: 0, size_exponent: 6 }
+pub const first_block = Block { number: 0, size_exponent: 6 }
 
-// Returns the block that was asked for, or else the first. A short response stays whole.
-pub fn cut(take response: Response, wanted: Block?) -> Response fails Problem {
-  block = wanted else first_block
-  total = response.body.size
-  if wanted is none and total <= block.size() { return response }
+// A response before it's cut up. The ETag lets a client see that two blocks aren't of one body.
+pub type Whole { response: Response, etag: List<u8> }
 
+pub fn Whole.new(take response: Response) -> Whole {
+  etag = copy sha256.sha256(response.body)[..8]
+  Whole { response, etag }
+}
+
+pub fn Whole.size(self) -> Size { @response.body.size }
+
+pub fn Whole.cut(self, block: Block) -> Response fails Problem {
   start = block.number * block.size()
-  if start > 0 and start >= total {
+  if start > 0 and start >= @size() {
     fail Problem { status: :bad_request, reason: "there's no such block" }
   }
 
-  end = min(start + block.size(), total)
-
-  // The ETag lets a client see that two blocks aren't of the same body.
+  end = min(start + block.size(), @size())
   options: List<Option> = [
-    Option { number: OptionName.etag.number, value: copy sha256.sha256(response.body)[..8] },
-    number_option(:block2, block.option_value(has_more: end < total)),
-    number_option(:size2, total),
+    Option { number: OptionName.etag.number, value: @etag },
+    number_option(:block2, block.option_value(has_more: end < @size())),
+    number_option(:size2, @size()),
   ]
-  Response { ..response, options, body: copy response.body[start..end] }
+  Response {
+    status: @response.status,
+    format: @response.format,
+    options,
+    body: copy @response.body[start..end],
+  }
 }

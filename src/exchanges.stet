@@ -18,6 +18,8 @@ pub fn reply_to(sender: Endpoint, datagram: [u8]) -> List<u8>? {
   message = coap.decode(datagram) catch _ { return rejection(kind, id) }
   if not requests.is_request(message) { return rejection(kind, id) }
 
+  // This covers more than the message's id, since a tool that restarts may use an id again too
+  // soon, and its new change mustn't be confirmed with the reply to an old one.
   fingerprint = fingerprint_of(sender, datagram)
   if message.code != Method.post.code { return answer(sender, message, fingerprint) }
 
@@ -33,10 +35,8 @@ pub fn reply_to(sender: Endpoint, datagram: [u8]) -> List<u8>? {
   }
 }
 
-// It covers more than the message's id, since a tool that restarts may use an id again too soon,
-// and its new change mustn't be confirmed with the reply to an old one.
-fn fingerprint_of(sender: Endpoint, datagram: [u8]) -> Fingerprint {
-  sha256.sha256(concat(["{sender} ", datagram]))
+fn fingerprint_of(sender: Endpoint, bytes: [u8]) -> Fingerprint {
+  sha256.sha256(concat(["{sender} ", bytes]))
 }
 
 // This is also the answer to a ping.
@@ -57,19 +57,24 @@ fn answer(sender: Endpoint, message: Message, fingerprint: Fingerprint) -> List<
   coap.encode(response.to_message(:non_confirmable, Recent.next_id(), message.token))
 }
 
+// Returns the whole response if it's short, and otherwise the block that was asked for.
 fn respond(sender: Endpoint, request: Request, fingerprint: Fingerprint) -> Response fails Problem {
-  if request.method is :get {
-    return blocks.cut(resources.respond(request, fingerprint), request.block)
-  }
+  block = request.block else blocks.first_block
+  transfer = fingerprint_of(sender, "{request.method.name} {request.path.join("/")}")
+  if block.number > 0 {
+    if Recent.held(transfer, Clock.monotonic()) is some(whole) { return whole.cut(block) }
 
-  // A request for a later block may repeat the POST's body, and mustn't be taken for a change.
-  if request.block is some(block) and block.number > 0 {
-    held = Recent.latest_response(sender, Clock.monotonic())
-      else fail Problem { status: :incomplete, reason: "that response is no longer held" }
-    return blocks.cut(held, block)
+    // Such a request may repeat the POST's body, and mustn't be taken for a change.
+    if request.method is :post {
+      fail Problem { status: :incomplete, reason: "that response is no longer held" }
+    }
   }
 
   response = resources.respond(request, fingerprint) catch problem { problem.response() }
-  Recent.hold_response(sender, response, Clock.monotonic())
-  blocks.cut(response, request.block)
+  is_long = response.body.size > block.size()
+  if not is_long and request.block is none { return response }
+
+  whole = Frozen.of(blocks.Whole(response))
+  if is_long { Recent.hold(transfer, whole, Clock.monotonic()) }
+  whole.cut(block)
 }

@@ -430,12 +430,16 @@ test "blocks of any size add up to the whole body" {
   })
 }
 
-test "blocks of different revisions have different ETags" {
+test "a read in blocks shows one revision, or else its ETag changes" {
   with_server(() => {
     first = send("reader", get("settings").for_block(0, 0))?.option(4)
     expect first is not none and send("reader", get("settings").for_block(1, 0))?.option(4) == first
     expect ask("tool", post(speed_up)) == `2.04 {"revision":2}`
-    expect send("reader", get("settings").for_block(2, 0))?.option(4) != first
+    expect send("reader", get("settings").for_block(2, 0))?.option(4) == first
+
+    wait(5m)
+    later = send("reader", get("settings").for_block(3, 0))?.option(4)
+    expect later is not none and later != first
   })
 }
 

@@ -1,8 +1,7 @@
 // What the server remembers of recent requests. None of it is saved, and under a flood the oldest
 // is forgotten early. No rule about the settings depends on it.
-import addr { Endpoint }
 import lru { Lru }
-import ./requests { Response }
+import ./blocks { Whole }
 import ./state { Fingerprint }
 
 // CoAP's EXCHANGE_LIFETIME, after which no copy of a message is still on its way.
@@ -10,7 +9,7 @@ const lifetime = 247s
 const max_entries = 100_000
 const max_bytes = 32 << 20
 
-pub shared port Recent = Memory { next_id, begin, finish, abandon, hold_response, latest_response }
+pub shared port Recent = Memory { next_id, begin, finish, abandon, hold, held }
 
 type Progress = in_progress | answered(reply: List<u8>)
 
@@ -24,8 +23,8 @@ pub type Memory {
   last_id: u16,
   posts: Lru<Fingerprint, Progress> = Lru.new(max_entries, max_bytes),
 
-  // The whole response to each sender's latest POST, for its later blocks.
-  responses: Lru<Endpoint, Response> = Lru.new(max_entries, max_bytes),
+  // The latest long response for each sender, method and path, for its later blocks.
+  transfers: Lru<Fingerprint, Frozen<Whole>> = Lru.new(max_entries, max_bytes),
 }
 
 pub fn Memory.new() -> Memory { Memory { last_id: u16(Random.below(1 << 16)) } }
@@ -55,10 +54,10 @@ pub fn Memory.abandon(edit self, request: Fingerprint, began: MonotonicTime) {
   if @posts.get(request, began) is some(:in_progress) { @posts.remove(request) }
 }
 
-pub fn Memory.hold_response(edit self, sender: Endpoint, response: Response, now: MonotonicTime) {
-  _ = @responses.put(sender, response, weight: response.body.size, expires: now + lifetime)
+pub fn Memory.hold(edit self, transfer: Fingerprint, whole: Frozen<Whole>, now: MonotonicTime) {
+  _ = @transfers.put(transfer, whole, weight: whole.size(), expires: now + lifetime)
 }
 
-pub fn Memory.latest_response(edit self, sender: Endpoint, now: MonotonicTime) -> Response? {
-  @responses.get(sender, now)
+pub fn Memory.held(edit self, transfer: Fingerprint, now: MonotonicTime) -> Frozen<Whole>? {
+  @transfers.get(transfer, now)
 }

@@ -7,7 +7,7 @@ import ./declaration { Declaration }
 
 const max_receipts = 10_000
 
-// A hash of a datagram and its sender's address, which a duplicate shares.
+// A hash of a request and its sender's address, which a duplicate shares.
 pub type Fingerprint = [u8; 32]
 
 data Receipt { request: Fingerprint }
