@@ -1,10 +1,11 @@
 // The operator's file, which declares a controller's settings and the constraints on them.
 import json { Json }
 
-// With these sizes and ranges, no sum or product of a constraint can overflow.
+// With these sizes and ranges, no sum or product of a constraint can overflow, and a refusal is
+// worked out in a small part of a second.
 const max_settings = 256
-const max_constraints = 1024
-const max_terms = 256
+const max_constraints = 512
+const max_terms = 32
 
 pub type Value = Int where -2_147_483_648 <= it <= 2_147_483_647
 pub type Step = Int where 1 <= it <= 2_147_483_647
@@ -61,7 +62,7 @@ pub fn Declaration.validate(self) fails Mistake {
   }
 
   if @constraints.size > max_constraints {
-    fail Mistake { name: "constraints", reason: "must have at most 1024 items" }
+    fail Mistake { name: "constraints", reason: "must have at most 512 items" }
   }
 
   var seen = Set<Text>()
@@ -95,7 +96,7 @@ fn Declaration.mistake_in(self, rule: Rule) -> Literal? {
   unknown: Literal = "names a setting that isn't declared"
   match rule {
     :sum(sum) => {
-      if not (1 <= sum.terms.size <= max_terms) { return "must have 1 to 256 terms" }
+      if not (1 <= sum.terms.size <= max_terms) { return "must have 1 to 32 terms" }
       if sum.terms.any(term => @setting(term.of) is none) { return unknown }
       if sum.terms.any(term => term.times == 0) { return "has a term that's multiplied by 0" }
       mistake_in_bounds(sum.min, sum.max)

@@ -17,7 +17,7 @@ expect mistake_after("cycle_time", "ramp_up.step").starts_with("ramp_up.step mus
 expect mistake_after(`"min": 50,`, `"min": 3005,`) == "stop_distance has a min that's over its max"
 expect mistake_after("0.8", "1.0001") == "infeed_keeps_pace has a min that's over its max"
 expect mistake_after(`, "max": 6000`, "") == "cycle_time needs a min or a max"
-expect mistake_after(`[{"of": "clearance"}]`, "[]") == "running_clearance must have 1 to 256 terms"
+expect mistake_after(`[{"of": "clearance"}]`, "[]") == "running_clearance must have 1 to 32 terms"
 
 expect mistake_after(`{"of": "ramp_up"}`, `{"of": "ramp_up", "times": 0}`)
   == "cycle_time has a term that's multiplied by 0"

@@ -1,0 +1,132 @@
+#!/usr/bin/env python3
+"""Tries the built server on real sockets: a kill, many tools at once, and the largest sizes."""
+import contextlib
+import json
+import os
+import random
+import subprocess
+import sys
+from concurrent.futures import ThreadPoolExecutor
+from pathlib import Path
+
+ROOT = Path(__file__).resolve().parent.parent
+sys.dont_write_bytecode = True
+sys.path.insert(0, str(ROOT))
+from client import Client
+
+PORT = int(os.environ["PORT"])
+LOW, HIGH = -2**31, 2**31 - 1
+
+
+def command(declaration, data):
+    return [os.environ["PROGRAM"], "--listen", f"127.0.0.1:{PORT}",
+            "--constraints", declaration, "--data", data]
+
+
+@contextlib.contextmanager
+def server(data, declaration=ROOT / "conveyor.json"):
+    process = subprocess.Popen(command(declaration, data), stdout=subprocess.PIPE)
+    try:
+        assert process.stdout.readline().startswith(b"listening on")
+        yield process
+        if process.poll() is None:
+            process.terminate()
+            assert process.wait(20) == 0
+    finally:
+        process.kill()
+
+
+def connect():
+    return Client("127.0.0.1", PORT)
+
+
+def ask(tool, change=None):
+    code, body = tool.request("settings", change and json.dumps(change))
+    return code, json.loads(body)
+
+
+def a_confirmed_change_survives_a_kill():
+    tool = connect()
+    change = tool.datagram("settings", '{"revision":1,"values":{"clearance":300}}')
+    with server("killed") as process:
+        first = tool.exchange(change)
+        assert first[0] == "2.04"
+        second_server = subprocess.run(command(ROOT / "conveyor.json", "killed"), timeout=30)
+        assert second_server.returncode == 3
+        process.kill()
+        process.wait()
+
+    with server("killed"):
+        assert tool.exchange(change) == first
+        _, stored = ask(tool)
+        assert stored["revision"] == 2 and stored["values"]["clearance"] == 300
+
+
+def no_update_is_lost_among_many_tools():
+    def add_ten_steps(_):
+        tool, added = connect(), 0
+        while added < 10:
+            _, seen = ask(tool)
+            values = {"clearance": seen["values"]["clearance"] + 5}
+            change = tool.datagram("settings", json.dumps({**seen, "values": values}))
+            tool.socket.send(change)  # Every change arrives twice.
+            code, _, _ = tool.exchange(change)
+            assert code in ("2.04", "4.09")
+            added += code == "2.04"
+
+    with server("crowded"), ThreadPoolExecutor(16) as pool:
+        list(pool.map(add_ten_steps, range(16)))
+        _, stored = ask(connect())
+        assert stored["revision"] == 161 and stored["values"]["clearance"] == 1000
+
+
+def damaged_requests_do_no_harm():
+    rng, tool, vandal = random.Random(1), connect(), connect()
+    with server("damaged"):
+        _, before = ask(tool)
+        for _ in range(200):
+            for _ in range(25):
+                datagram = bytearray(vandal.datagram("settings", '{"revision":-77,"running":true}'))
+                for _ in range(rng.randint(1, 2)):
+                    datagram[rng.randrange(len(datagram))] = rng.randrange(256)
+                vandal.socket.send(datagram[:rng.randint(0, 2 * len(datagram))])
+            assert ask(tool) == ("2.05", before)
+
+        assert tool.request("settings", "[" * 65_000)[0] == "4.00"
+        code, body = tool.request("settings", json.dumps({"revision": 1, "values": {"x" * 65_000: 1}}))
+        assert code == "4.00" and body.startswith("there's no setting named")
+
+
+def the_largest_declaration_works_at_the_extremes():
+    names = [f"{i:064}" for i in range(256)]
+    terms = [{"of": name, "times": 1_000_000} for name in names[:32]]
+    rules = [{"sum": {"terms": terms, "min": -10**18, "max": 0}}] * 510 + [
+        {"ratio": {"of": names[1], "to": names[0], "min": -100_000, "max": 100_000}},
+        {"change": {"of": names[1], "max": HIGH - LOW}},
+    ]
+    settings = [{"name": name, "min": LOW, "max": HIGH, "initial": 0} for name in names]
+    settings[0]["min"] = 0
+    constraints = [{"name": f"c{i:063}", "rule": rule} for i, rule in enumerate(rules)]
+    Path("largest.json").write_text(json.dumps({"settings": settings, "constraints": constraints}))
+
+    tool = connect()
+    with server("largest", "largest.json"):
+        code, refusal = ask(tool, {"revision": 1, "values": dict.fromkeys(names, HIGH)})
+        assert code == "4.22" and len(refusal["broken"]) == 510
+        assert refusal["permitted"] == dict.fromkeys(names[:32])
+
+        code, refusal = ask(tool, {"revision": 1, "values": {names[0]: HIGH}})
+        assert refusal["permitted"][names[1]] == {"min": LOW, "max": -HIGH, "step": 1}
+
+        lowest = {**dict.fromkeys(names, LOW), names[0]: HIGH}
+        assert ask(tool, {"revision": 1, "values": lowest}) == ("2.04", {"revision": 2})
+
+    with server("largest", "largest.json"):
+        assert ask(tool) == ("2.05", {"revision": 2, "running": False, "values": lowest})
+        assert len(json.loads(tool.request("constraints")[1])["constraints"]) == 512
+
+
+a_confirmed_change_survives_a_kill()
+no_update_is_lost_among_many_tools()
+damaged_requests_do_no_harm()
+the_largest_declaration_works_at_the_extremes()
