@@ -1,12 +1,12 @@
 {
-  "settings": [
-    {"name": "belt_speed", "unit": "mm/s", "min": 100, "max": 2000, "step": 10, "initial": 500},
-    {"name": "infeed_speed", "unit": "mm/s", "min": 100, "max": 2000, "step": 10, "initial": 450},
-    {"name": "ramp_up", "unit": "ms", "min": 200, "max": 5000, "step": 50, "initial": 1000},
-    {"name": "ramp_down", "unit": "ms", "min": 200, "max": 5000, "step": 50, "initial": 1000},
-    {"name": "stop_distance", "unit": "mm", "min": 50, "max": 3000, "step": 5, "initial": 400},
-    {"name": "clearance", "unit": "mm", "min": 100, "max": 1000, "step": 5, "initial": 200}
-  ],
+  "settings": {
+    "belt_speed": {"unit": "mm/s", "min": 100, "max": 2000, "step": 10, "initial": 500},
+    "infeed_speed": {"unit": "mm/s", "min": 100, "max": 2000, "step": 10, "initial": 450},
+    "ramp_up": {"unit": "ms", "min": 200, "max": 5000, "step": 50, "initial": 1000},
+    "ramp_down": {"unit": "ms", "min": 200, "max": 5000, "step": 50, "initial": 1000},
+    "stop_distance": {"unit": "mm", "min": 50, "max": 3000, "step": 5, "initial": 400},
+    "clearance": {"unit": "mm", "min": 100, "max": 1000, "step": 5, "initial": 200}
+  },
   "constraints": [
     {
       "name": "infeed_keeps_pace",

@@ -30,7 +30,7 @@ pub fn judge(declaration: Declaration, revision: Int, current: Setup, change: Ch
   if change.revision != revision { return :stale }
 
   for name, _ in change.values {
-    if declaration.setting(name) is none { return :undeclared(name) }
+    if not declaration.settings.has(name) { return :undeclared(name) }
   }
 
   proposed = change.applied_to(current)
@@ -40,19 +40,16 @@ pub fn judge(declaration: Declaration, revision: Int, current: Setup, change: Ch
 }
 
 fn advise(declaration: Declaration, before: Setup, after: Setup) -> List<Advice> {
-  misfits = declaration.settings.filter(setting => not constraints.fits(setting, after))
+  misfits = declaration.settings.keys()
+    .filter(name => not constraints.fits(declaration.settings[name], after.value(name)))
   broken = declaration.constraints.filter(each => constraints.is_broken(each, before, after))
 
   var advice = List<Advice>()
-  for setting in declaration.settings {
-    name = setting.name
-    if constraints.fits(setting, after) and not broken.any(each => each.rule.involves(name)) {
-      continue
-    }
+  for name, _ in declaration.settings {
+    if not misfits.has(name) and not broken.any(each => each.rule.involves(name)) { continue }
 
-    is_enough =
-      misfits.all(each => each.name == name) and broken.all(each => each.rule.involves(name))
-    remedy: Remedy = match ranges.range_of(declaration, setting, before, after) {
+    is_enough = misfits.all(each => each == name) and broken.all(each => each.rule.involves(name))
+    remedy: Remedy = match ranges.range_of(declaration, name, before, after) {
       some(range) if is_enough => :permitted(range)
       some(range) => :partial(range)
       none => :impossible

@@ -72,8 +72,8 @@ test "the permitted values are just those that are accepted when they're tried" 
   running: Bool?,
 ) {
   declared = Declaration {
-    settings: Name.all.map(name => {
-      Setting { name: name.name, min: -7, max: 7, step: steps[Int(name)], initial: 0 }
+    settings: Map.of(Name.all, name => {
+      (Text(name.name), Setting { min: -7, max: 7, step: steps[Int(name)], initial: 0 })
     }),
     constraints: rules.map(((rule, while_running)) => {
       Constraint { name: "rule", while_running, rule: rule.rule() }

@@ -14,10 +14,10 @@ pub fn Setup.value(self, name: Str) -> Value {
 // and "NAME.step".
 pub fn broken(declaration: Declaration, before: Setup, after: Setup) -> List<Text> {
   var names = List<Text>()
-  for setting in declaration.settings {
-    value = after.value(setting.name)
-    if not is_in_range(setting, value) { names.push("{setting.name}.range") }
-    if not is_on_step(setting, value) { names.push("{setting.name}.step") }
+  for name, setting in declaration.settings {
+    value = after.value(name)
+    if not is_in_range(setting, value) { names.push("{name}.range") }
+    if not is_on_step(setting, value) { names.push("{name}.step") }
   }
 
   for constraint in declaration.constraints {
@@ -33,8 +33,7 @@ pub fn broken_at_rest(declaration: Declaration, setup: Setup) -> List<Text> {
 }
 
 // Whether a setting keeps to its own limits.
-pub fn fits(setting: Setting, setup: Setup) -> Bool {
-  value = setup.value(setting.name)
+pub fn fits(setting: Setting, value: Value) -> Bool {
   is_in_range(setting, value) and is_on_step(setting, value)
 }
 

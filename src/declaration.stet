@@ -15,14 +15,7 @@ pub type Total = Int where -1_000_000_000_000_000_000 <= it <= 1_000_000_000_000
 pub type Factor = Decimal(4) where -100_000 <= it <= 100_000
 
 // Its value is a multiple of `step`, from `min` to `max`. Every bound in this file is inclusive.
-pub data Setting {
-  name: Text,
-  unit: Text? = none,
-  min: Value,
-  max: Value,
-  step: Step = 1,
-  initial: Value,
-}
+pub data Setting { unit: Text? = none, min: Value, max: Value, step: Step = 1, initial: Value }
 
 pub data Term { of: Text, times: Weight = 1 }
 pub data Sum { terms: List<Term>, min: Total? = none, max: Total? = none }
@@ -37,12 +30,8 @@ pub type Rule = sum(Sum) | ratio(Ratio) | change(ChangeLimit)
 
 pub data Constraint { name: Text, while_running: Bool = false, rule: Rule }
 
-pub data Declaration { settings: List<Setting> = [], constraints: List<Constraint> = [] }
+pub data Declaration { settings: Map<Text, Setting> = Map(), constraints: List<Constraint> = [] }
 pub Declaration is Json
-
-pub fn Declaration.setting(self, name: Str) -> read Setting? {
-  @settings.first_where(setting => setting.name == name)
-}
 
 pub fn Rule.involves(self, name: Str) -> Bool {
   match self {
@@ -66,7 +55,7 @@ pub fn Declaration.validate(self) fails Mistake {
   }
 
   var seen = Set<Text>()
-  for name in @settings.map(each => each.name) + @constraints.map(each => each.name) {
+  for name in @settings.keys() + @constraints.map(each => each.name) {
     if not is_name(name) {
       fail Mistake { name, reason: "must be 1 to 64 letters, digits, hyphens or underscores" }
     }
@@ -74,9 +63,9 @@ pub fn Declaration.validate(self) fails Mistake {
     if not seen.add(name) { fail Mistake { name, reason: "is declared twice" } }
   }
 
-  for setting in @settings {
+  for name, setting in @settings {
     if setting.min > setting.max {
-      fail Mistake { name: setting.name, reason: "has a min that's over its max" }
+      fail Mistake { name, reason: "has a min that's over its max" }
     }
   }
 
@@ -97,18 +86,18 @@ fn Declaration.mistake_in(self, rule: Rule) -> Literal? {
   match rule {
     :sum(sum) => {
       if not (1 <= sum.terms.size <= max_terms) { return "must have 1 to 32 terms" }
-      if sum.terms.any(term => @setting(term.of) is none) { return unknown }
+      if sum.terms.any(term => not @settings.has(term.of)) { return unknown }
       if sum.terms.any(term => term.times == 0) { return "has a term that's multiplied by 0" }
       mistake_in_bounds(sum.min, sum.max)
     }
     :ratio(ratio) => {
-      if @setting(ratio.of) is none { return unknown }
-      divisor = @setting(ratio.to) else return unknown
+      if not @settings.has(ratio.of) { return unknown }
+      divisor = @settings.get(ratio.to) else return unknown
       if ratio.of == ratio.to { return "compares a setting with itself" }
       if divisor.min < 0 { return "is a ratio to a setting that may be negative" }
       mistake_in_bounds(ratio.min?.units, ratio.max?.units)
     }
-    :change(limit) => if @setting(limit.of) is none { unknown } else { none }
+    :change(limit) => if not @settings.has(limit.of) { unknown } else { none }
   }
 }
 

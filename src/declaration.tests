@@ -38,5 +38,6 @@ test "every kind of rule has to name declared settings" {
 
 // Skipping or rounding any of these would quietly enforce something other than what was written.
 expect mistake_after("while_running", "when_running").starts_with("unreadable")
+expect mistake_after(`"clearance": {`, `"ramp_up": {`).starts_with("unreadable")
 expect mistake_after("0.75", "0.75001").starts_with("unreadable")
-expect mistake_after(`"step": 10`, `"step": 0`) == "unreadable at settings[0].step"
+expect mistake_after(`"step": 10`, `"step": 0`) == "unreadable at settings.belt_speed.step"

@@ -171,8 +171,8 @@ test "the settings begin at their initial values, and a restart leaves the revis
 test "a new declaration keeps the stored values, and adds and drops settings" {
   with_server(() => {
     write_file("conveyor.json", concat([
-      `{"settings":[{"name":"belt_speed","min":0,"max":900,"initial":0},`,
-      `{"name":"tilt","min":-9,"max":9,"initial":-1}]}`,
+      `{"settings":{"belt_speed":{"min":0,"max":900,"initial":0},`,
+      `"tilt":{"min":-9,"max":9,"initial":-1}}}`,
     ]))
     start([])
     expect ask("tool", get("settings"))

@@ -3,16 +3,17 @@
 // With the others fixed, each bound of a sum or a ratio comes to `slope * x >= needed`. So the
 // answer is one unbroken span, which is then trimmed to the setting's step.
 import ./constraints { factor_scale, Setup }
-import ./declaration { Constraint, Declaration, Ratio, Setting, Step, Sum, Value }
+import ./declaration { Constraint, Declaration, Ratio, Step, Sum, Value }
 
 // The multiples of `step` from `min` to `max`, which are both multiples themselves.
 pub data Range { min: Value, max: Value, step: Step }
 
 // Returns none if no value will do.
-pub fn range_of(declaration: Declaration, setting: Setting, before: Setup, after: Setup) -> Range? {
+pub fn range_of(declaration: Declaration, name: Str, before: Setup, after: Setup) -> Range? {
+  setting = declaration.settings[name]
   var span = Span { low: setting.min, high: setting.max }
   for constraint in declaration.constraints {
-    span = span.overlap(span_of(constraint, setting.name, before, after))
+    span = span.overlap(span_of(constraint, name, before, after))
   }
 
   if span.low > span.high { return none }

@@ -12,7 +12,7 @@ pub fn conveyor() -> Declaration {
 // Returns the conveyor's initial values, apart from these.
 pub fn conveyor_with(values: [(Str, Int)], running: Bool = false) -> Setup {
   var setup = Setup { running }
-  for setting in conveyor().settings { setup.values[setting.name] = setting.initial }
+  for name, setting in conveyor().settings { setup.values[name] = setting.initial }
   for (name, value) in values { setup.values[name] = Value(value) }
   setup
 }

@@ -69,8 +69,8 @@ pub fn State.declare(edit self, declaration: Declaration) fails Misfit {
   if declaration == @declaration.value { return }
 
   var setup = Setup { running: @setup.running }
-  for setting in declaration.settings {
-    setup.values[setting.name] = @setup.values.get(setting.name) else setting.initial
+  for name, setting in declaration.settings {
+    setup.values[name] = @setup.values.get(name) else setting.initial
   }
 
   broken = constraints.broken_at_rest(declaration, setup)

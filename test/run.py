@@ -104,8 +104,8 @@ def the_largest_declaration_works_at_the_extremes():
         {"ratio": {"of": names[1], "to": names[0], "min": -100_000, "max": 100_000}},
         {"change": {"of": names[1], "max": HIGH - LOW}},
     ]
-    settings = [{"name": name, "min": LOW, "max": HIGH, "initial": 0} for name in names]
-    settings[0]["min"] = 0
+    settings = {name: {"min": LOW, "max": HIGH, "initial": 0} for name in names}
+    settings[names[0]]["min"] = 0
     constraints = [{"name": f"c{i:063}", "rule": rule} for i, rule in enumerate(rules)]
     Path("largest.json").write_text(json.dumps({"settings": settings, "constraints": constraints}))
 
