@@ -2,6 +2,7 @@
 import json { Json }
 import ./constraints { Setup }
 import ./declaration { Declaration, Value }
+import ./meaning { is_outcome, may_move, names_only_settings, satisfies }
 import ./ranges { Range }
 
 // What it leaves out stays as it is.
@@ -27,6 +28,17 @@ pub data Refusal { broken: List<Text>, advice: List<Advice> }
 pub type Verdict = accepted(Setup) | stale | undeclared(name: Text) | refused(Refusal)
 
 pub fn judge(declaration: Declaration, revision: Int, current: Setup, change: Change) -> Verdict {
+  claim (result is :stale) == (change.revision != revision)
+  claim (result is :accepted(_))
+    == (change.revision == revision
+      and names_only_settings(change, declaration)
+      and may_move(declaration, current, change.applied_to(current)))
+  claim if result is :accepted(setup) {
+    is_outcome(change, current, setup)
+      and may_move(declaration, current, setup)
+      and satisfies(declaration, setup)
+  }
+
   if change.revision != revision { return :stale }
 
   for name, _ in change.values {
@@ -62,6 +74,8 @@ fn advise(declaration: Declaration, before: Setup, after: Setup) -> List<Advice>
 }
 
 fn Change.applied_to(self, current: Setup) -> Setup {
+  claim is_outcome(self, current, result)
+
   var values = current.values
   for name, value in @values { values[name] = value }
   Setup { running: @running else current.running, values }

@@ -1,5 +1,6 @@
 // Finds the constraints that a move from one setup to another would break.
 import ./declaration { ChangeLimit, Constraint, Declaration, Ratio, Rule, Setting, Sum, Value }
+import ./meaning { may_move, obeys, total_of, keeps_sum, value_in }
 
 // A Factor has four decimal places, so this many of its units make 1.
 pub const factor_scale = 10_000
@@ -7,12 +8,16 @@ pub const factor_scale = 10_000
 pub data Setup { running: Bool = false, values: Map<Text, Value> = Map() }
 
 pub fn Setup.value(self, name: Str) -> Value {
+  claim @values.has(name) and result == value_in(self, name)
+
   @values.get(name) else panic("a setup has a value for each declared setting")
 }
 
 // Returns their names, in the declaration's order. A setting's own limits are named "NAME.range"
 // and "NAME.step".
 pub fn broken(declaration: Declaration, before: Setup, after: Setup) -> List<Text> {
+  claim result.is_empty() == may_move(declaration, before, after)
+
   var names = List<Text>()
   for name, setting in declaration.settings {
     value = after.value(name)
@@ -42,6 +47,8 @@ fn is_in_range(setting: Setting, value: Value) -> Bool { setting.min <= value <=
 fn is_on_step(setting: Setting, value: Value) -> Bool { value % setting.step == 0 }
 
 pub fn is_broken(constraint: Constraint, before: Setup, after: Setup) -> Bool {
+  claim result == not obeys(constraint, before, after)
+
   applies(constraint, before, after) and not holds(constraint.rule, before, after)
 }
 
@@ -61,6 +68,8 @@ fn holds(rule: Rule, before: Setup, after: Setup) -> Bool {
 }
 
 fn sum_holds(sum: Sum, setup: Setup) -> Bool {
+  claim result == keeps_sum(sum, total_of(sum.terms, setup))
+
   total = sum.terms.sum(term => term.times * setup.value(term.of))
   if sum.min is some(min) and total < min { return false }
   if sum.max is some(max) and total > max { return false }

@@ -4,6 +4,7 @@ import server/store
 import ./changes { Change, Verdict }
 import ./constraints { Setup }
 import ./declaration { Declaration }
+import ./meaning { is_outcome, may_move, satisfies }
 
 const max_receipts = 10_000
 
@@ -37,8 +38,17 @@ pub State is saved_state.Stored {
       "each change makes the next revision",
       is_same or after.revision - 1 == before.revision,
     )
+
+    if not tx.skips_proof {
+      proved require if before.is_valid() { after.is_valid() }
+      proved require is_same or after.revision == before.revision + 1
+    }
   }
 }
+
+spec fn State.is_valid(self) -> Bool { satisfies(@declaration, @setup) }
+
+pub proof fn new_state_is_valid() { claim State {}.is_valid() }
 
 // Whether this very request has been accepted before. `submit` would call it stale, which keeps it
 // from being applied twice, but would tell its sender that it had failed.
@@ -47,6 +57,18 @@ pub fn State.has_applied(self, change: Change, request: Fingerprint) -> Bool {
 }
 
 pub fn State.submit(edit self, change: Change, request: Fingerprint) -> Verdict {
+  claim if change.revision != old @revision { result is :stale }
+  claim if result is :accepted(_) {
+    @revision == change.revision + 1
+      and is_outcome(change, old @setup, @setup)
+      and may_move(@declaration, old @setup, @setup)
+      and satisfies(@declaration, @setup)
+  } else {
+    identical(self, old self)
+  }
+
+  claim identical(@declaration, old @declaration)
+
   verdict = changes.judge(@declaration, @revision, @setup, change)
   if verdict is :accepted(setup) {
     @receipts.put(@revision, Receipt { request })
@@ -66,6 +88,9 @@ pub data Misfit { broken: List<Text> }
 // Takes up the operator's declaration at startup. Stored values are kept, and are never adjusted to
 // fit. A new setting gets its initial value, and one that's no longer declared is dropped.
 pub fn State.declare(edit self, declaration: Declaration) fails Misfit {
+  claim identical(self, old self)
+    or (@revision == old @revision + 1 and satisfies(@declaration, @setup))
+
   if declaration == @declaration.value { return }
 
   var setup = Setup { running: @setup.running }

@@ -1,0 +1,58 @@
+// What a declaration means, for the claims. It's written from README.md's words in exact
+// arithmetic, and calls none of the code that it judges.
+import ./changes { Change }
+import ./constraints { Setup }
+import ./declaration { Constraint, Declaration, Ratio, Setting, Sum, Term }
+
+pub spec fn value_in(setup: Setup, name: Text) -> Int { setup.values.get(name) else 0 }
+
+pub spec fn keeps_limits(setting: Setting, value: Int) -> Bool {
+  setting.min <= value <= setting.max and value % setting.step == 0
+}
+
+pub spec fn total_of(terms: [Term], setup: Setup) -> Int {
+  terms.sum(term => term.times * value_in(setup, term.of))
+}
+
+pub spec fn keeps_sum(sum: Sum, total: Int) -> Bool {
+  (if sum.min is some(min) { min <= total } else { true })
+    and (if sum.max is some(max) { total <= max } else { true })
+}
+
+// A bound's units are ten-thousandths.
+pub spec fn keeps_ratio(ratio: Ratio, of: Int, to: Int) -> Bool {
+  (if ratio.min is some(min) { min.units * to <= 10_000 * of } else { true })
+    and (if ratio.max is some(max) { 10_000 * of <= max.units * to } else { true })
+}
+
+pub spec fn obeys(constraint: Constraint, before: Setup, after: Setup) -> Bool {
+  match constraint.rule {
+    :sum(sum) =>
+      (constraint.while_running and not after.running) or keeps_sum(sum, total_of(sum.terms, after))
+    :ratio(ratio) => (constraint.while_running and not after.running)
+      or keeps_ratio(ratio, value_in(after, ratio.of), value_in(after, ratio.to))
+    :change(limit) => (constraint.while_running and not before.running)
+      or -limit.max <= value_in(after, limit.of) - value_in(before, limit.of) <= limit.max
+  }
+}
+
+pub spec fn may_move(declaration: Declaration, before: Setup, after: Setup) -> Bool {
+  (every name, setting in declaration.settings {
+    after.values.has(name) and keeps_limits(setting, value_in(after, name))
+  }) and every constraint in declaration.constraints { obeys(constraint, before, after) }
+}
+
+pub spec fn satisfies(declaration: Declaration, setup: Setup) -> Bool {
+  may_move(declaration, setup, setup)
+}
+
+// Whether `after` has all that the change asks for, and is otherwise as `before` was.
+pub spec fn is_outcome(change: Change, before: Setup, after: Setup) -> Bool {
+  after.running == (change.running else before.running) and every name: Text {
+    after.values.get(name) == (change.values.get(name) else before.values.get(name))
+  }
+}
+
+pub spec fn names_only_settings(change: Change, declaration: Declaration) -> Bool {
+  every name, _ in change.values { declaration.settings.has(name) }
+}
