@@ -1,5 +1,6 @@
 // The operator's file, which declares a controller's settings and the constraints on them.
 import json { Json }
+import ./meaning
 
 // With these sizes and ranges, no sum or product of a constraint can overflow, and a refusal is
 // worked out in a small part of a second.
@@ -33,7 +34,9 @@ pub data Constraint { name: Text, while_running: Bool = false, rule: Rule }
 pub data Declaration { settings: Map<Text, Setting> = Map(), constraints: List<Constraint> = [] }
 pub Declaration is Json
 
-pub fn Rule.involves(self, name: Str) -> Bool {
+pub fn Rule.involves(self, name: Text) -> Bool {
+  claim result == meaning.mentions(self, name)
+
   match self {
     :sum(sum) => sum.terms.any(term => term.of == name)
     :ratio(ratio) => ratio.of == name or ratio.to == name

@@ -2,7 +2,8 @@
 // arithmetic, and calls none of the code that it judges.
 import ./changes { Change }
 import ./constraints { Setup }
-import ./declaration { Constraint, Declaration, Ratio, Setting, Sum, Term }
+import ./declaration { Constraint, Declaration, Ratio, Setting, Rule, Sum, Term, Value }
+import ./ranges { Range }
 
 pub spec fn value_in(setup: Setup, name: Text) -> Int { setup.values.get(name) else 0 }
 
@@ -55,4 +56,48 @@ pub spec fn is_outcome(change: Change, before: Setup, after: Setup) -> Bool {
 
 pub spec fn names_only_settings(change: Change, declaration: Declaration) -> Bool {
   every name, _ in change.values { declaration.settings.has(name) }
+}
+
+// ## Trying another value for one setting
+
+pub spec fn is_in(range: Range, value: Int) -> Bool {
+  range.min <= value <= range.max and value % range.step == 0
+}
+
+pub spec fn mentions(rule: Rule, name: Text) -> Bool {
+  match rule {
+    :sum(sum) => any term in sum.terms { term.of == name }
+    :ratio(ratio) => ratio.of == name or ratio.to == name
+    :change(limit) => limit.of == name
+  }
+}
+
+// Whether `trial` is `setup`, with any value for this one setting.
+pub spec fn is_trial(setup: Setup, trial: Setup, name: Text) -> Bool {
+  trial.running == setup.running and trial.values.has(name) and every other: Text {
+    other == name or trial.values.get(other) == setup.values.get(other)
+  }
+}
+
+// Whether `retry` is `change`, with this value for this one setting.
+pub spec fn is_retry(change: Change, retry: Change, name: Text, value: Value) -> Bool {
+  retry.revision == change.revision
+    and retry.running == change.running
+    and retry.values.get(name) == value
+    and every other: Text {
+      other == name or retry.values.get(other) == change.values.get(other)
+    }
+}
+
+pub spec fn keeps_own_constraints(
+  declaration: Declaration,
+  name: Text,
+  before: Setup,
+  after: Setup,
+) -> Bool {
+  declaration.settings.get(name) is some(setting)
+    and keeps_limits(setting, value_in(after, name))
+    and every constraint in declaration.constraints {
+      if mentions(constraint.rule, name) { obeys(constraint, before, after) }
+    }
 }

@@ -3,24 +3,58 @@
 // With the others fixed, each bound of a sum or a ratio comes to `slope * x >= needed`. So the
 // answer is one unbroken span, which is then trimmed to the setting's step.
 import ./constraints { factor_scale, Setup }
-import ./declaration { Constraint, Declaration, Ratio, Step, Sum, Value }
+import ./declaration { Constraint, Declaration, Ratio, Step, Sum, Term, Value }
+import ./meaning {
+  is_in, is_trial, keeps_own_constraints, keeps_ratio, keeps_sum, mentions, obeys, total_of,
+  value_in,
+}
 
 // The multiples of `step` from `min` to `max`, which are both multiples themselves.
 pub data Range { min: Value, max: Value, step: Step }
 
 // Returns none if no value will do.
-pub fn range_of(declaration: Declaration, name: Str, before: Setup, after: Setup) -> Range? {
+pub fn range_of(declaration: Declaration, name: Text, before: Setup, after: Setup) -> Range? {
+  claim if result is some(range) { is_in(range, range.min) and is_in(range, range.max) }
+  claim every trial: Setup {
+    if is_trial(after, trial, name) {
+      (result is some(range) and is_in(range, value_in(trial, name)))
+        == keeps_own_constraints(declaration, name, before, trial)
+    }
+  }
+
   setting = declaration.settings[name]
   var span = Span { low: setting.min, high: setting.max }
-  for constraint in declaration.constraints {
-    span = span.overlap(span_of(constraint, name, before, after))
+  for at, constraint in declaration.constraints {
+    invariant setting.min <= span.low and span.high <= setting.max
+    invariant every trial: Setup {
+      if is_trial(after, trial, name) {
+        span.has(value_in(trial, name))
+          == (setting.min <= value_in(trial, name) <= setting.max
+            and every done in declaration.constraints[..at] {
+              if mentions(done.rule, name) { obeys(done, before, trial) }
+            })
+      }
+    }
+
+    if constraint.rule.involves(name) {
+      span = span.overlap(span_of(constraint, name, before, after))
+    }
   }
 
   if span.low > span.high { return none }
-  min = span.low.ceil_div(setting.step) * setting.step
-  max = span.high.floor_div(setting.step) * setting.step
+  multiples(Value(span.low), Value(span.high), setting.step)
+}
+
+fn multiples(low: Value, high: Value, step: Step) -> Range? {
+  claim if result is some(range) { is_in(range, range.min) and is_in(range, range.max) }
+  claim every x: Int {
+    (result is some(range) and is_in(range, x)) == (low <= x <= high and x % step == 0)
+  }
+
+  min = low.ceil_div(step) * step
+  max = high.floor_div(step) * step
   if min > max { return none }
-  Range { min, max, step: setting.step }
+  Range { min, max, step }
 }
 
 // Both ends are included, so it's empty if `low` is over `high`.
@@ -29,12 +63,20 @@ data Span { low: Int, high: Int }
 const everything = Span { low: Int.min_value(), high: Int.max_value() }
 const nothing = Span { low: 1, high: 0 }
 
+spec fn Span.has(self, x: Int) -> Bool { @low <= x <= @high }
+
 fn Span.overlap(self, other: Span) -> Span {
   Span { low: max(@low, other.low), high: min(@high, other.high) }
 }
 
-fn span_of(constraint: Constraint, name: Str, before: Setup, after: Setup) -> Span {
-  if not constraint.rule.involves(name) { return everything }
+fn span_of(constraint: Constraint, name: Text, before: Setup, after: Setup) -> Span {
+  proved require mentions(constraint.rule, name)
+  claim every trial: Setup {
+    if is_trial(after, trial, name) {
+      result.has(value_in(trial, name)) == obeys(constraint, before, trial)
+    }
+  }
+
   if not constraints.applies(constraint, before, after) { return everything }
 
   match constraint.rule {
@@ -47,9 +89,21 @@ fn span_of(constraint: Constraint, name: Str, before: Setup, after: Setup) -> Sp
 }
 
 // The sum is `slope * x + rest`.
-fn sum_span(sum: Sum, name: Str, setup: Setup) -> Span {
+fn sum_span(sum: Sum, name: Text, setup: Setup) -> Span {
+  claim every trial: Setup {
+    if is_trial(setup, trial, name) {
+      result.has(value_in(trial, name)) == keeps_sum(sum, total_of(sum.terms, trial))
+    }
+  }
+
   var slope = 0, rest = 0
-  for term in sum.terms {
+  for at, term in sum.terms {
+    invariant every trial: Setup {
+      if is_trial(setup, trial, name) {
+        total_of(sum.terms[..at], trial) == slope * value_in(trial, name) + rest
+      }
+    }
+
     if term.of == name { slope += term.times } else { rest += term.times * setup.value(term.of) }
   }
 
@@ -59,7 +113,14 @@ fn sum_span(sum: Sum, name: Str, setup: Setup) -> Span {
   span
 }
 
-fn ratio_span(ratio: Ratio, name: Str, setup: Setup) -> Span {
+fn ratio_span(ratio: Ratio, name: Text, setup: Setup) -> Span {
+  claim every trial: Setup {
+    if is_trial(setup, trial, name) {
+      result.has(value_in(trial, name))
+        == keeps_ratio(ratio, value_in(trial, ratio.of), value_in(trial, ratio.to))
+    }
+  }
+
   var span = everything
   if ratio.min is some(min) {
     (slope, rest) = excess(ratio, min.units, name, setup)
@@ -75,7 +136,7 @@ fn ratio_span(ratio: Ratio, name: Str, setup: Setup) -> Span {
 }
 
 // Returns `factor_scale * of - factor * to`, as the two numbers in `slope * x + rest`.
-fn excess(ratio: Ratio, factor: Int, name: Str, setup: Setup) -> (Int, Int) {
+fn excess(ratio: Ratio, factor: Int, name: Text, setup: Setup) -> (Int, Int) {
   var slope = 0, rest = 0
   if ratio.of == name {
     slope += factor_scale
@@ -89,6 +150,8 @@ fn excess(ratio: Ratio, factor: Int, name: Str, setup: Setup) -> (Int, Int) {
 
 // Returns each x for which `slope * x >= needed`.
 fn solve(slope: Int, needed: Int) -> Span {
+  claim every x: Value { result.has(x) == (slope * x >= needed) }
+
   if slope > 0 { return Span { ..everything, low: needed.ceil_div(slope) } }
   if slope < 0 {
     return Span { ..everything, high: (-needed).floor_div(-slope) }
