@@ -1,8 +1,11 @@
 // Decides whether a proposed change is accepted, and if it isn't, what would have been.
 import json { Json }
-import ./constraints { Setup }
+import ./constraints { Breaches, Setup }
 import ./declaration { Declaration, Value }
-import ./meaning { is_outcome, may_move, names_only_settings, satisfies }
+import ./meaning {
+  is_in, is_outcome, is_retry, is_right, is_trial, keeps_other_constraints, is_full_advice,
+  others_ignore, value_in, may_move, names_only_settings, satisfies,
+}
 import ./ranges { Range }
 
 // What it leaves out stays as it is.
@@ -23,20 +26,23 @@ pub type Remedy = permitted(Range) | partial(Range) | impossible
 pub data Advice { setting: Text, remedy: Remedy }
 
 // It has advice for each setting that has a part in a broken constraint.
-pub data Refusal { broken: List<Text>, advice: List<Advice> }
+pub data Refusal { proposed: Setup, broken: List<Text>, advice: List<Advice> }
 
 pub type Verdict = accepted(Setup) | stale | undeclared(name: Text) | refused(Refusal)
 
 pub fn judge(declaration: Declaration, revision: Int, current: Setup, change: Change) -> Verdict {
   claim (result is :stale) == (change.revision != revision)
-  claim (result is :accepted(_))
-    == (change.revision == revision
-      and names_only_settings(change, declaration)
-      and may_move(declaration, current, change.applied_to(current)))
-  claim if result is :accepted(setup) {
-    is_outcome(change, current, setup)
+  claim match result {
+    :stale => true
+    :undeclared(name) => change.values.has(name) and not declaration.settings.has(name)
+    :accepted(setup) => names_only_settings(change, declaration)
+      and is_outcome(change, current, setup)
       and may_move(declaration, current, setup)
       and satisfies(declaration, setup)
+    :refused(refusal) => names_only_settings(change, declaration)
+      and is_outcome(change, current, refusal.proposed)
+      and not may_move(declaration, current, refusal.proposed)
+      and is_full_advice(refusal.advice, declaration, current, refusal.proposed)
   }
 
   if change.revision != revision { return :stale }
@@ -48,29 +54,80 @@ pub fn judge(declaration: Declaration, revision: Int, current: Setup, change: Ch
   proposed = change.applied_to(current)
   broken = constraints.broken(declaration, current, proposed)
   if broken.is_empty() { return :accepted(proposed) }
-  :refused(Refusal { broken, advice: advise(declaration, current, proposed) })
+  :refused(Refusal { proposed, broken, advice: advise(declaration, current, proposed) })
+}
+
+// The promise that a refusal makes. A retry with another value for one setting is accepted if that
+// value was permitted, and only then.
+pub proof fn permitted_values_are_accepted(
+  declaration: Declaration,
+  current: Setup,
+  change: Change,
+  advice: Advice,
+  value: Value,
+  retry: Change,
+) {
+  require is_retry(change, retry, advice.setting, value)
+  claim if judge(declaration, change.revision, current, change) returns :refused(refusal)
+      and refusal.advice.has(advice)
+      and judge(declaration, change.revision, current, retry) returns verdict {
+    (verdict is :accepted(_)) == (advice.remedy is :permitted(range) and is_in(range, value))
+  }
+
+  if judge(declaration, change.revision, current, change) returns :refused(refusal)
+      and refusal.advice.has(advice)
+      and judge(declaration, change.revision, current, retry) returns verdict {
+    prove names_only_settings(retry, declaration)
+    prove if verdict is :accepted(trial) {
+      is_trial(refusal.proposed, trial, advice.setting) and value_in(trial, advice.setting) == value
+    }
+
+    prove if verdict is :refused(again) {
+      is_trial(refusal.proposed, again.proposed, advice.setting)
+        and value_in(again.proposed, advice.setting) == value
+    }
+  }
 }
 
 fn advise(declaration: Declaration, before: Setup, after: Setup) -> List<Advice> {
-  misfits = declaration.settings.keys()
-    .filter(name => not constraints.fits(declaration.settings[name], after.value(name)))
-  broken = declaration.constraints.filter(each => constraints.is_broken(each, before, after))
+  claim is_full_advice(result, declaration, before, after)
 
+  breaches = Breaches.find(declaration, before, after)
   var advice = List<Advice>()
   for name, _ in declaration.settings {
-    if not misfits.has(name) and not broken.any(each => each.rule.involves(name)) { continue }
-
-    is_enough = misfits.all(each => each == name) and broken.all(each => each.rule.involves(name))
-    remedy: Remedy = match ranges.range_of(declaration, name, before, after) {
-      some(range) if is_enough => :permitted(range)
-      some(range) => :partial(range)
-      none => :impossible
+    if breaches.any_involves(name) {
+      advice.push(advice_on(name, declaration, before, after, breaches.all_involve(name)))
     }
-
-    advice.push(Advice { setting: name, remedy })
   }
 
   advice
+}
+
+fn advice_on(
+  name: Text,
+  declaration: Declaration,
+  before: Setup,
+  after: Setup,
+  is_enough: Bool,
+) -> Advice {
+  proved require is_enough == keeps_other_constraints(declaration, name, before, after)
+  claim result.setting == name and is_right(result, declaration, before, after)
+
+  prove every trial: Setup {
+    if is_trial(after, trial, name) {
+      keeps_other_constraints(declaration, name, before, trial) == is_enough
+    }
+  } by {
+    others_ignore(declaration, name, before, after, trial)
+  }
+
+  remedy: Remedy = match ranges.range_of(declaration, name, before, after) {
+    some(range) if is_enough => :permitted(range)
+    some(range) => :partial(range)
+    none => :impossible
+  }
+
+  Advice { setting: name, remedy }
 }
 
 fn Change.applied_to(self, current: Setup) -> Setup {

@@ -1,6 +1,8 @@
 // Finds the constraints that a move from one setup to another would break.
 import ./declaration { ChangeLimit, Constraint, Declaration, Ratio, Rule, Setting, Sum, Value }
-import ./meaning { may_move, obeys, total_of, keeps_sum, value_in }
+import ./meaning {
+  keeps_limits, keeps_other_constraints, may_move, offends, obeys, total_of, keeps_sum, value_in,
+}
 
 // A Factor has four decimal places, so this many of its units make 1.
 pub const factor_scale = 10_000
@@ -37,8 +39,42 @@ pub fn broken_at_rest(declaration: Declaration, setup: Setup) -> List<Text> {
   broken(declaration, setup, setup)
 }
 
-// Whether a setting keeps to its own limits.
-pub fn fits(setting: Setting, value: Value) -> Bool {
+// The settings that are outside their own limits, and the constraints that are broken.
+pub type Breaches { misfits: List<Text>, broken: List<Constraint> }
+
+pub fn Breaches.find(declaration: Declaration, before: Setup, after: Setup) -> Breaches {
+  claim every name, _ in declaration.settings {
+    result.any_involves(name) == offends(declaration, name, before, after)
+      and result.all_involve(name) == keeps_other_constraints(declaration, name, before, after)
+  }
+
+  var misfits = List<Text>()
+  for name, setting in declaration.settings {
+    invariant every each: Text {
+      misfits.has(each)
+        == (declaration.settings.get(each) is some(limits)
+          and not _rest.has(each)
+          and not keeps_limits(limits, value_in(after, each)))
+    }
+
+    invariant every each, _ in declaration.settings { _rest.has(each) or after.values.has(each) }
+
+    if not fits(setting, after.value(name)) { misfits.push(name) }
+  }
+
+  broken = declaration.constraints.filter(constraint => is_broken(constraint, before, after))
+  Breaches { misfits, broken }
+}
+
+pub fn Breaches.any_involves(self, name: Text) -> Bool {
+  @misfits.has(name) or @broken.any(each => each.rule.involves(name))
+}
+
+pub fn Breaches.all_involve(self, name: Text) -> Bool {
+  @misfits.all(misfit => misfit == name) and @broken.all(each => each.rule.involves(name))
+}
+
+fn fits(setting: Setting, value: Value) -> Bool {
   is_in_range(setting, value) and is_on_step(setting, value)
 }
 
@@ -46,7 +82,7 @@ fn is_in_range(setting: Setting, value: Value) -> Bool { setting.min <= value <=
 
 fn is_on_step(setting: Setting, value: Value) -> Bool { value % setting.step == 0 }
 
-pub fn is_broken(constraint: Constraint, before: Setup, after: Setup) -> Bool {
+fn is_broken(constraint: Constraint, before: Setup, after: Setup) -> Bool {
   claim result == not obeys(constraint, before, after)
 
   applies(constraint, before, after) and not holds(constraint.rule, before, after)

@@ -1,6 +1,6 @@
 // What a declaration means, for the claims. It's written from README.md's words in exact
 // arithmetic, and calls none of the code that it judges.
-import ./changes { Change }
+import ./changes { Advice, Change }
 import ./constraints { Setup }
 import ./declaration { Constraint, Declaration, Ratio, Setting, Rule, Sum, Term, Value }
 import ./ranges { Range }
@@ -99,5 +99,81 @@ pub spec fn keeps_own_constraints(
     and keeps_limits(setting, value_in(after, name))
     and every constraint in declaration.constraints {
       if mentions(constraint.rule, name) { obeys(constraint, before, after) }
+    }
+}
+
+pub spec fn keeps_other_constraints(
+  declaration: Declaration,
+  name: Text,
+  before: Setup,
+  after: Setup,
+) -> Bool {
+  (every other, setting in declaration.settings {
+    other == name or (after.values.has(other) and keeps_limits(setting, value_in(after, other)))
+  })
+    and every constraint in declaration.constraints {
+      mentions(constraint.rule, name) or obeys(constraint, before, after)
+    }
+}
+
+// A setting's value makes no difference to the constraints that don't mention it.
+pub proof fn others_ignore(
+  declaration: Declaration,
+  name: Text,
+  before: Setup,
+  after: Setup,
+  trial: Setup,
+) {
+  claim if is_trial(after, trial, name) {
+    keeps_other_constraints(declaration, name, before, trial)
+      == keeps_other_constraints(declaration, name, before, after)
+  }
+
+  prove every constraint in declaration.constraints {
+    if is_trial(after, trial, name) and not mentions(constraint.rule, name) {
+      obeys(constraint, before, trial) == obeys(constraint, before, after)
+    }
+  }
+}
+
+pub spec fn offends(declaration: Declaration, name: Text, before: Setup, after: Setup) -> Bool {
+  declaration.settings.has(name) and not keeps_own_constraints(declaration, name, before, after)
+}
+
+pub spec fn is_right(
+  advice: Advice,
+  declaration: Declaration,
+  before: Setup,
+  after: Setup,
+) -> Bool {
+  every trial: Setup {
+    if is_trial(after, trial, advice.setting) {
+      value = value_in(trial, advice.setting)
+      is_allowed = may_move(declaration, before, trial)
+      keeps_own = keeps_own_constraints(declaration, advice.setting, before, trial)
+      match advice.remedy {
+        :permitted(range) => is_in(range, value) == is_allowed
+        :partial(range) => is_in(range, value) == keeps_own and not is_allowed
+        :impossible => not keeps_own and not is_allowed
+      }
+    }
+  }
+}
+
+// Whether there's advice for just the offending settings, and all of it is right.
+pub spec fn is_full_advice(
+  list: [Advice],
+  declaration: Declaration,
+  before: Setup,
+  after: Setup,
+) -> Bool {
+  (every advice in list {
+    offends(declaration, advice.setting, before, after)
+      and is_right(advice, declaration, before, after)
+  })
+    and every name, _ in declaration.settings {
+      if offends(declaration, name, before, after) {
+        any advice in list { advice.setting == name }
+      }
     }
 }
