@@ -89,6 +89,16 @@ pub proof fn permitted_values_are_accepted(
   }
 }
 
+// No declaration, however strict, can keep a conveyor from being stopped.
+pub proof fn stopping_is_always_accepted(declaration: Declaration, current: Setup, stop: Change) {
+  require satisfies(declaration, current), stop.running == false, stop.values.is_empty()
+
+  // `judge` panics if a rule names an undeclared setting, which `validate` refuses at startup.
+  claim if judge(declaration, stop.revision, current, stop) returns verdict {
+    verdict is :accepted(_)
+  }
+}
+
 fn advise(declaration: Declaration, before: Setup, after: Setup) -> List<Advice> {
   claim is_full_advice(result, declaration, before, after)
 

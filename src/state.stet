@@ -57,6 +57,7 @@ pub fn State.has_applied(self, change: Change, request: Fingerprint) -> Bool {
 }
 
 pub fn State.submit(edit self, change: Change, request: Fingerprint) -> Verdict {
+  claim identical(result, changes.judge(old @declaration, old @revision, old @setup, change))
   claim if change.revision != old @revision { result is :stale }
   claim if result is :accepted(_) {
     @revision == change.revision + 1
