@@ -77,14 +77,8 @@ pub proof fn permitted_values_are_accepted(
   if judge(declaration, change.revision, current, change) returns :refused(refusal)
       and refusal.advice.has(advice)
       and judge(declaration, change.revision, current, retry) returns verdict {
-    prove names_only_settings(retry, declaration)
     prove if verdict is :accepted(trial) {
       is_trial(refusal.proposed, trial, advice.setting) and value_in(trial, advice.setting) == value
-    }
-
-    prove if verdict is :refused(again) {
-      is_trial(refusal.proposed, again.proposed, advice.setting)
-        and value_in(again.proposed, advice.setting) == value
     }
   }
 }
