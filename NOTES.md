@@ -13,3 +13,17 @@
 4. A change that arrives twice is applied only once.
 5. If I take a permitted value from a refusal, and leave the rest of my change as it was, it's accepted.
 6. A change that was confirmed is still there after a crash or a power failure.
+
+## Other rules
+- The first revision is 1. A change that alters no value still makes a new one.
+- A duplicate is the same datagram from the same address and port. If it made one of the last 10,000 revisions, it's confirmed again, even after a restart. A change that's sent again under a new message id gets 4.09.
+- Any other answer to a POST is repeated for 247 seconds, unless the server restarts or is flooded. After that, a duplicate of a change that wasn't applied is judged afresh. Within that time, a duplicate of a non-confirmable POST gets no reply.
+- A long response is held for as long. After that, a later block gets 4.08 for a POST, and for a GET it's cut from the current body, whose ETag shows whether that changed.
+- Queries, Block1, If-Match and other unknown critical options get 4.02, or no reply if the request is non-confirmable. Observe is ignored.
+- A value that isn't a 32-bit whole number gets 4.00, with no ranges.
+- The declaration is read at startup, and a changed one makes a new revision. Stored values are kept, a new setting gets its initial value, and one that's no longer declared is dropped.
+- If those values break the declaration, the server exits with 2 and names the constraints. It never adjusts a value to fit, so change them under the old declaration first.
+- A declaration has at most 256 settings and 512 constraints, and a sum at most 32 terms. A name is 1 to 64 letters, digits, hyphens or underscores, and no two are the same.
+- A term's `times` is a whole number within ±1,000,000, and isn't 0. A sum's bounds are within ±10^18. A ratio's are within ±100,000, with up to four decimal places, and its `to` setting can't have a negative `min`.
+- `running` is kept across a restart.
+- The exit code is 2 for a bad option or declaration, 3 if the data is in use, 4 if it's damaged, and 1 for any other failure.
