@@ -4,7 +4,7 @@ import ./constraints { Breaches, Setup }
 import ./declaration { Declaration, Value }
 import ./meaning {
   is_in, is_outcome, is_retry, is_right, is_trial, keeps_other_constraints, is_full_advice,
-  others_ignore, value_in, may_move, names_only_settings, satisfies,
+  others_ignore, value_in, may_move, names_of_broken, names_only_settings, satisfies,
 }
 import ./ranges { Range }
 
@@ -42,6 +42,7 @@ pub fn judge(declaration: Declaration, revision: Int, current: Setup, change: Ch
     :refused(refusal) => names_only_settings(change, declaration)
       and is_outcome(change, current, refusal.proposed)
       and not may_move(declaration, current, refusal.proposed)
+      and refusal.broken == names_of_broken(declaration, current, refusal.proposed)
       and is_full_advice(refusal.advice, declaration, current, refusal.proposed)
   }
 

@@ -1,7 +1,8 @@
 // Finds the constraints that a move from one setup to another would break.
 import ./declaration { ChangeLimit, Constraint, Declaration, Ratio, Rule, Setting, Sum, Value }
 import ./meaning {
-  keeps_limits, keeps_other_constraints, may_move, offends, obeys, total_of, keeps_sum, value_in,
+  keeps_limits, keeps_other_constraints, may_move, names_of_broken, offends, obeys, total_of,
+  keeps_sum, value_in,
 }
 
 // A Factor has four decimal places, so this many of its units make 1.
@@ -19,6 +20,7 @@ pub fn Setup.value(self, name: Str) -> Value {
 // and "NAME.step".
 pub fn broken(declaration: Declaration, before: Setup, after: Setup) -> List<Text> {
   claim result.is_empty() == may_move(declaration, before, after)
+  claim result == names_of_broken(declaration, before, after)
 
   var names = List<Text>()
   for name, setting in declaration.settings {

@@ -37,6 +37,13 @@ test "a restriction on changes applies if the conveyor was running" {
     == "gentle_speed_change"
 }
 
+test "everything that's broken is named once, with the settings' own limits first" {
+  values: List<(Str, Int)> = [("clearance", 1101), ("ramp_down", 5050), ("belt_speed", 505)]
+  expect breaks(values, was_running: true)
+    == "belt_speed.step ramp_down.range clearance.range clearance.step "
+      + "cycle_time zone_length braking_is_locked"
+}
+
 test "a ratio to zero allows only zero" {
   ratio = Ratio { of: "a", to: "b", min: 0.5, max: 2 }
   a = each(-1, 0, 1)

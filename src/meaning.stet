@@ -47,6 +47,19 @@ pub spec fn satisfies(declaration: Declaration, setup: Setup) -> Bool {
   may_move(declaration, setup, setup)
 }
 
+// The names of the setting's own limits that this value breaks.
+spec fn broken_limits(name: Text, setting: Setting, value: Int) -> [[u8]] {
+  (if value < setting.min or value > setting.max { [name + ".range"] } else { [] })
+    + (if value % setting.step != 0 { [name + ".step"] } else { [] })
+}
+
+// The name of each limit and constraint that's broken, in the declaration's order.
+pub spec fn names_of_broken(declaration: Declaration, before: Setup, after: Setup) -> [[u8]] {
+  declaration.settings.entry_list()
+      .flat_map(entry => broken_limits(entry.key, entry.value, value_in(after, entry.key)))
+    + declaration.constraints.filter(each => not obeys(each, before, after)).map(each => each.name)
+}
+
 // Whether `after` has all that the change asks for, and is otherwise as `before` was.
 pub spec fn is_outcome(change: Change, before: Setup, after: Setup) -> Bool {
   after.running == (change.running else before.running) and every name: Text {
