@@ -49,6 +49,8 @@ pub fn Rule.involves(self, name: Text) -> Bool {
 pub data Mistake { name: Text, reason: Literal }
 
 pub fn Declaration.validate(self) fails Mistake {
+  claim succeeds == meaning.is_well_formed(self)
+
   if not (1 <= @settings.size <= max_settings) {
     fail Mistake { name: "settings", reason: "must have 1 to 256 items" }
   }
@@ -81,10 +83,14 @@ pub fn Declaration.validate(self) fails Mistake {
 
 // A name has no dot, so it can't be taken for a setting's own "NAME.range" or "NAME.step".
 fn is_name(text: Str) -> Bool {
+  claim result == meaning.is_good_name(text)
+
   1 <= text.size <= 64 and text.bytes.all(b => b.is_letter() or b.is_digit() or b is '_' | '-')
 }
 
 fn Declaration.mistake_in(self, rule: Rule) -> Literal? {
+  claim (result is none) == meaning.is_good_rule(rule, self)
+
   unknown: Literal = "names a setting that isn't declared"
   match rule {
     :sum(sum) => {

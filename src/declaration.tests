@@ -41,3 +41,55 @@ expect mistake_after("while_running", "when_running").starts_with("unreadable")
 expect mistake_after(`"clearance": {`, `"ramp_up": {`).starts_with("unreadable")
 expect mistake_after("0.75", "0.75001").starts_with("unreadable")
 expect mistake_after(`"step": 10`, `"step": 0`) == "unreadable at settings.belt_speed.step"
+
+// ## Each limit, at its edge and one past it
+
+// Returns what's wrong with a declaration of this size, whose constraints are all one sum.
+fn mistake_at_size(
+  settings: Int = 1,
+  constraints: Int = 1,
+  terms: Int = 1,
+  name: Str = "c",
+) -> Text {
+  var declaration = Declaration {}
+  for i in 0..settings {
+    declaration.settings["s{i}"] = Setting { min: 0, max: 0, initial: 0 }
+  }
+
+  sum = Sum { terms: List.filled(terms, Term { of: "s0" }), min: 0, max: 0 }
+  for i in 0..constraints {
+    declaration.constraints.push(Constraint { name: "{name}{i}", rule: :sum(sum) })
+  }
+
+  declaration.validate() catch mistake { return mistake.reason }
+  "none"
+}
+
+expect mistake_at_size(settings: 256, constraints: 512, terms: 32) == "none"
+expect mistake_at_size(constraints: 0) == "none"
+expect mistake_at_size(settings: 257) == "must have 1 to 256 items"
+expect mistake_at_size(constraints: 513) == "must have at most 512 items"
+expect mistake_at_size(terms: 33) == "must have 1 to 32 terms"
+
+// The constraint's number adds one character.
+expect mistake_at_size(name: "x".repeat(63)) == "none"
+expect mistake_at_size(name: "x".repeat(64)).starts_with("must be 1 to 64")
+expect mistake_after("cycle_time", "").starts_with(" must be 1 to 64")
+
+test "each number can reach its limit, and can't pass it" {
+  (from, to, edge, past) = each(
+    (`"max": 3000`, `"max": N`, "2147483647", "2147483648"),
+    (`"min": 50,`, `"min": N,`, "-2147483648", "-2147483649"),
+    (`"step": 10`, `"step": N`, "2147483647", "2147483648"),
+    (`{"of": "ramp_up"}`, `{"of": "ramp_up", "times": N}`, "1000000", "1000001"),
+    (`{"of": "ramp_up"}`, `{"of": "ramp_up", "times": N}`, "-1000000", "-1000001"),
+    (`"max": 6000`, `"max": N`, "1000000000000000000", "1000000000000000001"),
+    (`"max": 6000`, `"max": N`, "-1000000000000000000", "-1000000000000000001"),
+    ("0.75", "N", "100000", "100000.0001"),
+    ("0.75", "N", "-100000", "-100000.0001"),
+    (`"max": 100}`, `"max": N}`, "4294967295", "4294967296"),
+    (`"max": 100}`, `"max": N}`, "0", "-1"),
+  )
+  expect mistake_after(from, to.replace("N", edge)) == "none"
+  expect mistake_after(from, to.replace("N", past)).starts_with("unreadable")
+}

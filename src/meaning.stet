@@ -71,6 +71,40 @@ pub spec fn names_only_settings(change: Change, declaration: Declaration) -> Boo
   every name, _ in change.values { declaration.settings.has(name) }
 }
 
+// ## A declaration that has no mistakes
+
+pub spec fn is_well_formed(declaration: Declaration) -> Bool {
+  names = declaration.settings.keys() + declaration.constraints.map(each => each.name)
+  1 <= declaration.settings.size <= 256
+    and declaration.constraints.size <= 512
+    and (every name in names { is_good_name(name) })
+    and (every i in 0..names.size {
+      every j in 0..i { names[i] != names[j] }
+    })
+    and (every _, setting in declaration.settings { setting.min <= setting.max })
+    and every constraint in declaration.constraints { is_good_rule(constraint.rule, declaration) }
+}
+
+pub spec fn is_good_name(name: [u8]) -> Bool {
+  1 <= name.size <= 64
+    and every byte in name { byte is 'a'..='z' | 'A'..='Z' | '0'..='9' | '-' | '_' }
+}
+
+pub spec fn is_good_rule(rule: Rule, declaration: Declaration) -> Bool {
+  match rule {
+    :sum(sum) => 1 <= sum.terms.size <= 32
+      and (every term in sum.terms { declaration.settings.has(term.of) and term.times != 0 })
+      and (sum.min is not none or sum.max is not none)
+      and not (sum.min is some(min) and sum.max is some(max) and min > max)
+    :ratio(ratio) => ratio.of != ratio.to
+      and declaration.settings.has(ratio.of)
+      and (declaration.settings.get(ratio.to) is some(divisor) and divisor.min >= 0)
+      and (ratio.min is not none or ratio.max is not none)
+      and not (ratio.min is some(min) and ratio.max is some(max) and min > max)
+    :change(limit) => declaration.settings.has(limit.of)
+  }
+}
+
 // ## Trying another value for one setting
 
 pub spec fn is_in(range: Range, value: Int) -> Bool {
