@@ -180,6 +180,21 @@ test "a new declaration keeps the stored values, and adds and drops settings" {
   })
 }
 
+test "a new declaration keeps what was changed, makes older changes stale, and is enforced" {
+  with_server(() => {
+    start_up = post(`{"revision":1,"running":true,"values":{"clearance":300}}`)
+    expect ask("tool", start_up) == `2.04 {"revision":2}`
+    before = stored()
+
+    write_file("conveyor.json", conveyor_json.replace(`"max": 1500`, `"max": 700`))
+    start([])
+    expect stored() == Stored { ..before, revision: 3 }
+    expect ask("tool", start_up) == `2.04 {"revision":2}`
+    expect ask("tool", set_clearance(2, 250)).starts_with("4.09")
+    expect ask("tool", set_clearance(3, 305)).contains(`"broken":["zone_length"]`)
+  })
+}
+
 test "the server won't start on a declaration that's wrong, or that the stored values break" {
   (from, to, message) = each(
     ("0.75", "0.25", "break these constraints: acceleration"),

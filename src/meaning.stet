@@ -71,6 +71,17 @@ pub spec fn names_only_settings(change: Change, declaration: Declaration) -> Boo
   every name, _ in change.values { declaration.settings.has(name) }
 }
 
+// Whether `after` is what becomes of `before` under a new declaration.
+pub spec fn is_carried_over(declaration: Declaration, before: Setup, after: Setup) -> Bool {
+  after.running == before.running and every name: Text {
+    if declaration.settings.get(name) is some(setting) {
+      after.values.get(name) == some(before.values.get(name) else setting.initial)
+    } else {
+      not after.values.has(name)
+    }
+  }
+}
+
 // ## A declaration that has no mistakes
 
 pub spec fn is_well_formed(declaration: Declaration) -> Bool {

@@ -4,7 +4,7 @@ import server/store
 import ./changes { Change, Verdict }
 import ./constraints { Setup }
 import ./declaration { Declaration }
-import ./meaning { is_outcome, may_move, satisfies }
+import ./meaning { is_carried_over, is_outcome, may_move, names_of_broken, satisfies }
 
 const max_receipts = 10_000
 
@@ -89,8 +89,25 @@ pub data Misfit { broken: List<Text> }
 // Takes up the operator's declaration at startup. Stored values are kept, and are never adjusted to
 // fit. A new setting gets its initial value, and one that's no longer declared is dropped.
 pub fn State.declare(edit self, declaration: Declaration) fails Misfit {
-  claim identical(self, old self)
-    or (@revision == old @revision + 1 and satisfies(@declaration, @setup))
+  spec is_new = declaration != (old @declaration).value
+  claim if succeeds { @declaration.value == declaration }
+  claim if succeeds and is_new {
+    @revision == old @revision + 1
+      and is_carried_over(declaration, old @setup, @setup)
+      and satisfies(@declaration, @setup)
+      and identical(@receipts, old @receipts)
+  } else {
+    identical(self, old self)
+  }
+
+  // It fails only for a reason, which it names.
+  claim if fails Misfit { broken } {
+    is_new and any kept: Setup {
+      is_carried_over(declaration, old @setup, kept)
+        and not satisfies(declaration, kept)
+        and broken == names_of_broken(declaration, kept, kept)
+    }
+  }
 
   if declaration == @declaration.value { return }
 
