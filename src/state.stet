@@ -30,20 +30,38 @@ pub const database = saved_state.Database<State>.new()
 pub State is saved_state.Stored {
   // This runs after every change, and nothing is saved if a rule is broken.
   fn rules(before: State, after: State, edit tx: saved_state.Tx) {
-    agree = constraints.broken_at_rest(after.declaration, after.setup).is_empty()
-    tx.guard_rule("the settings satisfy every constraint", agree)
-
-    is_same = after.setup == before.setup and after.revision == before.revision
+    is_redeclared = after.declaration.value != before.declaration.value
+    is_same =
+      not is_redeclared and after.setup == before.setup and after.revision == before.revision
     tx.guard_rule(
       "each change makes the next revision",
       is_same or after.revision - 1 == before.revision,
     )
 
+    // A new declaration may add settings, which have no earlier value to have moved from.
+    origin = if is_redeclared { after.setup } else { before.setup }
+    agree = constraints.broken(after.declaration, origin, after.setup).is_empty()
+    tx.guard_rule("the settings satisfy every constraint", agree)
+
+    // Or else a change could get around a limit by bringing a declaration with it.
+    keeps_values = not is_redeclared or alters_nothing(before.setup, after.setup)
+    tx.guard_rule("a new declaration alters no value", keeps_values)
+
     if not tx.skips_proof {
-      proved require if before.is_valid() { after.is_valid() }
+      proved require if before.is_valid() { after.is_valid() and agree and keeps_values }
       proved require is_same or after.revision == before.revision + 1
+      proved require if is_redeclared {
+        is_carried_over(after.declaration, before.setup, after.setup)
+      } else if before.is_valid() {
+        may_move(before.declaration, before.setup, after.setup)
+      }
     }
   }
+}
+
+fn alters_nothing(before: Setup, after: Setup) -> Bool {
+  after.running == before.running
+    and after.values.all((name, value) => value == (before.values.get(name) else value))
 }
 
 spec fn State.is_valid(self) -> Bool { satisfies(@declaration, @setup) }
