@@ -47,8 +47,22 @@ pub State is saved_state.Stored {
     keeps_values = not is_redeclared or alters_nothing(before.setup, after.setup)
     tx.guard_rule("a new declaration alters no value", keeps_values)
 
+    is_change = not is_redeclared and after.revision != before.revision
+    receipts_are_true = after.receipts.all_changes(before.receipts, (revision, was, now) => {
+      match (was, now) {
+        (none, _) => is_change and revision == before.revision
+        (_, none) => before.revision - revision >= max_receipts
+        else => false
+      }
+    })
+
+    tx.guard_rule("a receipt comes with its change, and is kept as it is", receipts_are_true)
+
     if not tx.skips_proof {
-      proved require if before.is_valid() { after.is_valid() and agree and keeps_values }
+      proved require if before.is_valid() {
+        after.is_valid() and agree and keeps_values and receipts_are_true
+      }
+
       proved require is_same or after.revision == before.revision + 1
       proved require if is_redeclared {
         is_carried_over(after.declaration, before.setup, after.setup)
@@ -64,13 +78,24 @@ fn alters_nothing(before: Setup, after: Setup) -> Bool {
     and after.values.all((name, value) => value == (before.values.get(name) else value))
 }
 
-spec fn State.is_valid(self) -> Bool { satisfies(@declaration, @setup) }
+spec fn State.is_valid(self) -> Bool {
+  satisfies(@declaration, @setup)
+    and @revision >= 0
+    and every revision: Int { @applied_to(revision) is none or 0 <= revision < @revision }
+}
+
+// The request that was applied to this revision, if that's still known.
+pub spec fn State.applied_to(self, revision: Int) -> Fingerprint? {
+  @receipts.row(revision)?.request
+}
 
 pub proof fn new_state_is_valid() { claim State {}.is_valid() }
 
 // Whether this very request has been accepted before. `submit` would call it stale, which keeps it
 // from being applied twice, but would tell its sender that it had failed.
 pub fn State.has_applied(self, change: Change, request: Fingerprint) -> Bool {
+  claim result == (@applied_to(change.revision) == request)
+
   @receipts.get(change.revision) is some(receipt) and receipt.request == request
 }
 
@@ -88,18 +113,41 @@ pub fn State.submit(edit self, change: Change, request: Fingerprint) -> Verdict 
 
   claim identical(@declaration, old @declaration)
 
+  // An accepted change gets its own receipt and no other, and the last 10,000 are kept.
+  claim if result is :accepted(_) {
+    @applied_to(change.revision) == request and every earlier: Int {
+      if earlier <= change.revision - 10_000 {
+        @applied_to(earlier) is none
+      } else if earlier != change.revision {
+        @applied_to(earlier) == (old self).applied_to(earlier)
+      }
+    }
+  }
+
   verdict = changes.judge(@declaration, @revision, @setup, change)
   if verdict is :accepted(setup) {
     @receipts.put(@revision, Receipt { request })
-    for revision in @receipts.all().through(@revision - max_receipts).keys() {
-      @receipts.remove(revision)
-    }
-
     @setup = setup
     @revision += 1
+    forget_before(edit @receipts, @revision - max_receipts)
   }
 
   verdict
+}
+
+fn forget_before(edit receipts: store.Table<Int, Receipt>, first: Int) {
+  claim every revision: Int {
+    receipts.row(revision) == if revision < first { none } else { (old receipts).row(revision) }
+  }
+
+  expired = receipts.keys_in(:before(first))
+  for at, revision in expired {
+    invariant every each: Int {
+      receipts.row(each) == if expired[..at].has(each) { none } else { (old receipts).row(each) }
+    }
+
+    receipts.remove(revision)
+  }
 }
 
 pub data Misfit { broken: List<Text> }

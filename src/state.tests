@@ -67,3 +67,29 @@ test "the store itself holds a new declaration to the next revision and the stor
   expect broken_rule(conveyor_at(1, too_fast).without_constraints(), conveyor_at(2, too_fast))
     == "the settings satisfy every constraint"
 }
+
+// Returns the rule that's broken by giving this revision a receipt, or by removing its receipt.
+// There's one already for each of the revisions 1, 2 and 10,000.
+fn broken_by_receipt(revision: Int, receipt: Receipt?, next_revision: Int = 10_002) -> Text {
+  var before = conveyor_at(10_001)
+  for each in [1, 2, 10_000] { before.receipts.put(each, Receipt { request: [1; 32] }) }
+
+  var after = copy before
+  after.revision = next_revision
+  match receipt {
+    some(new) => after.receipts.put(revision, new)
+    none => after.receipts.remove(revision)
+  }
+
+  broken_rule(before, after)
+}
+
+test "the store itself refuses a receipt that's made up, altered or dropped early" {
+  receipt = Receipt { request: [2; 32] }
+  rule = "a receipt comes with its change, and is kept as it is"
+  expect broken_by_receipt(10_001, receipt) == "none"
+  expect broken_by_receipt(10_001, receipt, next_revision: 10_001) == rule
+  expect broken_by_receipt(each(3, 10_000, 10_002), receipt) == rule
+  expect broken_by_receipt(1, none) == "none"
+  expect broken_by_receipt(each(2, 10_000), none) == rule
+}
