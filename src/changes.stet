@@ -100,6 +100,9 @@ fn advise(declaration: Declaration, before: Setup, after: Setup) -> List<Advice>
   breaches = Breaches.find(declaration, before, after)
   var advice = List<Advice>()
   for name, _ in declaration.settings {
+    invariant every each in advice { not _rest.has(each.setting) }
+    invariant advice.all_distinct(each => each.setting)
+
     if breaches.any_involves(name) {
       advice.push(advice_on(name, declaration, before, after, breaches.all_involve(name)))
     }

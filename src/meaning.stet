@@ -218,7 +218,7 @@ pub spec fn is_right(
   }
 }
 
-// Whether there's advice for just the offending settings, and all of it is right.
+// Whether each offending setting has one piece of advice, no other has any, and all of it is right.
 pub spec fn is_full_advice(
   list: [Advice],
   declaration: Declaration,
@@ -229,6 +229,7 @@ pub spec fn is_full_advice(
     offends(declaration, advice.setting, before, after)
       and is_right(advice, declaration, before, after)
   })
+    and list.all_distinct(advice => advice.setting)
     and every name, _ in declaration.settings {
       if offends(declaration, name, before, after) {
         any advice in list { advice.setting == name }

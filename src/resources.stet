@@ -1,8 +1,9 @@
 // The server's resources, and the JSON that they take and give.
 import json { Json }
 import server/rules
-import ./changes { Change, Refusal }
+import ./changes { Change, Refusal, Remedy, Verdict }
 import ./declaration { Value }
+import ./meaning { is_outcome }
 import ./ranges { Range }
 import ./requests { Format, Problem, Request, Response, Status }
 import ./state { database, Fingerprint, State }
@@ -58,6 +59,29 @@ fn read_change(request: Request) -> Change fails Problem {
 }
 
 fn submit(edit state: State, change: Change, fingerprint: Fingerprint) -> Response {
+  spec before = old state
+
+  // A tool is told that its change was stored just when it was, now or earlier.
+  claim (result.status is :changed) == (state.applied_to(change.revision) == fingerprint)
+  claim if result.status is :changed and before.applied_to(change.revision) != fingerprint {
+    before.revision == change.revision
+      and state.revision == change.revision + 1
+      and is_outcome(change, before.setup, state.setup)
+  } else {
+    identical(state, before)
+  }
+
+  claim if before.applied_to(change.revision) == fingerprint {
+    confirms(result, change)
+  } else {
+    tells(
+      result,
+      changes.judge(before.declaration, before.revision, before.setup, change),
+      change,
+      before,
+    )
+  }
+
   if state.has_applied(change, fingerprint) {
     return json_response(:changed, Accepted { revision: change.revision + 1 })
   }
@@ -76,6 +100,9 @@ fn submit(edit state: State, change: Change, fingerprint: Fingerprint) -> Respon
 }
 
 fn refused(revision: Int, refusal: Refusal) -> Refused {
+  proved require refusal.advice.all_distinct(advice => advice.setting)
+  claim result.revision == revision and result.reports(refusal)
+
   var body = Refused { revision, broken: refusal.broken }
   for advice in refusal.advice {
     body.permitted[advice.setting] = if advice.remedy is :permitted(range) { range } else { none }
@@ -86,6 +113,9 @@ fn refused(revision: Int, refusal: Refusal) -> Refused {
 }
 
 fn json_response<T: Json>(status: Status, body: T) -> Response {
+  claim result.status == status and result.format == :json
+  claim if json.is_lossless<T>() { json.spells(result.body, body) }
+
   Response { status, format: :json, body: json.encode(body).into_bytes() }
 }
 
@@ -105,5 +135,52 @@ fn content(request: Request, format: Format, body: Str) -> Response fails Proble
 fn check_accept(request: Request, format: Format) fails Problem {
   if request.accept is some(number) and number != format.number {
     fail Problem { status: :not_acceptable, reason: "the content format is {format.number}" }
+  }
+}
+
+// ## What a tool reads in a reply
+
+spec fn tells(response: Response, verdict: Verdict, change: Change, state: State) -> Bool {
+  match verdict {
+    :accepted(_) => confirms(response, change)
+    :stale => response.status is :conflict and shows(response, state)
+    :undeclared(_) => response.status is :bad_request
+    :refused(refusal) => response.status is :unprocessable and any body: Refused {
+      json.spells(response.body, body) and body.revision == state.revision and body.reports(refusal)
+    }
+  }
+}
+
+spec fn confirms(response: Response, change: Change) -> Bool {
+  response.status is :changed and any body: Accepted {
+    json.spells(response.body, body) and body.revision == change.revision + 1
+  }
+}
+
+spec fn shows(response: Response, state: State) -> Bool {
+  any body: Settings {
+    json.spells(response.body, body)
+      and body.revision == state.revision
+      and body.running == state.setup.running
+      and body.values == state.setup.values
+  }
+}
+
+// Whether it has all of the refusal's names and advice, and nothing more.
+spec fn Refused.reports(self, refusal: Refusal) -> Bool {
+  @broken == refusal.broken
+    and (every advice in refusal.advice { @gives(advice.setting, advice.remedy) })
+    and every name: Text {
+      if @permitted.has(name) or @partial.has(name) {
+        any advice in refusal.advice { advice.setting == name }
+      }
+    }
+}
+
+spec fn Refused.gives(self, name: Text, remedy: Remedy) -> Bool {
+  @permitted.get(name) is some(permitted) and match remedy {
+    :permitted(range) => permitted == range and not @partial.has(name)
+    :partial(range) => permitted is none and @partial.get(name) == range
+    :impossible => permitted is none and not @partial.has(name)
   }
 }
