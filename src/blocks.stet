@@ -17,6 +17,15 @@ pub fn Whole.new(take response: Response) -> Whole {
 pub fn Whole.size(self) -> Size { @response.body.size }
 
 pub fn Whole.cut(self, block: Block) -> Response fails Problem {
+  spec offset = block.number * (16 << block.size_exponent)
+  spec body = @response.body
+  claim succeeds == (block.number == 0 or offset < body.size)
+  claim if succeeds {
+    result.status == @response.status
+      and result.format == @response.format
+      and result.body == body[offset..min(offset + (16 << block.size_exponent), body.size)]
+  }
+
   start = block.number * block.size()
   if start > 0 and start >= @size() {
     fail Problem { status: :bad_request, reason: "there's no such block" }

@@ -59,6 +59,21 @@ fn answer(sender: Endpoint, message: Message, fingerprint: Fingerprint) -> List<
 
 // Returns the whole response if it's short, and otherwise the block that was asked for.
 fn respond(sender: Endpoint, request: Request, fingerprint: Fingerprint) -> Response fails Problem {
+  spec is_later_block = request.block is some(wanted) and wanted.number > 0
+  claim if is_later_block and request.method is :post { resources.respond never called }
+  claim if not is_later_block {
+    succeeds and every resources.respond(asked, receipt) returned response {
+      asked == request
+        and receipt == fingerprint
+        and result.status == response.status
+        and result.body.is_prefix_of(response.body)
+    }
+  }
+
+  claim if not is_later_block and succeeds and result.status is :changed {
+    resources.respond returned _
+  }
+
   block = request.block else blocks.first_block
   transfer = fingerprint_of(sender, "{request.method.name} {request.path.join("/")}")
   if block.number > 0 {

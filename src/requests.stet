@@ -76,7 +76,7 @@ pub data Response {
 }
 
 // A request that can't be served. The reason is sent as a diagnostic payload.
-pub data Problem { status: Status, reason: Text }
+pub data Problem { status: Status, reason: Text } where status.class >= 4
 
 pub fn Problem.response(self) -> Response { Response { status: @status, body: @reason.bytes } }
 
@@ -136,6 +136,12 @@ pub fn number_option(name: OptionName, number: Int) -> Option {
 }
 
 pub fn Response.to_message(self, kind: coap.Kind, id: u16, token: [u8]) -> Message {
+  claim (result.code == 0x44) == (@status is :changed)
+  claim result.kind == kind
+    and result.id == id
+    and result.token == token
+    and result.payload == @body
+
   var options = @options
   if @format is some(format) { options.push(number_option(:content_format, format.number)) }
 

@@ -1,6 +1,7 @@
 // The server's resources, and the JSON that they take and give.
 import json { Json }
 import server/rules
+import server/saved_state
 import ./changes { Change, Refusal, Remedy, Verdict }
 import ./declaration { Value }
 import ./meaning { is_outcome }
@@ -22,6 +23,14 @@ data Refused is Json {
 const links = `</settings>;ct=50,</constraints>;ct=50`
 
 pub fn respond(request: Request, fingerprint: Fingerprint) -> Response fails Problem {
+  // Only a POST can change anything, and nothing else is answered with 2.04.
+  claim if request.method is not :post { saved_state.Database.change never called }
+  claim if succeeds and result.status is :changed {
+    any post_change(asked, receipt) returned response {
+      asked == request and receipt == fingerprint and response == result
+    }
+  }
+
   match request.path {
     ["settings"] if request.method is :post => post_change(request, fingerprint)
     ["settings"] => content(request, :json, json.encode(settings_in(database.state())))
@@ -33,6 +42,21 @@ pub fn respond(request: Request, fingerprint: Fingerprint) -> Response fails Pro
 
 // The response is sent only once the change is on disk.
 fn post_change(request: Request, fingerprint: Fingerprint) -> Response fails Problem {
+  claim if succeeds {
+    any read_change(given) returned asked {
+      any submit(_, change, receipt) returned response {
+        given == request
+          and identical(change, asked)
+          and receipt == fingerprint
+          and response == result
+      }
+    }
+  }
+
+  claim if succeeds {
+    any saved_state.Database<State>.change<Response>(_, _, _) returned saved { saved == result }
+  }
+
   check_accept(request, :json)
   change = read_change(request)
   database.change(
