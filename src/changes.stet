@@ -3,8 +3,9 @@ import json { Json }
 import ./constraints { Breaches, Setup }
 import ./declaration { Declaration, Value }
 import ./meaning {
-  is_in, is_outcome, is_retry, is_right, is_trial, keeps_other_constraints, is_full_advice,
-  others_ignore, value_in, may_move, names_of_broken, names_only_settings, satisfies,
+  is_computable, is_in, is_outcome, is_retry, is_right, is_trial, keeps_other_constraints,
+  is_full_advice, others_ignore, value_in, may_move, names_of_broken, names_only_settings,
+  satisfies,
 }
 import ./ranges { Range }
 
@@ -31,6 +32,9 @@ pub data Refusal { proposed: Setup, broken: List<Text>, advice: List<Advice> }
 pub type Verdict = accepted(Setup) | stale | undeclared(name: Text) | refused(Refusal)
 
 pub fn judge(declaration: Declaration, revision: Int, current: Setup, change: Change) -> Verdict {
+  proved require is_computable(declaration, current)
+  claim never panics
+  claim terminates
   claim (result is :stale) == (change.revision != revision)
   claim match result {
     :stale => true
@@ -68,7 +72,7 @@ pub proof fn permitted_values_are_accepted(
   value: Value,
   retry: Change,
 ) {
-  require is_retry(change, retry, advice.setting, value)
+  require is_computable(declaration, current), is_retry(change, retry, advice.setting, value)
   claim if judge(declaration, change.revision, current, change) returns :refused(refusal)
       and refusal.advice.has(advice)
       and judge(declaration, change.revision, current, retry) returns verdict {
@@ -86,15 +90,17 @@ pub proof fn permitted_values_are_accepted(
 
 // No declaration, however strict, can keep a conveyor from being stopped.
 pub proof fn stopping_is_always_accepted(declaration: Declaration, current: Setup, stop: Change) {
-  require satisfies(declaration, current), stop.running == false, stop.values.is_empty()
+  require is_computable(declaration, current), satisfies(declaration, current)
+  require stop.running == false, stop.values.is_empty()
 
-  // `judge` panics if a rule names an undeclared setting, which `validate` refuses at startup.
+  // `judge` neither panics nor loops, so only a lack of memory keeps it from returning.
   claim if judge(declaration, stop.revision, current, stop) returns verdict {
     verdict is :accepted(_)
   }
 }
 
 fn advise(declaration: Declaration, before: Setup, after: Setup) -> List<Advice> {
+  proved require is_computable(declaration, before), is_computable(declaration, after)
   claim is_full_advice(result, declaration, before, after)
 
   breaches = Breaches.find(declaration, before, after)
@@ -118,6 +124,8 @@ fn advice_on(
   after: Setup,
   is_enough: Bool,
 ) -> Advice {
+  proved require is_computable(declaration, before), is_computable(declaration, after)
+  proved require declaration.settings.has(name)
   proved require is_enough == keeps_other_constraints(declaration, name, before, after)
   claim result.setting == name and is_right(result, declaration, before, after)
 

@@ -6,7 +6,7 @@ import ./meaning
 // worked out in a small part of a second.
 const max_settings = 256
 const max_constraints = 512
-const max_terms = 32
+pub const max_terms = 32
 
 pub type Value = Int where -2_147_483_648 <= it <= 2_147_483_647
 pub type Step = Int where 1 <= it <= 2_147_483_647

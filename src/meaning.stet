@@ -116,6 +116,26 @@ pub spec fn is_good_rule(rule: Rule, declaration: Declaration) -> Bool {
   }
 }
 
+// ## What it takes to work out a constraint without a panic
+
+// Whether the setup has every value that's named, and no sum is long enough to overflow.
+pub spec fn is_computable(declaration: Declaration, setup: Setup) -> Bool {
+  (every name, _ in declaration.settings { setup.values.has(name) })
+    and every constraint in declaration.constraints { is_computable_rule(constraint.rule, setup) }
+}
+
+pub spec fn is_computable_rule(rule: Rule, setup: Setup) -> Bool {
+  match rule {
+    :sum(sum) => is_computable_sum(sum, setup)
+    :ratio(ratio) => setup.values.has(ratio.of) and setup.values.has(ratio.to)
+    :change(limit) => setup.values.has(limit.of)
+  }
+}
+
+pub spec fn is_computable_sum(sum: Sum, setup: Setup) -> Bool {
+  sum.terms.size <= 32 and every term in sum.terms { setup.values.has(term.of) }
+}
+
 // ## Trying another value for one setting
 
 pub spec fn is_in(range: Range, value: Int) -> Bool {

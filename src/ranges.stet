@@ -5,8 +5,8 @@
 import ./constraints { factor_scale, Setup }
 import ./declaration { Constraint, Declaration, Ratio, Step, Sum, Term, Value }
 import ./meaning {
-  is_in, is_trial, keeps_own_constraints, keeps_ratio, keeps_sum, mentions, obeys, total_of,
-  value_in,
+  is_computable, is_computable_rule, is_computable_sum, is_in, is_trial, keeps_own_constraints,
+  keeps_ratio, keeps_sum, mentions, obeys, total_of, value_in,
 }
 
 // The multiples of `step` from `min` to `max`, which are both multiples themselves.
@@ -14,6 +14,8 @@ pub data Range { min: Value, max: Value, step: Step }
 
 // Returns none if no value will do.
 pub fn range_of(declaration: Declaration, name: Text, before: Setup, after: Setup) -> Range? {
+  proved require is_computable(declaration, before), is_computable(declaration, after)
+  proved require declaration.settings.has(name)
   claim if result is some(range) { is_in(range, range.min) and is_in(range, range.max) }
   claim every trial: Setup {
     if is_trial(after, trial, name) {
@@ -70,6 +72,8 @@ fn Span.overlap(self, other: Span) -> Span {
 }
 
 fn span_of(constraint: Constraint, name: Text, before: Setup, after: Setup) -> Span {
+  proved require is_computable_rule(constraint.rule, before),
+    is_computable_rule(constraint.rule, after)
   proved require mentions(constraint.rule, name)
   claim every trial: Setup {
     if is_trial(after, trial, name) {
@@ -90,6 +94,7 @@ fn span_of(constraint: Constraint, name: Text, before: Setup, after: Setup) -> S
 
 // The sum is `slope * x + rest`.
 fn sum_span(sum: Sum, name: Text, setup: Setup) -> Span {
+  proved require is_computable_sum(sum, setup)
   claim every trial: Setup {
     if is_trial(setup, trial, name) {
       result.has(value_in(trial, name)) == keeps_sum(sum, total_of(sum.terms, trial))
@@ -98,6 +103,7 @@ fn sum_span(sum: Sum, name: Text, setup: Setup) -> Span {
 
   var slope = 0, rest = 0
   for at, term in sum.terms {
+    invariant slope.abs() <= at * 1_000_000 and rest.abs() <= at * 1_000_000 * (1 << 31)
     invariant every trial: Setup {
       if is_trial(setup, trial, name) {
         total_of(sum.terms[..at], trial) == slope * value_in(trial, name) + rest
@@ -114,6 +120,7 @@ fn sum_span(sum: Sum, name: Text, setup: Setup) -> Span {
 }
 
 fn ratio_span(ratio: Ratio, name: Text, setup: Setup) -> Span {
+  proved require setup.values.has(ratio.of), setup.values.has(ratio.to)
   claim every trial: Setup {
     if is_trial(setup, trial, name) {
       result.has(value_in(trial, name))
@@ -137,6 +144,10 @@ fn ratio_span(ratio: Ratio, name: Text, setup: Setup) -> Span {
 
 // Returns `factor_scale * of - factor * to`, as the two numbers in `slope * x + rest`.
 fn excess(ratio: Ratio, factor: Int, name: Text, setup: Setup) -> (Int, Int) {
+  proved require setup.values.has(ratio.of),
+    setup.values.has(ratio.to),
+    -1_000_000_000 <= factor <= 1_000_000_000
+
   var slope = 0, rest = 0
   if ratio.of == name {
     slope += factor_scale
@@ -150,6 +161,7 @@ fn excess(ratio: Ratio, factor: Int, name: Text, setup: Setup) -> (Int, Int) {
 
 // Returns each x for which `slope * x >= needed`.
 fn solve(slope: Int, needed: Int) -> Span {
+  proved require slope > Int.min_value(), needed > Int.min_value()
   claim every x: Value { result.has(x) == (slope * x >= needed) }
 
   if slope > 0 { return Span { ..everything, low: needed.ceil_div(slope) } }

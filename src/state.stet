@@ -4,7 +4,9 @@ import server/store
 import ./changes { Change, Verdict }
 import ./constraints { Setup }
 import ./declaration { Declaration }
-import ./meaning { is_carried_over, is_outcome, may_move, names_of_broken, satisfies }
+import ./meaning {
+  is_carried_over, is_computable, is_outcome, is_well_formed, may_move, names_of_broken, satisfies,
+}
 
 const max_receipts = 10_000
 
@@ -40,7 +42,9 @@ pub State is saved_state.Stored {
 
     // A new declaration may add settings, which have no earlier value to have moved from.
     origin = if is_redeclared { after.setup } else { before.setup }
-    agree = constraints.broken(after.declaration, origin, after.setup).is_empty()
+    agree = constraints.can_compute(after.declaration, after.setup)
+      and after.setup.values.all((name, _) => origin.values.has(name))
+      and constraints.broken(after.declaration, origin, after.setup).is_empty()
     tx.guard_rule("the settings satisfy every constraint", agree)
 
     // Or else a change could get around a limit by bringing a declaration with it.
@@ -65,7 +69,8 @@ pub State is saved_state.Stored {
 
       proved require is_same or after.revision == before.revision + 1
       proved require if is_redeclared {
-        is_carried_over(after.declaration, before.setup, after.setup)
+        is_well_formed(after.declaration)
+          and is_carried_over(after.declaration, before.setup, after.setup)
       } else if before.is_valid() {
         may_move(before.declaration, before.setup, after.setup)
       }
@@ -80,6 +85,7 @@ fn alters_nothing(before: Setup, after: Setup) -> Bool {
 
 spec fn State.is_valid(self) -> Bool {
   satisfies(@declaration, @setup)
+    and is_computable(@declaration, @setup)
     and @revision >= 0
     and every revision: Int { @applied_to(revision) is none or 0 <= revision < @revision }
 }
@@ -91,6 +97,16 @@ pub spec fn State.applied_to(self, revision: Int) -> Fingerprint? {
 
 pub proof fn new_state_is_valid() { claim State {}.is_valid() }
 
+fn State.is_ready(self) -> Bool {
+  constraints.can_compute(@declaration, @setup) and 0 <= @revision < Int.max_value()
+}
+
+// So no change can panic, until the revisions run out.
+pub proof fn valid_state_is_ready(state: State) {
+  require state.is_valid(), state.revision < Int.max_value()
+  claim state.is_ready()
+}
+
 // Whether this very request has been accepted before. `submit` would call it stale, which keeps it
 // from being applied twice, but would tell its sender that it had failed.
 pub fn State.has_applied(self, change: Change, request: Fingerprint) -> Bool {
@@ -100,6 +116,9 @@ pub fn State.has_applied(self, change: Change, request: Fingerprint) -> Bool {
 }
 
 pub fn State.submit(edit self, change: Change, request: Fingerprint) -> Verdict {
+  // A proof starts from any stored data at all, so this is tested. See `valid_state_is_ready`.
+  require @is_ready()
+  claim never panics except [store.panic_too_many_rows, store.panic_key_has_wrong_type]
   claim identical(result, changes.judge(old @declaration, old @revision, old @setup, change))
   claim if change.revision != old @revision { result is :stale }
   claim if result is :accepted(_) {
@@ -159,6 +178,8 @@ pub fn State.declare(edit self, declaration: Declaration) fails Misfit {
   claim if succeeds { @declaration.value == declaration }
   claim if succeeds and is_new {
     @revision == old @revision + 1
+      and identical(@declaration.value, declaration)
+      and is_well_formed(declaration)
       and is_carried_over(declaration, old @setup, @setup)
       and satisfies(@declaration, @setup)
       and identical(@receipts, old @receipts)
@@ -176,6 +197,7 @@ pub fn State.declare(edit self, declaration: Declaration) fails Misfit {
   }
 
   if declaration == @declaration.value { return }
+  declaration.validate() catch _ { panic("a declaration is validated when it's read") }
 
   var setup = Setup { running: @setup.running }
   for name, setting in declaration.settings {

@@ -49,6 +49,17 @@ test "the store itself refuses a move that's over a limit on changes" {
     == "the settings satisfy every constraint"
 }
 
+test "the store itself refuses a setup that has lost a value, or gained one" {
+  var after = conveyor_at(2)
+  if each(true, false) {
+    after.setup.values.swap_remove("clearance")
+  } else {
+    after.setup.values["tilt"] = 0
+  }
+
+  expect broken_rule(conveyor_at(1), after) == "the settings satisfy every constraint"
+}
+
 fn State.without_constraints(take self) -> State {
   State { ..self, declaration: Frozen.of(Declaration { settings: conveyor().settings }) }
 }
