@@ -28,12 +28,16 @@ pub data Malformed {}
 
 // Returns a message's kind and id, even if the rest of it is malformed.
 pub fn peek(datagram: [u8]) -> (Kind, u16)? {
+  claim never panics
+
   id = try datagram.be16(2)
   if datagram[0] >> 6 != version { return none }
   (Kind.all[(datagram[0] >> 4) & 3], id)
 }
 
 pub fn decode(datagram: [u8]) -> Message fails Malformed {
+  claim never panics
+
   (kind, id) = peek(datagram) else fail Malformed {}
   token_size = datagram[0] & 15
   code = datagram[1]

@@ -49,6 +49,7 @@ pub fn Rule.involves(self, name: Text) -> Bool {
 pub data Mistake { name: Text, reason: Literal }
 
 pub fn Declaration.validate(self) fails Mistake {
+  claim never panics
   claim succeeds == meaning.is_well_formed(self)
 
   if not (1 <= @settings.size <= max_settings) {

@@ -53,6 +53,8 @@ pub fn Block.option_value(self, has_more: Bool) -> Int {
 }
 
 fn read_block(value: Int) -> Block fails Problem {
+  proved require 0 <= value < 1 << 24
+
   size_exponent = SizeExponent.of(value & 7)
     else fail Problem { status: :bad_request, reason: "that block size is reserved" }
   Block { number: value >> 4, size_exponent }
@@ -83,6 +85,8 @@ pub fn Problem.response(self) -> Response { Response { status: @status, body: @r
 pub fn is_request(message: Message) -> Bool { 1 <= message.code <= 31 }
 
 pub fn parse(message: Message) -> Request fails Problem {
+  claim never panics
+
   method = Method.all.first_where(method => method.code == message.code)
     else fail Problem { status: :method_not_allowed, reason: "use GET or POST" }
 
@@ -109,6 +113,8 @@ fn recognize(option: Option, is_repeat: Bool) -> OptionName? {
 fn is_critical(option: Option) -> Bool { option.number % 2 == 1 }
 
 fn Request.set_option(edit self, name: OptionName, value: [u8]) fails Problem {
+  proved require value.size <= name.max_size
+
   match name {
     :uri_host | :uri_port => {}  // There's one controller, by whatever name it's reached.
     :uri_path => @path.push(value.utf8_lossy())
@@ -123,8 +129,16 @@ fn Request.set_option(edit self, name: OptionName, value: [u8]) fails Problem {
 }
 
 fn read_number(value: [u8]) -> Int {
+  proved require value.size <= 3
+  claim 0 <= result < 1 << 24
+
   var number = 0
-  for byte in value { number = number * 256 + byte }
+  for at, byte in value {
+    invariant 0 <= number < 1 << (8 * at)
+
+    number = number * 256 + byte
+  }
+
   number
 }
 

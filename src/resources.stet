@@ -73,6 +73,8 @@ fn post_change(request: Request, fingerprint: Fingerprint) -> Response fails Pro
 }
 
 fn read_change(request: Request) -> Change fails Problem {
+  claim never panics
+
   if request.content_format is some(number) and number != Format.json.number {
     fail Problem { status: :unsupported_format, reason: "send JSON" }
   }
@@ -125,6 +127,7 @@ fn submit(edit state: State, change: Change, fingerprint: Fingerprint) -> Respon
 
 fn refused(revision: Int, refusal: Refusal) -> Refused {
   proved require refusal.advice.all_distinct(advice => advice.setting)
+  claim never panics
   claim result.revision == revision and result.reports(refusal)
 
   var body = Refused { revision, broken: refusal.broken }
@@ -137,6 +140,7 @@ fn refused(revision: Int, refusal: Refusal) -> Refused {
 }
 
 fn json_response<T: Json>(status: Status, body: T) -> Response {
+  claim never panics
   claim result.status == status and result.format == :json
   claim if json.is_lossless<T>() { json.spells(result.body, body) }
 

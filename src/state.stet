@@ -32,12 +32,14 @@ pub const database = saved_state.Database<State>.new()
 pub State is saved_state.Stored {
   // This runs after every change, and nothing is saved if a rule is broken.
   fn rules(before: State, after: State, edit tx: saved_state.Tx) {
+    claim never panics except [store.panic_row_holds_nan]
+
     is_redeclared = after.declaration.value != before.declaration.value
     is_same =
       not is_redeclared and after.setup == before.setup and after.revision == before.revision
     tx.guard_rule(
       "each change makes the next revision",
-      is_same or after.revision - 1 == before.revision,
+      is_same or after.revision.checked_sub(1) == before.revision,
     )
 
     // A new declaration may add settings, which have no earlier value to have moved from.
@@ -55,7 +57,7 @@ pub State is saved_state.Stored {
     receipts_are_true = after.receipts.all_changes(before.receipts, (revision, was, now) => {
       match (was, now) {
         (none, _) => is_change and revision == before.revision
-        (_, none) => before.revision - revision >= max_receipts
+        (_, none) => i128(before.revision) - revision >= max_receipts
         else => false
       }
     })
