@@ -387,6 +387,17 @@ test "a duplicate of a change that failed fails in the same way" {
   })
 }
 
+test "a failure is repeated for 247 seconds, and then its duplicate is judged afresh" {
+  with_server(() => {
+    early = ask("first", set_clearance(2, 300))
+    expect ask("second", set_clearance(1, 400)) == `2.04 {"revision":2}`
+    wait(246s)
+    expect ask("first", set_clearance(2, 300)) == early
+    wait(1s)
+    expect ask("first", set_clearance(2, 300)) == `2.04 {"revision":3}`
+  })
+}
+
 test "a duplicate of a non-confirmable change is ignored" {
   with_server(() => {
     change = Message { ..set_clearance(1, 300), kind: :non_confirmable }
@@ -469,9 +480,109 @@ test "a refusal comes in blocks, which other tools' changes don't disturb" {
   })
 }
 
+test "each long response is held apart from other tools', and from the same tool's others" {
+  with_server(() => {
+    transfers = [
+      ("first", post(`{"revision":1,"values":{"belt_speed":700}}`)),
+      ("second", post(`{"revision":1,"values":{"clearance":5}}`)),
+      ("first", get("settings")),
+      ("first", get("constraints")),
+    ]
+    wholes = transfers.map(((tool, request)) => fetch("{tool}-alone", request, 6))
+    for block in 0..3 {
+      for at, (tool, request) in transfers {
+        expect send(tool, request.for_block(block, 1))?.payload
+          == copy wholes[at][32 * block..32 * (block + 1)]
+      }
+    }
+  })
+}
+
 test "a request for a later block never makes a change" {
   with_server(() => {
     expect ask("tool", post(speed_up).for_block(1, 0)) == "4.08 that response is no longer held"
     expect ask("tool", get("settings")) == initial_settings
+  })
+}
+
+// ## Against a plain model
+//
+// The proofs leave out what's remembered of recent requests, and what survives a restart.
+
+type Tool = first | second
+type Offset = Int where -1 <= it <= 1
+type Pick = Int where 0 <= it <= 2
+
+// A change is based on the current revision plus its offset. The last value is off its step.
+type Action = change(Tool, Offset, value: Pick) | duplicate(age: Pick) | forget | crash | redeclare
+type Actions = List<Action> where it.size <= 12
+
+const clearances = [300, 400, 401]
+
+data Sent { tool: Tool, revision: Int, clearance: Int }
+
+data Model {
+  revision: Int = 1,
+  clearance: Int = 200,
+  applied: List<Sent> = [],
+  remembered: Map<Sent, Text> = Map(),
+}
+
+// Returns how the reply begins.
+fn Model.answer(edit self, sent: Sent) -> Text {
+  if @applied.has(sent) { return `2.04 {"revision":` + "{sent.revision + 1}}" }
+  if @remembered.get(sent) is some(reply) { return reply }
+
+  if sent.revision != @revision {
+    @remembered[sent] = `4.09 {"revision":` + "{@revision},"
+  } else if sent.clearance % 5 != 0 {
+    @remembered[sent] = `4.22 {"revision":` + "{@revision}," + `"broken":["clearance.step"]`
+  } else {
+    @applied.push(sent)
+    @clearance = sent.clearance
+    @revision += 1
+  }
+
+  @answer(sent)
+}
+
+test "through duplicates, crashes and new declarations, the server agrees with a plain model" (
+  actions: Actions,
+) {
+  with_server(() => {
+    var model = Model {}, history = List<Sent>()
+    for action in actions {
+      sending: Sent? = match action {
+        :change(tool, offset, value) => {
+          Sent { tool, revision: model.revision + offset, clearance: clearances[value] }
+        }
+        :duplicate(age) => history.get(history.size - 1 - age)
+        :forget => {
+          wait(5m)
+          none
+        }
+        :crash => {
+          power_loss()
+          start([])
+          none
+        }
+        :redeclare => {
+          write_file("conveyor.json", conveyor_json.replace("6000", "{6000 + model.revision}"))
+          start([])
+          model.revision += 1
+          none
+        }
+      }
+
+      if action is :forget | :crash | :redeclare { model.remembered.clear() }
+      if sending is some(sent) {
+        history.push(sent)
+        reply = ask(sent.tool.name, set_clearance(sent.revision, sent.clearance))
+        expect reply.starts_with(model.answer(sent))
+      }
+
+      now = stored()
+      expect now.revision == model.revision and now.values["clearance"] == model.clearance
+    }
   })
 }
