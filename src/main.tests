@@ -212,6 +212,13 @@ test "the server won't start on a declaration that's wrong, or that the stored v
   })
 }
 
+test "the server won't start without its declaration" {
+  with_server(() => {
+    send_sigterm()
+    expect run_command("--listen 127.0.0.1:8090 --constraints missing.json").exit_code == 2
+  })
+}
+
 // ## Changes
 
 const speed_up = `{"revision":1,"values":{"belt_speed":700,"infeed_speed":650,"stop_distance":450}}`
@@ -311,6 +318,13 @@ test "a change that can't be saved is neither confirmed nor shown" {
 
     set_disk_fault(:ok)
     expect ask("tool", post(speed_up, id: 2)) == `2.04 {"revision":2}`
+  })
+}
+
+test "a change whose sync fails isn't reported as dropped, since it may be on the disk" {
+  with_server(() => {
+    set_disk_fault(:error)
+    expect ask("tool", post(speed_up)) == "5.00 the change may have been saved"
   })
 }
 
@@ -445,6 +459,18 @@ test "a response of over 1,024 bytes comes in blocks, and a shorter one whole" {
     expect long.payload.size == 1024 and long.option(23) == [0x0e]
     expect long.option(28)?.be16(0) == u16(json.encode(conveyor()).size)
     expect send("tool", get("settings"))?.options.size == 1
+  })
+}
+
+test "a body that ends at a block's edge, or a byte from it, comes whole" {
+  size = each(1023, 1024, 1025, 2048, 2049)
+  name = "x".repeat(size - `there's no setting named ""`.size)
+  change = post(`{"revision":1,"values":{"NAME":1}}`.replace("NAME", name))
+  with_server(() => {
+    first = send("tool", change) else panic("no reply")
+    expect (first.option(23) is not none) == (size > 1024)
+    expect first.payload.size == min(size, 1024)
+    expect fetch("tool", change, 6).utf8_lossy() == "there's no setting named \"{name}\""
   })
 }
 
