@@ -1,5 +1,5 @@
 #!/usr/bin/env python3
-"""Tries the built server on real sockets: a kill, many tools at once, and the largest sizes."""
+"""Tries the built server on real sockets: a kill, damage, many tools, and the largest sizes."""
 import contextlib
 import json
 import os
@@ -60,6 +60,18 @@ def a_confirmed_change_survives_a_kill():
         assert tool.exchange(change) == first
         _, stored = ask(tool)
         assert stored["revision"] == 2 and stored["values"]["clearance"] == 300
+
+
+def damaged_data_is_never_served():
+    with server("rotten"):
+        tool = connect()
+        for revision in (1, 2, 3):
+            assert ask(tool, {"revision": revision, "values": {"clearance": 300}})[0] == "2.04"
+
+    for file in Path("rotten").rglob("*"):
+        if file.is_file():
+            file.write_bytes(file.read_bytes().replace(b"clearance", b"clearancf", 1))
+    assert subprocess.run(command(ROOT / "conveyor.json", "rotten"), timeout=30).returncode == 4
 
 
 def no_update_is_lost_among_many_tools():
@@ -127,6 +139,7 @@ def the_largest_declaration_works_at_the_extremes():
 
 
 a_confirmed_change_survives_a_kill()
+damaged_data_is_never_served()
 no_update_is_lost_among_many_tools()
 damaged_requests_do_no_harm()
 the_largest_declaration_works_at_the_extremes()
