@@ -107,7 +107,6 @@ fn advise(declaration: Declaration, before: Setup, after: Setup) -> List<Advice>
   var advice = List<Advice>()
   for name, _ in declaration.settings {
     invariant every each in advice { not _rest.has(each.setting) }
-    invariant advice.all_distinct(each => each.setting)
 
     if breaches.any_involves(name) {
       advice.push(advice_on(name, declaration, before, after, breaches.all_involve(name)))

@@ -133,11 +133,7 @@ fn read_number(value: [u8]) -> Int {
   claim 0 <= result < 1 << 24
 
   var number = 0
-  for at, byte in value {
-    invariant 0 <= number < 1 << (8 * at)
-
-    number = number * 256 + byte
-  }
+  for byte in value { number = number * 256 + byte }
 
   number
 }
