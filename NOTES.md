@@ -7,12 +7,15 @@
 - **Who may make a change?** The spec names no users or keys, so anyone who can reach the port may.
 
 ## Rules that must always hold
-1. The stored settings satisfy every declared constraint.
+1. The stored settings satisfy every declared constraint, and no change moves a value further than one allows.
 2. My change is stored whole or not at all, and it's refused only for a reason.
 3. A change that's based on an old revision never overwrites a newer one.
 4. A change that arrives twice is applied only once.
 5. If I take a permitted value from a refusal, and leave the rest of my change as it was, it's accepted.
 6. A change that was confirmed is still there after a crash or a power failure.
+7. I'm told that my change was stored only if it was, and a refusal names just the constraints that it breaks.
+8. A new declaration makes a new revision, and alters no stored value.
+9. No declaration can keep me from stopping the conveyor.
 
 ## Other rules
 - The first revision is 1. A change that alters no value still makes a new one.
@@ -21,9 +24,10 @@
 - A long response is held for as long. After that, a later block gets 4.08 for a POST, and for a GET it's cut from the current body, whose ETag shows whether that changed.
 - Queries, Block1, If-Match and other unknown critical options get 4.02, or no reply if the request is non-confirmable. Observe is ignored.
 - A value that isn't a 32-bit whole number gets 4.00, with no ranges.
-- The declaration is read at startup, and a changed one makes a new revision. Stored values are kept, a new setting gets its initial value, and one that's no longer declared is dropped.
+- The declaration is read at startup, and a changed one makes a new revision. Putting its settings in another order doesn't count. Stored values are kept, a new setting gets its initial value, and one that's no longer declared is dropped.
 - If those values break the declaration, the server exits with 2 and names the constraints. It never adjusts a value to fit, so change them under the old declaration first.
 - A declaration has at most 256 settings and 512 constraints, and a sum at most 32 terms. A name is 1 to 64 letters, digits, hyphens or underscores, and no two are the same.
+- A rule names only declared settings, a ratio's two differ, and no `min` is over its `max`.
 - A term's `times` is a whole number within ±1,000,000, and isn't 0. A sum's bounds are within ±10^18. A ratio's are within ±100,000, with up to four decimal places, and its `to` setting can't have a negative `min`.
 - `running` is kept across a restart.
 - The exit code is 2 for a bad option or declaration, 3 if the data is in use, 4 if it's damaged, and 1 for any other failure.

@@ -46,18 +46,39 @@ conveyor.json is a sample. Each setting is a 32-bit whole number, with a `min`, 
 A sum or a ratio needs only one bound. With `"while_running": true`, it applies if a change leaves the conveyor running, and a `change` rule applies if the conveyor was running when the change arrived.
 
 ## What's proved
-These hold for every declaration and every change whose handling doesn't panic. src/meaning.stet says what the constraints mean.
-- The stored settings satisfy every constraint of the stored declaration. That's also checked before each save.
-- A change is accepted just when it has the current revision, names only declared settings and breaks no constraint. It then stores exactly the values that were asked for, and otherwise nothing changes.
-- Each accepted change adds 1 to the revision, which never goes back. So neither an old change nor a duplicate can be applied.
-- A refusal covers just the offending settings. A retry with another value for one of them is accepted if that value was permitted, and only then. A `partial` range has just the values that satisfy the constraints on its setting.
-- A change that only stops the conveyor, on the current revision, is accepted.
+src/meaning.stet says what the constraints mean. The proofs take the store and the JSON library at their word.
+
+**Of whatever is saved,** by any route, including one that's added later:
+- The settings satisfy every constraint of the stored declaration, and no value moves further than a `change` constraint allows.
+- Any change to the values, `running` or the declaration adds 1 to the revision, which never goes back.
+- A new declaration is a valid one. It keeps `running` and the value of each setting that's still declared, and gives a new setting its initial value.
+- A receipt, which is what a duplicate is confirmed from, is saved only along with its revision. It's never altered, and is kept for 10,000 revisions.
+
+Those are also checked before each save, apart from the initial values and that the declaration is valid, which is checked at startup.
+
+**Of a change,** once it has been read:
+- It's accepted just when it has the current revision, names only declared settings and breaks no constraint. It then stores exactly the values that were asked for, and otherwise nothing changes. So neither an old change nor a duplicate can be applied.
+- One that only stops the conveyor, on the current revision, is accepted.
+- A refusal names just the broken constraints, and covers just the offending settings. A retry with another value for one of them is accepted if that value was permitted, and only then. A `partial` range has just the values that satisfy the constraints on its setting.
+- An accepted change gets a receipt for its own request, and no other change gets one.
+- The reply is 2.04 just when that request has a receipt, whether new or old, and it gives the revision that the request made. It's only given if the store reports success.
+- The JSON of a 4.22 has exactly those names and ranges, and that of a 4.09 has the current settings.
+- Each block is the right part of the response that it's cut from, and asking for a later one never makes a change.
+
+**Of the declaration,** once it has been read:
+- It's valid just when it keeps to the rules on names, sizes and bounds that are here and in NOTES.md.
+- Taking it up either puts it in force, or changes nothing and names the constraints that the values break.
+
+**Of panics and overflow:** there are none in reading a datagram, its options or a change, in validating a declaration, in judging a change and working out its ranges, or in applying it and checking the store's rules. That leaves out the store's checks on its own rows, running out of memory or time, and reaching revision 2^63 − 1. Judging needs a value for each name and sums of at most 32 terms. That's proved of all that this server saves, and is checked on every change too, since a proof can't know what's in the data folder. The other proofs are about calls that don't panic.
 
 ## What's only tested
-- Reading and writing CoAP, JSON and the declaration, the names in `broken`, and that a reply says what was decided.
-- That a duplicate gets its first answer, and that a confirmed change survives a crash, a power failure or a bad disk.
-- That a new declaration keeps the stored values.
-- That nothing panics or overflows, up to the largest declaration.
+- That a datagram, a change's JSON and the declaration's file are read as what they say, with the limits on each number, and that a reply is written as the right datagram.
+- The replies to a GET, the other error codes, and the options on a block.
+- Which requests count as the same. That goes by a SHA-256 of the sender and the datagram.
+- What's remembered for 247 seconds: that a duplicate gets its own first answer, and that a later block is cut from its own response.
+- That a confirmed change survives a crash, a power failure or a bad disk, and that 5.03 is sent only for one that wasn't saved.
+- That the file's declaration is taken up at startup, and the exit codes 2, 3 and 4.
+- That the rest of the code doesn't panic, up to the largest declaration.
 
 The only clients that it has met are client.py and the tests' own.
 

@@ -1,6 +1,7 @@
 // Decides what to send back for a datagram (RFC 7252, section 4).
 import addr { Endpoint }
 import sha256
+import server/saved_state
 import ./blocks
 import ./coap { Message }
 import ./memory { Recent }
@@ -61,6 +62,7 @@ fn answer(sender: Endpoint, message: Message, fingerprint: Fingerprint) -> List<
 fn respond(sender: Endpoint, request: Request, fingerprint: Fingerprint) -> Response fails Problem {
   spec is_later_block = request.block is some(wanted) and wanted.number > 0
   claim if is_later_block and request.method is :post { resources.respond never called }
+  claim if is_later_block { saved_state.Database.change never called }
   claim if not is_later_block {
     succeeds and every resources.respond(asked, receipt) returned response {
       asked == request

@@ -112,6 +112,7 @@ fn submit(edit state: State, change: Change, fingerprint: Fingerprint) -> Respon
     return json_response(:changed, Accepted { revision: change.revision + 1 })
   }
 
+  // allow(slow-guard): It goes through the declaration once, as judging the change does anyway.
   match state.submit(change, fingerprint) {
     :accepted(_) => json_response(:changed, Accepted { revision: state.revision })
     :stale => json_response(:conflict, settings_in(state))
