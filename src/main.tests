@@ -377,6 +377,17 @@ test "a duplicate is confirmed again and isn't applied again, however late it co
   })
 }
 
+test "a duplicate is confirmed again while the disk is failing" {
+  with_server(() => {
+    expect ask("first", set_clearance(1, 300)) == `2.04 {"revision":2}`
+    start([])
+    set_disk_fault(:error)
+    expect ask("second", set_clearance(2, 400)) == "5.00 the change may have been saved"
+    expect ask("first", set_clearance(1, 300)) == `2.04 {"revision":2}`
+    expect ask("second", set_clearance(1, 300)) == "5.03 the change wasn't saved"
+  })
+}
+
 test "another sender, another id or another body isn't a duplicate" {
   with_server(() => {
     expect ask("first", set_clearance(1, 300)) == `2.04 {"revision":2}`
