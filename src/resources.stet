@@ -57,6 +57,14 @@ fn post_change(request: Request, fingerprint: Fingerprint) -> Response fails Pro
     any saved_state.Database<State>.change<Response>(_, _, _) returned saved { saved == result }
   }
 
+  // Whatever is wrong with the store, a tool isn't told to doubt a change that it holds.
+  claim if fails Problem { status, .. } and status.class == 5 {
+    any read_change(_) returned asked {
+      last saved_state.Database<State>.state returned saved
+        and saved.applied_to(asked.revision) != fingerprint
+    }
+  }
+
   check_accept(request, :json)
   change = read_change(request)
   database.change(
