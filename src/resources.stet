@@ -43,7 +43,7 @@ pub fn respond(request: Request, fingerprint: Fingerprint) -> Response fails Pro
 // The response is sent only once the change is on disk.
 fn post_change(request: Request, fingerprint: Fingerprint) -> Response fails Problem {
   claim if succeeds {
-    any read_change(given) returned asked {
+    confirms_saved_receipt(result, request, fingerprint) or any read_change(given) returned asked {
       any submit(_, change, receipt) returned response {
         given == request
           and identical(change, asked)
@@ -54,7 +54,10 @@ fn post_change(request: Request, fingerprint: Fingerprint) -> Response fails Pro
   }
 
   claim if succeeds {
-    any saved_state.Database<State>.change<Response>(_, _, _) returned saved { saved == result }
+    confirms_saved_receipt(result, request, fingerprint)
+      or any saved_state.Database<State>.change<Response>(_, _, _) returned saved {
+        saved == result
+      }
   }
 
   // Whatever is wrong with the store, a tool isn't told to doubt a change that it holds.
@@ -71,6 +74,9 @@ fn post_change(request: Request, fingerprint: Fingerprint) -> Response fails Pro
     rules.no_caller(),
     (state, _) => submit(edit state, change, fingerprint),
   ) catch e {
+    // A store that has stopped taking changes doesn't run `submit`, even for a duplicate.
+    if database.state().has_applied(change, fingerprint) { return confirmation(change) }
+
     Log.line("can't save a change: {e}")
     if e.had_no_effect() {
       fail Problem { status: :unavailable, reason: "the change wasn't saved" }
@@ -116,13 +122,11 @@ fn submit(edit state: State, change: Change, fingerprint: Fingerprint) -> Respon
     )
   }
 
-  if state.has_applied(change, fingerprint) {
-    return json_response(:changed, Accepted { revision: change.revision + 1 })
-  }
+  if state.has_applied(change, fingerprint) { return confirmation(change) }
 
   // allow(slow-guard): It goes through the declaration once, as judging the change does anyway.
   match state.submit(change, fingerprint) {
-    :accepted(_) => json_response(:changed, Accepted { revision: state.revision })
+    :accepted(_) => confirmation(change)
     :stale => json_response(:conflict, settings_in(state))
     :undeclared(name) => {
       Problem {
@@ -132,6 +136,12 @@ fn submit(edit state: State, change: Change, fingerprint: Fingerprint) -> Respon
     }
     :refused(refusal) => json_response(:unprocessable, refused(state.revision, refusal))
   }
+}
+
+fn confirmation(change: Change) -> Response {
+  claim confirms(result, change)
+
+  json_response(:changed, Accepted { revision: change.revision + 1 })
 }
 
 fn refused(revision: Int, refusal: Refusal) -> Refused {
@@ -191,6 +201,14 @@ spec fn tells(response: Response, verdict: Verdict, change: Change, state: State
 spec fn confirms(response: Response, change: Change) -> Bool {
   response.status is :changed and any body: Accepted {
     json.spells(response.body, body) and body.revision == change.revision + 1
+  }
+}
+
+spec fn confirms_saved_receipt(response: Response, request: Request, receipt: Fingerprint) -> Bool {
+  any read_change(given) returned asked {
+    given == request and any saved_state.Database<State>.state returned saved {
+      saved.applied_to(asked.revision) == receipt and confirms(response, asked)
+    }
   }
 }
 
