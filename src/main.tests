@@ -535,6 +535,16 @@ test "each long response is held apart from other tools', and from the same tool
   })
 }
 
+test "a later block of one change's refusal isn't cut from another's" {
+  with_server(() => {
+    too_fast = post(`{"revision":1,"values":{"belt_speed":700}}`)
+    whole = fetch("tool", too_fast, 1)
+    expect ask("tool", set_clearance(1, 5).for_block(0, 1)).starts_with("4.22")
+    expect ask("tool", Message { ..too_fast.for_block(1, 1), id: 2 })
+      == "4.22 {whole[32..64].utf8_lossy()}"
+  })
+}
+
 test "a request for a later block never makes a change" {
   with_server(() => {
     expect ask("tool", post(speed_up).for_block(1, 0)) == "4.08 that response is no longer held"

@@ -92,6 +92,22 @@ def no_update_is_lost_among_many_tools():
         assert stored["revision"] == 161 and stored["values"]["clearance"] == 1000
 
 
+def a_change_is_not_confirmed_by_a_block_of_another():
+    with server("blocks"):
+        tool = connect()
+        for revision in range(1, 999):
+            assert ask(tool, {"revision": revision})[0] == "2.04"
+
+        def ask_for_block(body, number):
+            block2 = bytes([0xC1, number << 4])  # {"revision":1000} takes two blocks of 16 bytes.
+            return tool.exchange(tool.datagram("settings", "") + block2 + b"\xff" + body)[0]
+
+        assert ask_for_block(b'{"revision":999,"running":true}', 0) == "2.04"
+        assert ask_for_block(b'{"revision":999,"running":true}', 1) == "2.04"
+        assert ask_for_block(b'{"revision":1000,"running":false}', 1) == "4.08"
+        assert ask(tool)[1]["running"]
+
+
 def damaged_requests_do_no_harm():
     rng, tool, vandal = random.Random(1), connect(), connect()
     with server("damaged"):
@@ -141,5 +157,6 @@ def the_largest_declaration_works_at_the_extremes():
 a_confirmed_change_survives_a_kill()
 damaged_data_is_never_served()
 no_update_is_lost_among_many_tools()
+a_change_is_not_confirmed_by_a_block_of_another()
 damaged_requests_do_no_harm()
 the_largest_declaration_works_at_the_extremes()
