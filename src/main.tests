@@ -545,6 +545,48 @@ test "a later block of one change's refusal isn't cut from another's" {
   })
 }
 
+// Each has a response of its own, of over 16 bytes. The last two differ only in how the path is
+// cut.
+fn long_requests() -> List<Message> {
+  [
+    post(`{"revision":1,"values":{"belt_speed":700}}`),
+    set_clearance(1, 5),
+    set_clearance(0, 300),
+    get("settings"),
+    get("constraints"),
+    get(".well-known/core"),
+    Message { ..get(""), options: [Option { number: 11, value: copy ".well-known/core".bytes }] },
+  ]
+}
+
+type LongRequest = Int where 0 <= it <= 6
+type Transfers = List<(Tool, LongRequest)> where it.size <= 6
+
+test "in any order, a later block is cut from the response to its own request" (begun: Transfers) {
+  with_server(() => {
+    for (tool, at) in begun { _ = send(tool.name, long_requests()[at].for_block(0, 0)) }
+
+    for at, request in long_requests() {
+      _ = send("alone", request.for_block(0, 0))
+      own = send("alone", request.for_block(1, 0)) else panic("no reply")
+      for tool in Tool.all {
+        if request.code == 1 or begun.has((tool, LongRequest(at))) {
+          expect send(tool.name, request.for_block(1, 0)) == own
+        } else {
+          expect ask(tool.name, request.for_block(1, 0)).starts_with("4.08")
+        }
+
+        // With no body, it's the tool's latest change that's meant.
+        changes =
+          begun.filter(((sender, sent)) => sender == tool and long_requests()[sent].code == 2)
+        if changes.last() is some((_, latest)) and latest == at {
+          expect send(tool.name, post("").for_block(1, 0)) == own
+        }
+      }
+    }
+  })
+}
+
 test "a request for a later block never makes a change" {
   with_server(() => {
     expect ask("tool", post(speed_up).for_block(1, 0)) == "4.08 that response is no longer held"
