@@ -1,5 +1,6 @@
 // Decides what to send back for a datagram (RFC 7252, section 4).
 import addr { Endpoint }
+import json
 import sha256
 import server/saved_state
 import ./blocks
@@ -77,7 +78,7 @@ fn respond(sender: Endpoint, request: Request, fingerprint: Fingerprint) -> Resp
   }
 
   block = request.block else blocks.first_block
-  transfer = fingerprint_of(sender, "{request.method.name} {request.path.join("/")}")
+  transfer = transfer_of(sender, request)
   if block.number > 0 {
     if Recent.held(transfer, Clock.monotonic()) is some(whole) { return whole.cut(block) }
 
@@ -92,6 +93,17 @@ fn respond(sender: Endpoint, request: Request, fingerprint: Fingerprint) -> Resp
   if not is_long and request.block is none { return response }
 
   whole = Frozen.of(blocks.Whole(response))
-  if is_long { Recent.hold(transfer, whole, Clock.monotonic()) }
+  if is_long {
+    // A request for a later block may repeat the body, or leave it out.
+    for key in [transfer, transfer_of(sender, Request { ..request, payload: [] })] {
+      Recent.hold(key, whole, Clock.monotonic())
+    }
+  }
+
   whole.cut(block)
+}
+
+// What the requests for the blocks of one response have in common.
+fn transfer_of(sender: Endpoint, request: Request) -> Fingerprint {
+  fingerprint_of(sender, concat([request.method.name, json.encode(request.path), request.payload]))
 }

@@ -23,7 +23,7 @@ pub type Memory {
   last_id: u16,
   posts: Lru<Fingerprint, Progress> = Lru.new(max_entries, max_bytes),
 
-  // The latest long response for each sender, method and path, for its later blocks.
+  // The latest long response for each sender, method, path and body, for its later blocks.
   transfers: Lru<Fingerprint, Frozen<Whole>> = Lru.new(max_entries, max_bytes),
 }
 
