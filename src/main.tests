@@ -357,6 +357,14 @@ test "a shutdown answers a change that's being saved" {
   })
 }
 
+test "a change that takes 12 seconds to save is still answered" {
+  with_server(() => {
+    set_disk_fault(:slow(12s))
+    udp_connect_to("tool", 8090)
+    expect write_bytes("tool", coap.encode(post(speed_up)), 1m).bytes().ends_with(`{"revision":2}`)
+  })
+}
+
 // ## Duplicates
 
 test "a duplicate is confirmed again and isn't applied again, however late it comes" {
