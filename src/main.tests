@@ -365,6 +365,38 @@ test "a change that takes 12 seconds to save is still answered" {
   })
 }
 
+type SyncSeconds = Int where 1 <= it <= 90  // A CoAP client waits for up to 93.
+
+test "however slow the disk, a change is answered, even in a shutdown" (
+  seconds: SyncSeconds,
+  is_confirmable: Bool,
+  shuts_down: Bool,
+) {
+  change = Message {
+    ..post(speed_up),
+    kind: if is_confirmable { :confirmable } else { :non_confirmable },
+  }
+
+  with_server(() => {
+    set_disk_fault(:slow(1s * seconds))
+    udp_connect_to("tool", 8090)
+    (reply, _) = tasks.all(
+      () => write_bytes("tool", coap.encode(change), 5m).bytes(),
+      () => {
+        wait(100ms)
+        if shuts_down { send_sigterm() }
+      },
+    )
+
+    // A shutdown doesn't wait for a request that's out of time.
+    if shuts_down and seconds >= 10 {
+      expect reply.ends_with("the change may have been saved")
+    } else {
+      expect reply.ends_with(`{"revision":2}`)
+    }
+  })
+}
+
 // ## Duplicates
 
 test "a duplicate is confirmed again and isn't applied again, however late it comes" {
