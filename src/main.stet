@@ -22,8 +22,10 @@ const max_datagram_size = 65_535
 // Further datagrams wait in the socket's buffer, and are dropped once that's full.
 const max_requests_at_once = 256
 
-// A request that has begun gets this long to be saved and answered, even during a shutdown.
+// A request that has begun gets this long, even during a shutdown. The store may wait longer for a
+// slow sync, so the reply has a time limit of its own.
 const request_timeout = 10s
+const reply_timeout = 1s
 
 data Options is cli.Cli {
   listen: net.Address,    // where to receive requests, such as 127.0.0.1:5683
@@ -45,7 +47,9 @@ fn next_datagram(socket: net.Socket) -> tasks.Next<Datagram> {
 fn handle_datagram(socket: net.Socket, datagram: Datagram) {
   sender = datagram.sender.endpoint() else panic("only a Unix socket's peer has no address")
   reply = exchanges.reply_to(sender, datagram.bytes) else return
-  _ = Udp.reply(socket, datagram.sender, reply)  // If it's lost, the client asks again.
+
+  // If it's lost, the client asks again.
+  _ = tasks.uncanceled(reply_timeout, () => Udp.reply(socket, datagram.sender, reply))
 }
 
 // Returns true if it was canceled, and false if the socket failed.
