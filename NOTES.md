@@ -22,7 +22,7 @@
 - A duplicate is the same datagram from the same address and port. If it made one of the last 10,000 revisions, it's confirmed again, even after a restart. A change that's sent again under a new message id gets 4.09.
 - Any other answer to a POST is repeated for 247 seconds, unless the server restarts or is flooded. After that, a duplicate of a change that wasn't applied is judged afresh. Within that time, a duplicate of a non-confirmable POST gets no reply.
 - A long response is held for as long. After that, a later block gets 4.08 for a POST, and for a GET it's cut from the current body, whose ETag shows whether that changed.
-- A request for a later block of a POST's response gets the latest long one for that body. If it has no body, it gets its sender's latest, so a tool with two changes under way should repeat the body.
+- A request for a later block of a POST's response gets the latest long one for that body. If it has no body, it gets its sender's latest, not counting duplicates. So a tool with two changes under way should repeat the body.
 - Queries, Block1, If-Match and other unknown critical options get 4.02, or no reply if the request is non-confirmable. Observe is ignored.
 - A value that isn't a 32-bit whole number gets 4.00, with no ranges.
 - The declaration is read at startup, and a changed one makes a new revision. Putting its settings in another order doesn't count. Stored values are kept, a new setting gets its initial value, and one that's no longer declared is dropped.

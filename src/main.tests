@@ -585,6 +585,16 @@ test "a later block of one change's refusal isn't cut from another's" {
   })
 }
 
+test "a stray copy of an earlier change doesn't disturb the refusal that's being read" {
+  with_server(() => {
+    earlier = set_clearance(1, 5).for_block(0, 1)
+    first = send("tool", earlier)
+    whole = fetch("tool", post(`{"revision":1,"values":{"belt_speed":700}}`), 1)
+    expect send("tool", earlier) == first
+    expect send("tool", post("").for_block(1, 1))?.payload == copy whole[32..64]
+  })
+}
+
 // Each has a response of its own, of over 16 bytes. The last two differ only in how the path is
 // cut.
 fn long_requests() -> List<Message> {
@@ -616,9 +626,10 @@ test "in any order, a later block is cut from the response to its own request" (
           expect ask(tool.name, request.for_block(1, 0)).starts_with("4.08")
         }
 
-        // With no body, it's the tool's latest change that's meant.
-        changes =
-          begun.filter(((sender, sent)) => sender == tool and long_requests()[sent].code == 2)
+        // With no body, it's the tool's latest change that's meant, and a duplicate isn't one.
+        changes = Set.of(begun)
+          .keys()
+          .filter(((sender, sent)) => sender == tool and long_requests()[sent].code == 2)
         if changes.last() is some((_, latest)) and latest == at {
           expect send(tool.name, post("").for_block(1, 0)) == own
         }
