@@ -62,6 +62,7 @@ fn answer(sender: Endpoint, message: Message, fingerprint: Fingerprint) -> List<
 // Returns the whole response if it's short, and otherwise the block that was asked for.
 fn respond(sender: Endpoint, request: Request, fingerprint: Fingerprint) -> Response fails Problem {
   spec is_later_block = request.block is some(wanted) and wanted.number > 0
+  spec block_size = if request.block is some(wanted) { 16 << wanted.size_exponent } else { 1024 }
   claim if is_later_block and request.method is :post { resources.respond never called }
   claim if is_later_block { saved_state.Database.change never called }
   claim if not is_later_block {
@@ -69,10 +70,12 @@ fn respond(sender: Endpoint, request: Request, fingerprint: Fingerprint) -> Resp
       asked == request
         and receipt == fingerprint
         and result.status == response.status
-        and result.body.is_prefix_of(response.body)
+        and result.format == response.format
+        and result.body == response.body[..min(block_size, response.body.size)]
     }
   }
 
+  claim is_later_block or resources.respond called
   claim if not is_later_block and succeeds and result.status is :changed {
     resources.respond returned _
   }

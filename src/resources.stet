@@ -31,6 +31,13 @@ pub fn respond(request: Request, fingerprint: Fingerprint) -> Response fails Pro
     }
   }
 
+  // Every change is passed on, and its response is passed back as it is.
+  claim if request.method is :post and request.path is ["settings"] {
+    post_change(request, fingerprint) called
+  }
+
+  claim every post_change(_, _) returned response { succeeds and result == response }
+
   match request.path {
     ["settings"] if request.method is :post => post_change(request, fingerprint)
     ["settings"] => content(request, :json, json.encode(settings_in(database.state())))
