@@ -5,6 +5,10 @@
 - **Is a "step size" a grid, or the most that a value may move at once?** Both can be declared: a setting's `step`, and a `change` constraint.
 - **Who says that the conveyor is running?** The spec has no link to the machine, so `running` is stored with the settings, and a client sets it by a change like any other.
 - **Who may make a change?** The spec names no users or keys, so anyone who can reach the port may.
+- **Should a new declaration be able to change a setting's `unit`?** A unit is only a label, so the number is kept: 500 mm/s becomes 500 cm/s, even while running. The server could refuse to start, but a misspelled unit would then be hard to mend.
+- **Should the server start if its data is missing?** It logs a warning, and begins again with the initial values, stopped, at revision 1. So a revision from the lost data can match a new one. It refuses to start if `DATA_THERE=1` is set, which could be the default.
+- **Should a stop get ahead of other requests?** It needs the current revision and a working disk, and waits its turn. At the largest declaration a refusal takes about 20 ms, so a burst of 250 delays it by 5 seconds. Each sender's pace could be limited.
+- **Will any tool cache, or send a request in blocks?** Replies have no Max-Age, so CoAP lets a cache reuse the settings for 60 seconds, where Max-Age 0 would forbid it. A tool that splits a long change with Block1 gets 4.02.
 
 ## Rules that must always hold
 1. The stored settings satisfy every declared constraint, and no change moves a value further than one allows.

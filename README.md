@@ -56,14 +56,14 @@ src/meaning.stet says what the constraints mean. The proofs take the store and t
 
 Those are also checked before each save, apart from the initial values and that the declaration is valid, which is checked at startup.
 
-**Of a change,** once it has been read:
+**Of a change,** once it has been read, and unless it's answered from the memory of recent replies:
 - It's accepted just when it has the current revision, names only declared settings and breaks no constraint. It then stores exactly the values that were asked for, and otherwise nothing changes. So neither an old change nor a duplicate can be applied.
 - One that only stops the conveyor, on the current revision, is accepted.
 - A refusal names just the broken constraints, and covers just the offending settings. A retry with another value for one of them is accepted if that value was permitted, and only then. A `partial` range has just the values that satisfy the constraints on its setting.
 - An accepted change gets a receipt for its own request, and no other change gets one.
-- The reply is 2.04 just when that request has a receipt, whether new or old, and it gives the revision that the request made. It's only given if the store reports success.
+- The reply is 2.04 just when that request has a receipt, whether new or old, and it gives the revision that the request made. That receipt is one that the store reports as saved. A failing disk can't turn the reply into 5.03 or 5.00.
 - The JSON of a 4.22 has exactly those names and ranges, and that of a 4.09 has the current settings.
-- Each block is the right part of the response that it's cut from, and asking for a later one never makes a change.
+- That response is sent whole, or else its first block is. Each block is the right part of the response that it's cut from, and asking for a later one never makes a change.
 
 **Of the declaration,** once it has been read:
 - It's valid just when it keeps to the rules on names, sizes and bounds that are here and in NOTES.md.
@@ -77,6 +77,7 @@ Those are also checked before each save, apart from the initial values and that 
 - Which requests count as the same. That goes by a SHA-256 of the sender and the datagram.
 - What's remembered for 247 seconds: that a duplicate gets its own first answer, and that a later block is cut from its own response.
 - That a confirmed change survives a crash, a power failure or a bad disk, and that 5.03 is sent only for one that wasn't saved.
+- That a reply is sent, however slow the disk is.
 - That the file's declaration is taken up at startup, and the exit codes 2, 3 and 4.
 - That the rest of the code doesn't panic, up to the largest declaration.
 
