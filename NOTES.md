@@ -1,25 +1,21 @@
 # Notes
 
 ## Open questions about the spec
-- **What does a suggested value have to "pass"?** It's taken to mean that the whole change would be accepted. So when a change has two unrelated mistakes, no value of one setting is `permitted`. The refusal then gives a `partial` range, under that other name, which mends only the constraints on that setting.
-- **Is a "step size" a grid, or the most that a value may move at once?** Both can be declared: a setting's `step`, and a `change` constraint.
-- **Who says that the conveyor is running?** The spec has no link to the machine, so `running` is stored with the settings, and a client sets it by a change like any other.
-- **Who may make a change?** The spec names no users or keys, so anyone who can reach the port may.
-- **Should a new declaration be able to change a setting's `unit`?** A unit is only a label, so the number is kept: 500 mm/s becomes 500 cm/s, even while running. The server could refuse to start, but a misspelled unit would then be hard to mend.
-- **Should the server start if its data is missing?** It logs a warning, and begins again with the initial values, stopped, at revision 1. So a revision from the lost data can match a new one. It refuses to start if `DATA_THERE=1` is set, which could be the default.
-- **Should a stop get ahead of other requests?** It needs the current revision and a working disk, and waits its turn. At the largest declaration a refusal takes about 20 ms, so a burst of 250 delays it by 5 seconds. Each sender's pace could be limited.
-- **Will any tool cache, or send a request in blocks?** Replies have no Max-Age, so CoAP lets a cache reuse the settings for 60 seconds, where Max-Age 0 would forbid it. A tool that splits a long change with Block1 gets 4.02.
+There are none.
 
 ## Rules that must always hold
 1. The stored settings satisfy every declared constraint, and no change moves a value further than one allows.
 2. My change is stored whole or not at all, and it's refused only for a reason.
 3. A change that's based on an old revision never overwrites a newer one.
 4. A change that arrives twice is applied only once.
-5. If I take a permitted value from a refusal, and leave the rest of my change as it was, it's accepted.
+5. If I take a permitted value from a refusal, and leave the rest of my change as it was, the whole change is accepted.
 6. A change that was confirmed is still there after a crash or a power failure.
 7. I'm told that my change was stored only if it was, and a refusal names just the constraints that it breaks.
 8. A new declaration makes a new revision, and alters no stored value.
 9. No declaration can keep me from stopping the conveyor.
+10. No new declaration swaps a stored value's unit for another.
+11. No response permits a cache to reuse it.
+12. A tool on another machine is never taken for mine, even on the same port.
 
 ## Other rules
 - The first revision is 1. A change that alters no value still makes a new one.
@@ -27,7 +23,7 @@
 - Any other answer to a POST is repeated for 247 seconds, unless the server restarts or is flooded. After that, a duplicate of a change that wasn't applied is judged afresh. Within that time, a duplicate of a non-confirmable POST gets no reply.
 - A long response is held for as long. After that, a later block gets 4.08 for a POST, and for a GET it's cut from the current body, whose ETag shows whether that changed.
 - A request for a later block of a POST's response gets the latest long one for that body. If it has no body, it gets its sender's latest, not counting duplicates. So a tool with two changes under way should repeat the body.
-- Queries, Block1, If-Match and other unknown critical options get 4.02, or no reply if the request is non-confirmable. Observe is ignored.
+- Queries, If-Match and other unknown critical options get 4.02, or no reply if the request is non-confirmable. Observe is ignored.
 - A value that isn't a 32-bit whole number gets 4.00, with no ranges.
 - The declaration is read at startup, and a changed one makes a new revision. Putting its settings in another order doesn't count. Stored values are kept, a new setting gets its initial value, and one that's no longer declared is dropped.
 - If those values break the declaration, the server exits with 2 and names the constraints. It never adjusts a value to fit, so change them under the old declaration first.

@@ -13,10 +13,16 @@ Any CoAP client should do, and client.py is a small one:
     $ python3 client.py 127.0.0.1:5683 settings '{"revision":1,"values":{"belt_speed":600,"infeed_speed":550}}'
     2.04 {"revision":2}
 
-There's no DTLS or sign-in, and a reply can be larger than its request, so listen only on a network that you trust.
+**After the first start, set `DATA_THERE=1` in the server's environment.** It then exits with 2 if it finds no stored data, and makes no store. Without that it starts afresh: stopped, with the initial values, at revision 1. A revision from the lost data can then match a new one, so a tool's old change could overwrite settings that it never saw.
+
+## Limits
+- **A stop is no emergency stop.** Like any change, it needs the current revision and a working disk, and waits its turn. At the largest declaration, a burst of 250 refused changes delays it by about 5 seconds.
+- The server has no link to the machine, so a client sets `running`.
+- There's no DTLS or sign-in, so anyone who can reach the port may make a change. A reply can also be larger than its request, so listen only on a network that you trust.
+- A request has to fit one datagram. Block1 gets 4.02, as an unknown critical option does.
 
 ## The protocol
-`GET /settings` gives the revision and the values, `GET /constraints` the declaration, and `GET /.well-known/core` lists those two. Bodies are JSON. A response of over 1,024 bytes comes in blocks (Block2), and a request has to fit one datagram.
+`GET /settings` gives the revision and the values, `GET /constraints` the declaration, and `GET /.well-known/core` lists those two. Bodies are JSON. A response of over 1,024 bytes comes in blocks (Block2).
 
 `POST /settings` makes a change. It has a `revision`, and may have `values` and `running`. What it leaves out stays as it is.
 
