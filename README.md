@@ -84,7 +84,7 @@ Those are also checked before each save, apart from the initial values and that 
 - What's remembered for 247 seconds: that a duplicate gets its own first answer, and that a later block is cut from its own response.
 - That a confirmed change survives a crash, a power failure or a bad disk, and that 5.03 is sent only for one that wasn't saved.
 - That a reply is sent, however slow the disk is.
-- That the file's declaration is taken up at startup, and the exit codes 2, 3 and 4.
+- That the file's declaration is taken up at startup, what `DATA_THERE=1` does, and the exit codes 2, 3 and 4.
 - That the rest of the code doesn't panic, up to the largest declaration.
 
 The only clients that it has met are client.py and the tests' own.

@@ -139,6 +139,14 @@ test "a request that can't be served gets CoAP's code for the reason" {
   })
 }
 
+test "a change that's sent in blocks gets 4.02, and changes nothing" {
+  with_server(() => {
+    block1 = Option { number: 27, value: [each(0x06, 0x0e)] }  // The last block, or one of several.
+    expect ask("tool", post(speed_up).plus(block1)) == "4.02 option 27 isn't supported"
+    expect ask("tool", get("settings")) == initial_settings
+  })
+}
+
 test "a shutdown is prompt" {
   with_server(() => {
     since = checkpoint()

@@ -24,8 +24,8 @@ def command(declaration, data):
 
 
 @contextlib.contextmanager
-def server(data, declaration=ROOT / "conveyor.json"):
-    process = subprocess.Popen(command(declaration, data), stdout=subprocess.PIPE)
+def server(data, declaration=ROOT / "conveyor.json", env=None):
+    process = subprocess.Popen(command(declaration, data), stdout=subprocess.PIPE, env=env)
     try:
         assert process.stdout.readline().startswith(b"listening on")
         yield process
@@ -72,6 +72,20 @@ def damaged_data_is_never_served():
         if file.is_file():
             file.write_bytes(file.read_bytes().replace(b"clearance", b"clearancf", 1))
     assert subprocess.run(command(ROOT / "conveyor.json", "rotten"), timeout=30).returncode == 4
+
+
+def missing_data_is_refused_once_it_should_be_there():
+    data_there = {**os.environ, "DATA_THERE": "1"}
+    Path("unmounted").mkdir()
+    for data in ("expected", "unmounted"):
+        start = subprocess.run(command(ROOT / "conveyor.json", data), env=data_there, timeout=30)
+        assert start.returncode == 2
+    assert not Path("expected").exists() and not any(Path("unmounted").iterdir())
+
+    with server("expected"):
+        assert ask(connect(), {"revision": 1}) == ("2.04", {"revision": 2})
+    with server("expected", env=data_there):
+        assert ask(connect())[1]["revision"] == 2
 
 
 def no_update_is_lost_among_many_tools():
@@ -156,6 +170,7 @@ def the_largest_declaration_works_at_the_extremes():
 
 a_confirmed_change_survives_a_kill()
 damaged_data_is_never_served()
+missing_data_is_refused_once_it_should_be_there()
 no_update_is_lost_among_many_tools()
 a_change_is_not_confirmed_by_a_block_of_another()
 damaged_requests_do_no_harm()
