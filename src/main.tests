@@ -5,8 +5,9 @@ import server/scenarios {
   write_bytes, write_file,
 }
 import ./coap { Message, Option }
+import ./declaration { Setting, Value }
 import ./requests { number_option }
-import ./samples { conveyor, conveyor_json }
+import ./samples { conveyor, conveyor_in, conveyor_json }
 
 with scenarios
 
@@ -224,6 +225,69 @@ test "the server won't start without its declaration" {
   with_server(() => {
     send_sigterm()
     expect run_command("--listen 127.0.0.1:8090 --constraints missing.json").exit_code == 2
+  })
+}
+
+// ## Units
+
+fn restart_with(declaration: Declaration) {
+  write_file("conveyor.json", json.encode(declaration))
+  start([])
+}
+
+// Stops the server, and returns why it won't start with this declaration.
+fn refusal_of(declaration: Declaration) -> Text {
+  send_sigterm()
+  write_file("edited.json", json.encode(declaration))
+  result = run_command("--listen 127.0.0.1:8090 --constraints edited.json")
+  expect result.exit_code == 2
+  result.stderr
+}
+
+test "a running belt's speed can't be given another unit, and the old file still starts" {
+  with_server(() => {
+    expect ask("tool", post(`{"revision":1,"running":true}`)) == `2.04 {"revision":2}`
+    expect refusal_of(conveyor_in([("belt_speed", "cm/s")]))
+      .contains("belt_speed from mm/s to cm/s")
+
+    start([])
+    now = stored()
+    expect now.revision == 2 and now.running and now.values["belt_speed"] == 500
+  })
+}
+
+test "each unit that differs at all is named, even if a constraint is broken too" {
+  var declaration = conveyor_in([("ramp_up", "s"), ("clearance", "MM")])
+  declaration.settings["belt_speed"].max = Value(each(2000, 400))
+  with_server(() => {
+    expect refusal_of(declaration).contains(": ramp_up from ms to s, clearance from mm to MM\n")
+    start([])
+    expect ask("tool", get("settings")) == initial_settings
+  })
+}
+
+test "a unit is mended by removing it, and then giving the right one" {
+  with_server(() => {
+    restart_with(conveyor_in([("clearance", none)]))
+    expect stored().revision == 2
+
+    mended = conveyor_in([("clearance", "millimetres")])
+    restart_with(mended)
+    expect stored().revision == 3 and stored().values["clearance"] == 200
+    expect json.decode<Declaration>(fetch("tool", get("constraints"), 6)) == mended
+    expect refusal_of(conveyor()).contains("clearance from millimetres to mm")
+  })
+}
+
+test "a setting that takes another's place may have any unit" {
+  var declaration = conveyor()
+  declaration.settings.retain((name, _) => name != "clearance")
+  declaration.constraints.retain(each => not each.rule.involves("clearance"))
+  declaration.settings["gap"] = Setting { unit: "cm", min: 10, max: 100, initial: 20 }
+  with_server(() => {
+    restart_with(declaration)
+    now = stored()
+    expect now.revision == 2 and now.values["gap"] == 20 and not now.values.has("clearance")
   })
 }
 

@@ -9,6 +9,13 @@ pub fn conveyor() -> Declaration {
   json.decode_strict<Declaration>(conveyor_json) catch _ { panic("the sample can be read") }
 }
 
+// Returns the conveyor's declaration, apart from these units.
+pub fn conveyor_in(units: [(Text, Text?)]) -> Declaration {
+  var declaration = conveyor()
+  for (name, unit) in units { declaration.settings[name].unit = unit }
+  declaration
+}
+
 // Returns the conveyor's initial values, apart from these.
 pub fn conveyor_with(values: [(Str, Int)], running: Bool = false) -> Setup {
   var setup = Setup { running }
