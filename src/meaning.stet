@@ -82,6 +82,13 @@ pub spec fn is_carried_over(declaration: Declaration, before: Setup, after: Setu
   }
 }
 
+// Whether each setting that has a unit in both declarations has the same one.
+pub spec fn keeps_units(before: Declaration, after: Declaration) -> Bool {
+  every name, setting in after.settings {
+    if before.settings.get(name)?.unit is some(was) and setting.unit is some(now) { was == now }
+  }
+}
+
 // ## A declaration that has no mistakes
 
 pub spec fn is_well_formed(declaration: Declaration) -> Bool {

@@ -5,7 +5,8 @@ import ./changes { Change, Verdict }
 import ./constraints { Setup }
 import ./declaration { Declaration }
 import ./meaning {
-  is_carried_over, is_computable, is_outcome, is_well_formed, may_move, names_of_broken, satisfies,
+  is_carried_over, is_computable, is_outcome, is_well_formed, keeps_units, may_move,
+  names_of_broken, satisfies,
 }
 
 const max_receipts = 10_000
@@ -70,6 +71,7 @@ pub State is saved_state.Stored {
       }
 
       proved require is_same or after.revision == before.revision + 1
+      proved require keeps_units(before.declaration, after.declaration)
       proved require if is_redeclared {
         is_well_formed(after.declaration)
           and is_carried_over(after.declaration, before.setup, after.setup)
