@@ -51,13 +51,15 @@ conveyor.json is a sample. Each setting is a 32-bit whole number, with a `min`, 
 
 A sum or a ratio needs only one bound. With `"while_running": true`, it applies if a change leaves the conveyor running, and a `change` rule applies if the conveyor was running when the change arrived.
 
+A setting's unit can't be swapped for another, since that would change what its stored value means. If the stored and the new declaration both give it a unit, and the two texts differ at all, the server exits with 2, whether the conveyor is running or not. It names every such setting with both units, and changes nothing that's stored. Removing a unit is allowed, and so is giving one to a setting that has none. So a misspelled unit is mended in two starts: one without it, and one with the right spelling. Each makes a new revision, and the number stays as it is.
+
 ## What's proved
 src/meaning.stet says what the constraints mean. The proofs take the store and the JSON library at their word.
 
 **Of whatever is saved,** by any route, including one that's added later:
 - The settings satisfy every constraint of the stored declaration, and no value moves further than a `change` constraint allows.
 - Any change to the values, `running` or the declaration adds 1 to the revision, which never goes back.
-- A new declaration is a valid one. It keeps `running` and the value of each setting that's still declared, and gives a new setting its initial value.
+- A new declaration is a valid one. It keeps `running` and the value of each setting that's still declared, and gives a new setting its initial value. It swaps no setting's unit for another.
 - A receipt, which is what a duplicate is confirmed from, is saved only along with its revision. It's never altered, and is kept for 10,000 revisions.
 
 Those are also checked before each save, apart from the initial values and that the declaration is valid, which is checked at startup.
@@ -73,7 +75,7 @@ Those are also checked before each save, apart from the initial values and that 
 
 **Of the declaration,** once it has been read:
 - It's valid just when it keeps to the rules on names, sizes and bounds that are here and in NOTES.md.
-- Taking it up either puts it in force, or changes nothing and names the constraints that the values break.
+- Taking it up either puts it in force, or changes nothing and finds why: just the settings whose units it would swap, each with both units, or if there are none, the constraints that the values break.
 
 **Of panics and overflow:** there are none in reading a datagram, its options or a change, in validating a declaration, in judging a change and working out its ranges, or in applying it and checking the store's rules. That leaves out the store's checks on its own rows, running out of memory or time, and reaching revision 2^63 − 1. Judging needs a value for each name and sums of at most 32 terms. That's proved of all that this server saves, and is checked on every change too, since a proof can't know what's in the data folder. The other proofs are about calls that don't panic.
 
@@ -84,7 +86,7 @@ Those are also checked before each save, apart from the initial values and that 
 - What's remembered for 247 seconds: that a duplicate gets its own first answer, and that a later block is cut from its own response.
 - That a confirmed change survives a crash, a power failure or a bad disk, and that 5.03 is sent only for one that wasn't saved.
 - That a reply is sent, however slow the disk is.
-- That the file's declaration is taken up at startup, what `DATA_THERE=1` does, and the exit codes 2, 3 and 4.
+- That the file's declaration is taken up at startup, the message if it's refused, what `DATA_THERE=1` does, and the exit codes 2, 3 and 4.
 - That the rest of the code doesn't panic, up to the largest declaration.
 
 The only clients that it has met are client.py and the tests' own.

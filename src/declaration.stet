@@ -44,6 +44,28 @@ pub fn Rule.involves(self, name: Text) -> Bool {
   }
 }
 
+pub data UnitSwap { setting: Text, was: Text, now: Text }
+
+// Returns the settings that have one unit here, and had another in the earlier declaration.
+pub fn Declaration.unit_swaps(self, earlier: Declaration) -> List<UnitSwap> {
+  claim never panics
+  claim result.is_empty() == meaning.keeps_units(earlier, self)
+  claim meaning.lists_unit_swaps(result, earlier, self)
+
+  var swaps = List<UnitSwap>()
+  for name, setting in @settings {
+    invariant every swap: UnitSwap {
+      swaps.has(swap) == (meaning.is_unit_swap(swap, earlier, self) and not _rest.has(swap.setting))
+    }
+
+    if earlier.settings.get(name)?.unit is some(was) and setting.unit is some(now) and was != now {
+      swaps.push(UnitSwap { setting: name, was, now })
+    }
+  }
+
+  swaps
+}
+
 // ## Mistakes in the file
 
 pub data Mistake { name: Text, reason: Literal }

@@ -97,8 +97,23 @@ fn declare(declaration: Declaration) {
     rules.no_caller(),
     (state, _) => state.declare(declaration),
   ) catch Misfit(misfit) {
-    names = misfit.broken.join(", ")
-    fail config.exit_error(2, "the stored or initial values break these constraints: {names}")
+    fail config.exit_error(2, explain(misfit))
+  }
+}
+
+// The log cuts an interpolated text at 1,000 bytes, so a list is added an item at a time.
+fn explain(misfit: Misfit) -> LogLine {
+  match misfit {
+    :swaps_units(swaps) => {
+      var line: LogLine = "these settings' units can't be swapped:"
+      for at, swap in swaps {
+        if at > 0 { line.add(",") }
+        line.add(" {swap.setting} from {swap.was} to {swap.now}")
+      }
+
+      line
+    }
+    :breaks(names) => "the stored or initial values break these constraints: {names.join(", ")}"
   }
 }
 

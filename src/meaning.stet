@@ -2,7 +2,7 @@
 // arithmetic, and calls none of the code that it judges.
 import ./changes { Advice, Change }
 import ./constraints { Setup }
-import ./declaration { Constraint, Declaration, Ratio, Setting, Rule, Sum, Term, Value }
+import ./declaration { Constraint, Declaration, Ratio, Setting, Rule, Sum, Term, UnitSwap, Value }
 import ./ranges { Range }
 
 pub spec fn value_in(setup: Setup, name: Text) -> Int { setup.values.get(name) else 0 }
@@ -87,6 +87,16 @@ pub spec fn keeps_units(before: Declaration, after: Declaration) -> Bool {
   every name, setting in after.settings {
     if before.settings.get(name)?.unit is some(was) and setting.unit is some(now) { was == now }
   }
+}
+
+pub spec fn is_unit_swap(swap: UnitSwap, before: Declaration, after: Declaration) -> Bool {
+  before.settings.get(swap.setting)?.unit == swap.was
+    and after.settings.get(swap.setting)?.unit == swap.now
+    and swap.was != swap.now
+}
+
+pub spec fn lists_unit_swaps(list: [UnitSwap], before: Declaration, after: Declaration) -> Bool {
+  every swap: UnitSwap { list.has(swap) == is_unit_swap(swap, before, after) }
 }
 
 // ## A declaration that has no mistakes

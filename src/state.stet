@@ -3,10 +3,10 @@ import server/saved_state
 import server/store
 import ./changes { Change, Verdict }
 import ./constraints { Setup }
-import ./declaration { Declaration }
+import ./declaration { Declaration, UnitSwap }
 import ./meaning {
-  is_carried_over, is_computable, is_outcome, is_well_formed, keeps_units, may_move,
-  names_of_broken, satisfies,
+  is_carried_over, is_computable, is_outcome, is_well_formed, keeps_units, lists_unit_swaps,
+  may_move, names_of_broken, satisfies,
 }
 
 const max_receipts = 10_000
@@ -54,6 +54,9 @@ pub State is saved_state.Stored {
     keeps_values = not is_redeclared or alters_nothing(before.setup, after.setup)
     tx.guard_rule("a new declaration alters no value", keeps_values)
 
+    swaps_no_unit = not is_redeclared or after.declaration.unit_swaps(before.declaration).is_empty()
+    tx.guard_rule("a new declaration swaps no unit", swaps_no_unit)
+
     is_change = not is_redeclared and after.revision != before.revision
     receipts_are_true = after.receipts.all_changes(before.receipts, (revision, was, now) => {
       match (was, now) {
@@ -71,7 +74,7 @@ pub State is saved_state.Stored {
       }
 
       proved require is_same or after.revision == before.revision + 1
-      proved require keeps_units(before.declaration, after.declaration)
+      proved require swaps_no_unit and keeps_units(before.declaration, after.declaration)
       proved require if is_redeclared {
         is_well_formed(after.declaration)
           and is_carried_over(after.declaration, before.setup, after.setup)
@@ -173,7 +176,7 @@ fn forget_before(edit receipts: store.Table<Int, Receipt>, first: Int) {
   }
 }
 
-pub data Misfit { broken: List<Text> }
+pub type Misfit = swaps_units(List<UnitSwap>) | breaks(constraints: List<Text>)
 
 // Takes up the operator's declaration at startup. Stored values are kept, and are never adjusted to
 // fit. A new setting gets its initial value, and one that's no longer declared is dropped.
@@ -184,6 +187,7 @@ pub fn State.declare(edit self, declaration: Declaration) fails Misfit {
     @revision == old @revision + 1
       and identical(@declaration.value, declaration)
       and is_well_formed(declaration)
+      and keeps_units(old @declaration, declaration)
       and is_carried_over(declaration, old @setup, @setup)
       and satisfies(@declaration, @setup)
       and identical(@receipts, old @receipts)
@@ -192,8 +196,13 @@ pub fn State.declare(edit self, declaration: Declaration) fails Misfit {
   }
 
   // It fails only for a reason, which it names.
-  claim if fails Misfit { broken } {
-    is_new and any kept: Setup {
+  claim if fails Misfit.swaps_units(swaps) {
+    not keeps_units(old @declaration, declaration)
+      and lists_unit_swaps(swaps, old @declaration, declaration)
+  }
+
+  claim if fails Misfit.breaks(broken) {
+    is_new and keeps_units(old @declaration, declaration) and any kept: Setup {
       is_carried_over(declaration, old @setup, kept)
         and not satisfies(declaration, kept)
         and broken == names_of_broken(declaration, kept, kept)
@@ -203,13 +212,16 @@ pub fn State.declare(edit self, declaration: Declaration) fails Misfit {
   if declaration == @declaration.value { return }
   declaration.validate() catch _ { panic("a declaration is validated when it's read") }
 
+  swaps = declaration.unit_swaps(@declaration)
+  if not swaps.is_empty() { fail Misfit.swaps_units(swaps) }
+
   var setup = Setup { running: @setup.running }
   for name, setting in declaration.settings {
     setup.values[name] = @setup.values.get(name) else setting.initial
   }
 
   broken = constraints.broken_at_rest(declaration, setup)
-  if not broken.is_empty() { fail Misfit { broken } }
+  if not broken.is_empty() { fail Misfit.breaks(broken) }
 
   @declaration = Frozen.of(declaration)
   @setup = setup

@@ -1,4 +1,4 @@
-import ./samples { conveyor, conveyor_with }
+import ./samples { conveyor, conveyor_in, conveyor_with }
 
 fn started() -> State {
   var state = State {}
@@ -77,6 +77,15 @@ test "the store itself holds a new declaration to the next revision and the stor
   too_fast: List<(Str, Int)> = [("belt_speed", 2000)]
   expect broken_rule(conveyor_at(1, too_fast).without_constraints(), conveyor_at(2, too_fast))
     == "the settings satisfy every constraint"
+}
+
+test "the store itself lets a unit be removed or given, but not swapped" {
+  (was, now) = (each<Text?>(none, "", "mm", "MM"), each<Text?>(none, "", "mm", "MM"))
+  before = State { ..conveyor_at(1), declaration: Frozen.of(conveyor_in([("clearance", was)])) }
+  after = State { ..conveyor_at(2), declaration: Frozen.of(conveyor_in([("clearance", now)])) }
+  is_allowed = was is none or now is none or was == now
+  expect broken_rule(before, after)
+    == if is_allowed { "none" } else { "a new declaration swaps no unit" }
 }
 
 // Returns the rule that's broken by giving this revision a receipt, or by removing its receipt.

@@ -168,6 +168,29 @@ def the_largest_declaration_works_at_the_extremes():
         assert len(json.loads(tool.request("constraints")[1])["constraints"]) == 512
 
 
+def every_setting_that_stops_a_start_is_named():
+    names = [f"{i:064}" for i in range(256)]
+
+    def declare(**fields):
+        settings = {name: {"min": 0, "max": 9, "initial": 5, **fields} for name in names}
+        Path("many.json").write_text(json.dumps({"settings": settings}))
+        return "many.json"
+
+    def refusal(declaration):
+        start = subprocess.run(command(declaration, "many"), stderr=subprocess.PIPE, timeout=30)
+        assert start.returncode == 2
+        return start.stderr.decode()
+
+    with server("many", declare(unit="\u00b5m")):
+        pass
+
+    message = refusal(declare(unit="\u03bcm"))  # It looks the same, but is another letter.
+    assert all(f'"{name}" from "\u00b5m" to "\u03bcm"' in message for name in names)
+
+    with server("many", declare(unit="\u00b5m")):
+        assert ask(connect())[1]["revision"] == 1
+
+
 a_confirmed_change_survives_a_kill()
 damaged_data_is_never_served()
 missing_data_is_refused_once_it_should_be_there()
@@ -175,3 +198,4 @@ no_update_is_lost_among_many_tools()
 a_change_is_not_confirmed_by_a_block_of_another()
 damaged_requests_do_no_harm()
 the_largest_declaration_works_at_the_extremes()
+every_setting_that_stops_a_start_is_named()
