@@ -187,6 +187,9 @@ def every_setting_that_stops_a_start_is_named():
     message = refusal(declare(unit="\u03bcm"))  # It looks the same, but is another letter.
     assert all(f'"{name}" from "\u00b5m" to "\u03bcm"' in message for name in names)
 
+    message = refusal(declare(max=4, step=2))
+    assert all(f"{name}.range" in message and f"{name}.step" in message for name in names)
+
     with server("many", declare(unit="\u00b5m")):
         assert ask(connect())[1]["revision"] == 1
 
