@@ -113,7 +113,15 @@ fn explain(misfit: Misfit) -> LogLine {
 
       line
     }
-    :breaks(names) => "the stored or initial values break these constraints: {names.join(", ")}"
+    :breaks(names) => {
+      var line: LogLine = "the stored or initial values break these constraints:"
+      for at, name in names {
+        if at > 0 { line.add(",") }
+        line.add(" {name}")
+      }
+
+      line
+    }
   }
 }
 
