@@ -58,6 +58,11 @@ fn Message.option(self, number: u16) -> List<u8>? {
   @options.first_where(option => option.number == number)?.value
 }
 
+// The value of each Max-Age option. A number that's 0 has no bytes.
+fn Message.max_ages(self) -> List<List<u8>> {
+  @options.filter(option => option.number == 14).map(option => option.value)
+}
+
 fn Message.for_block(take self, number: Int, size_exponent: Int) -> Message {
   Message { ..self, id: u16(100 + number) }.plus(
     number_option(:block2, number * 16 + size_exponent)
@@ -137,6 +142,28 @@ test "a request that can't be served gets CoAP's code for the reason" {
     expect ask("tool", settings.plus(Option { number: 6, value: [] })).starts_with("2.05")
     expect ask("tool", settings.plus(Option { number: 1, value: [] }))
       == "4.02 option 1 isn't supported"
+  })
+}
+
+test "each kind of response has one Max-Age, of 0, and a reset stays empty" {
+  with_server(() => {
+    for (request, code) in [
+      (get("settings"), 205),
+      (get("constraints"), 205),
+      (get("constraints").for_block(1, 6), 205),
+      (get("nothing"), 404),
+      (post(`{"revision":1,"values":{"belt_speed":600}}`), 422),
+      (post(`{"revision":9}`), 409),
+      (post(`{"revision":1}`), 204),
+      (post(`{"revision":1}`), 204),  // A duplicate.
+      (Message { ..get("settings"), kind: :non_confirmable }, 205),
+    ] {
+      reply = send("tool", request) else panic("no reply")
+      expect Int(reply.code) == code / 100 * 32 + code % 100
+      expect reply.max_ages() == [[]]
+    }
+
+    expect send_bytes("tool", [0x40, 0, 0, 9]) == [0x70, 0, 0, 9]
   })
 }
 
