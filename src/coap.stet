@@ -24,6 +24,21 @@ pub data Message {
   payload: List<u8> = [],
 }
 
+pub spec fn is_empty_reset(message: Message) -> Bool {
+  message.kind is :reset
+    and message.code == 0
+    and message.token.is_empty()
+    and message.options.is_empty()
+    and message.payload.is_empty()
+}
+
+// Whether it has one Max-Age, of 0, which takes no bytes. With none, a cache may reuse a response
+// for 60 seconds (section 5.10.5).
+pub spec fn forbids_reuse(message: Message) -> Bool {
+  message.options.count(option => option.number == 14) == 1
+    and every option in message.options { option.number != 14 or option.value.is_empty() }
+}
+
 pub data Malformed {}
 
 // Returns a message's kind and id, even if the rest of it is malformed.

@@ -12,10 +12,14 @@ import tasks
 import server/config
 import server/rules
 import server/saved_state
+import ./coap
 import ./declaration { Declaration }
 import ./exchanges
 import ./memory { Memory, Recent }
 import ./state { database, Misfit }
+
+// No message that the server writes permits a cache to reuse it.
+claim before coap.encode(message) { coap.is_empty_reset(message) or coap.forbids_reuse(message) }
 
 const max_datagram_size = 65_535
 

@@ -26,10 +26,14 @@ fn send_bytes(client: Str, datagram: [u8]) -> List<u8> {
   write_bytes(client, datagram, 5s).bytes()
 }
 
+// Whatever a test is about, no response in it may permit a cache to reuse it.
 fn send(client: Str, message: Message) -> Message? {
-  reply = send_bytes(client, coap.encode(message))
-  if reply.is_empty() { return none }
-  coap.decode(reply) catch _ { panic("the server sent a malformed message") }
+  datagram = send_bytes(client, coap.encode(message))
+  if datagram.is_empty() { return none }
+
+  reply = coap.decode(datagram) catch _ { panic("the server sent a malformed message") }
+  expect reply.max_ages() == [[]]
+  reply
 }
 
 // Returns the reply's code and payload, as in "4.04 there's no such resource".
