@@ -22,7 +22,7 @@ Any CoAP client should do, and client.py is a small one:
 - A request has to fit one datagram. Block1 gets 4.02, as an unknown critical option does.
 
 ## The protocol
-`GET /settings` gives the revision and the values, `GET /constraints` the declaration, and `GET /.well-known/core` lists those two. Bodies are JSON. A response of over 1,024 bytes comes in blocks (Block2).
+`GET /settings` gives the revision and the values, `GET /constraints` the declaration, and `GET /.well-known/core` lists those two. Bodies are JSON. A response of over 1,024 bytes comes in blocks (Block2). Every response has Max-Age 0, whatever its code, so no cache may reuse it.
 
 `POST /settings` makes a change. It has a `revision`, and may have `values` and `running`. What it leaves out stays as it is.
 
@@ -73,6 +73,8 @@ Those are also checked before each save, apart from the initial values and that 
 - The JSON of a 4.22 has exactly those names and ranges, and that of a 4.09 has the current settings.
 - That response is sent whole, or else its first block is. Each block is the right part of the response that it's cut from, and asking for a later one never makes a change.
 
+**Of every message,** up to where it's turned into bytes: it's an empty reset, or it has one Max-Age, of 0.
+
 **Of the declaration,** once it has been read:
 - It's valid just when it keeps to the rules on names, sizes and bounds that are here and in NOTES.md.
 - Taking it up either puts it in force, or changes nothing and finds why: just the settings whose units it would swap, each with both units, or if there are none, the constraints that the values break.
@@ -81,9 +83,9 @@ Those are also checked before each save, apart from the initial values and that 
 
 ## What's only tested
 - That a datagram, a change's JSON and the declaration's file are read as what they say, with the limits on each number, and that a reply is written as the right datagram.
-- The replies to a GET, the other error codes, and the options on a block.
+- The replies to a GET, the other error codes, and the other options on a block.
 - Which requests count as the same. That goes by a SHA-256 of the sender and the datagram.
-- What's remembered for 247 seconds: that a duplicate gets its own first answer, and that a later block is cut from its own response.
+- What's remembered for 247 seconds: that a duplicate gets its own first answer, Max-Age included, and that a later block is cut from its own response.
 - That a confirmed change survives a crash, a power failure or a bad disk, and that 5.03 is sent only for one that wasn't saved.
 - That a reply is sent, however slow the disk is.
 - That the file's declaration is taken up at startup, the message if it's refused, what `DATA_THERE=1` does, and the exit codes 2, 3 and 4.

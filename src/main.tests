@@ -102,7 +102,7 @@ fn Message.plus(take self, take option: Option) -> Message {
 test "a confirmable request is answered in its acknowledgment" {
   with_server(() => {
     reply = send_bytes("tool", concat([[0x42, 0x01, 0x12, 0x34, 0xaa, 0xbb, 0xb8], "settings"]))
-    expect reply.starts_with([0x62, 0x45, 0x12, 0x34, 0xaa, 0xbb, 0xc1, 50, 0xff, '{'])
+    expect reply.starts_with([0x62, 0x45, 0x12, 0x34, 0xaa, 0xbb, 0xc1, 50, 0x20, 0xff, '{'])
   })
 }
 
@@ -144,6 +144,7 @@ test "a request that can't be served gets CoAP's code for the reason" {
 
     // An unknown option is ignored if its number is even, as Observe's is.
     expect ask("tool", settings.plus(Option { number: 6, value: [] })).starts_with("2.05")
+    expect ask("tool", settings.plus(number_option(:max_age, 60))).starts_with("2.05")
     expect ask("tool", settings.plus(Option { number: 1, value: [] }))
       == "4.02 option 1 isn't supported"
   })
@@ -612,7 +613,8 @@ test "a response of over 1,024 bytes comes in blocks, and a shorter one whole" {
     long = send("tool", get("constraints")) else panic("no reply")
     expect long.payload.size == 1024 and long.option(23) == [0x0e]
     expect long.option(28)?.be16(0) == u16(json.encode(conveyor()).size)
-    expect send("tool", get("settings"))?.options.size == 1
+    short = send("tool", get("settings")) else panic("no reply")
+    expect short.options.map(option => option.number) == [12, 14]
   })
 }
 

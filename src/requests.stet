@@ -35,6 +35,7 @@ pub table OptionName | number: u16 | min_size: Int | max_size: Int | may_repeat:
   uri_port           | 7           | 0             | 2             | false
   uri_path           | 11          | 0             | 255           | true
   content_format     | 12          | 0             | 2             | false
+  max_age            | 14          | 0             | 4             | false
   accept             | 17          | 0             | 2             | false
   block2             | 23          | 0             | 3             | false
   size2              | 28          | 0             | 4             | false
@@ -75,7 +76,7 @@ pub data Response {
   format: Format? = none,
   options: List<Option> = [],
   body: List<u8>,
-}
+} where options.all(option => option.number != OptionName.max_age.number)  // `to_message` adds it.
 
 // A request that can't be served. The reason is sent as a diagnostic payload.
 pub data Problem { status: Status, reason: Text } where status.class >= 4
@@ -121,7 +122,7 @@ fn Request.set_option(edit self, name: OptionName, value: [u8]) fails Problem {
     :content_format => @content_format = read_number(value)
     :accept => @accept = read_number(value)
     :block2 => @block = read_block(read_number(value))
-    :etag | :size2 => {}  // A server is free to ignore these in a request.
+    :etag | :max_age | :size2 => {}  // A server is free to ignore these in a request.
     :proxy_uri | :proxy_scheme => {
       fail Problem { status: :proxying_not_supported, reason: "this isn't a proxy" }
     }
@@ -152,7 +153,8 @@ pub fn Response.to_message(self, kind: coap.Kind, id: u16, token: [u8]) -> Messa
     and result.token == token
     and result.payload == @body
 
-  var options = @options
+  // The settings may change at any moment, so no cache may reuse a response, even a refusal.
+  var options = @options + [number_option(:max_age, 0)]
   if @format is some(format) { options.push(number_option(:content_format, format.number)) }
 
   code = (@status.class << 5) | @status.detail
