@@ -84,7 +84,7 @@ Those are also checked before each save, apart from the initial values and that 
 ## What's only tested
 - That a datagram, a change's JSON and the declaration's file are read as what they say, with the limits on each number, and that a reply is written as the right datagram.
 - The replies to a GET, the other error codes, and the other options on a block.
-- Which requests count as the same. That goes by a SHA-256 of the sender and the datagram.
+- Which requests count as the same, and that a tool at another address is told apart, even on the same port. That goes by a SHA-256 of the sender and the datagram.
 - What's remembered for 247 seconds: that a duplicate gets its own first answer, Max-Age included, and that a later block is cut from its own response.
 - That a confirmed change survives a crash, a power failure or a bad disk, and that 5.03 is sent only for one that wasn't saved.
 - That a reply is sent, however slow the disk is.

@@ -4,6 +4,7 @@ import contextlib
 import json
 import os
 import random
+import socket
 import subprocess
 import sys
 from concurrent.futures import ThreadPoolExecutor
@@ -12,7 +13,7 @@ from pathlib import Path
 ROOT = Path(__file__).resolve().parent.parent
 sys.dont_write_bytecode = True
 sys.path.insert(0, str(ROOT))
-from client import Client
+from client import BLOCK2, Client
 
 PORT = int(os.environ["PORT"])
 LOW, HIGH = -2**31, 2**31 - 1
@@ -38,6 +39,15 @@ def server(data, declaration=ROOT / "conveyor.json", env=None):
 
 def connect():
     return Client("127.0.0.1", PORT)
+
+
+def connect_two_on_one_port():
+    """Returns two tools that differ only in their addresses, as if on two machines."""
+    first, second = connect(), connect()
+    second.socket = socket.socket(socket.AF_INET, socket.SOCK_DGRAM)
+    second.socket.bind(("127.0.0.2", first.socket.getsockname()[1]))
+    second.socket.connect(("127.0.0.1", PORT))
+    return first, second
 
 
 def ask(tool, change=None):
@@ -122,6 +132,33 @@ def a_change_is_not_confirmed_by_a_block_of_another():
         assert ask(tool)[1]["running"]
 
 
+def a_change_from_another_machine_is_no_duplicate():
+    with server("twins"):
+        first, second = connect_two_on_one_port()
+        change = first.datagram("settings", '{"revision":1,"values":{"clearance":300}}')
+        code, _, body = first.exchange(change)
+        assert (code, body) == ("2.04", b'{"revision":2}')
+        assert second.exchange(change)[0] == "4.09"
+
+
+def a_refusal_is_not_mixed_with_that_of_another_machine():
+    def ask_for_block(tool, number, body=b""):
+        block2 = bytes([0xC1, number << 4])  # Blocks of 16 bytes.
+        return tool.exchange(tool.datagram("settings", "") + block2 + (body and b"\xff" + body))
+
+    with server("twin_blocks"):
+        first, second = connect_two_on_one_port()
+        _, options, whole = ask_for_block(first, 0, b'{"revision":1,"values":{"belt_speed":600}}')
+        assert ask_for_block(second, 0, b'{"revision":1,"values":{"clearance":203}}')[0] == "4.22"
+        while options[BLOCK2] & 8:
+            code, options, payload = ask_for_block(first, len(whole) // 16)
+            assert code == "4.22"
+            whole += payload
+
+        assert json.loads(whole)["broken"] == ["infeed_keeps_pace"]
+        assert ask(first, {"revision": 1, "values": {"belt_speed": 600}})[1] == json.loads(whole)
+
+
 def damaged_requests_do_no_harm():
     rng, tool, vandal = random.Random(1), connect(), connect()
     with server("damaged"):
@@ -199,6 +236,8 @@ damaged_data_is_never_served()
 missing_data_is_refused_once_it_should_be_there()
 no_update_is_lost_among_many_tools()
 a_change_is_not_confirmed_by_a_block_of_another()
+a_change_from_another_machine_is_no_duplicate()
+a_refusal_is_not_mixed_with_that_of_another_machine()
 damaged_requests_do_no_harm()
 the_largest_declaration_works_at_the_extremes()
 every_setting_that_stops_a_start_is_named()
