@@ -1,5 +1,5 @@
 // Decides what to send back for a datagram (RFC 7252, section 4).
-import addr { Endpoint }
+import addr { Addr, Endpoint }
 import json
 import sha256
 import server/saved_state
@@ -10,8 +10,17 @@ import ./requests { Method, Problem, Request, Response }
 import ./resources
 import ./state { Fingerprint }
 
+// A link-local address is unique only on its link, and `zone` is the number of that link's network
+// interface. It's 0 for any other address.
+pub data Sender { address: Addr, port: u16, zone: u32 = 0 }
+
+// Stored receipts are hashes of this text, so it has to stay as it is.
+Sender is Shown {
+  fn text(self) -> Text { "{Endpoint { address: @address, port: @port }}" }
+}
+
 // Returns none if nothing should be sent.
-pub fn reply_to(sender: Endpoint, datagram: [u8]) -> List<u8>? {
+pub fn reply_to(sender: Sender, datagram: [u8]) -> List<u8>? {
   (kind, id) = try coap.peek(datagram)
 
   // This server sends nothing that needs confirming, so it has no use for these.
@@ -37,7 +46,7 @@ pub fn reply_to(sender: Endpoint, datagram: [u8]) -> List<u8>? {
   }
 }
 
-fn fingerprint_of(sender: Endpoint, bytes: [u8]) -> Fingerprint {
+fn fingerprint_of(sender: Sender, bytes: [u8]) -> Fingerprint {
   sha256.sha256(concat(["{sender} ", bytes]))
 }
 
@@ -46,7 +55,7 @@ fn rejection(kind: coap.Kind, id: u16) -> List<u8>? {
   if kind is :confirmable { coap.encode(Message { kind: :reset, code: 0, id }) } else { none }
 }
 
-fn answer(sender: Endpoint, message: Message, fingerprint: Fingerprint) -> List<u8>? {
+fn answer(sender: Sender, message: Message, fingerprint: Fingerprint) -> List<u8>? {
   response = respond(sender, requests.parse(message), fingerprint) catch problem {
     problem.response()
   }
@@ -60,7 +69,7 @@ fn answer(sender: Endpoint, message: Message, fingerprint: Fingerprint) -> List<
 }
 
 // Returns the whole response if it's short, and otherwise the block that was asked for.
-fn respond(sender: Endpoint, request: Request, fingerprint: Fingerprint) -> Response fails Problem {
+fn respond(sender: Sender, request: Request, fingerprint: Fingerprint) -> Response fails Problem {
   spec is_later_block = request.block is some(wanted) and wanted.number > 0
   spec block_size = if request.block is some(wanted) { 16 << wanted.size_exponent } else { 1024 }
   claim if is_later_block and request.method is :post { resources.respond never called }
@@ -107,6 +116,6 @@ fn respond(sender: Endpoint, request: Request, fingerprint: Fingerprint) -> Resp
 }
 
 // What the requests for the blocks of one response have in common.
-fn transfer_of(sender: Endpoint, request: Request) -> Fingerprint {
+fn transfer_of(sender: Sender, request: Request) -> Fingerprint {
   fingerprint_of(sender, concat([request.method.name, json.encode(request.path), request.payload]))
 }

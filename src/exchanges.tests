@@ -1,5 +1,4 @@
 // A scene's clients are all at one address, so these tests give `reply_to` the senders themselves.
-import addr { Addr }
 import system { FakeDisk, FakeEnv }
 import tasks
 import server/rules
@@ -20,7 +19,7 @@ fn declare_conveyor() {
 }
 
 // Posts to /settings, and asks for a block of 16 bytes. Every sender uses the same message id.
-fn post(sender: Endpoint, body: Str, block: Int = 0) -> Message {
+fn post(sender: Sender, body: Str, block: Int = 0) -> Message {
   path = Option { number: 11, value: copy "settings".bytes }
   options: List<Option> = [path, number_option(:block2, block << 4)]
   request = Message { kind: :confirmable, code: 2, id: 1, options, payload: body.bytes }
@@ -28,13 +27,17 @@ fn post(sender: Endpoint, body: Str, block: Int = 0) -> Message {
 }
 
 // Returns a sender that's like this one, apart from one part that it takes from the other.
-fn neighbor_of(sender: Endpoint, other: Endpoint) -> Endpoint {
-  each(Endpoint { ..sender, address: other.address }, Endpoint { ..sender, port: other.port })
+fn neighbor_of(sender: Sender, other: Sender) -> Sender {
+  each(
+    Sender { ..sender, address: other.address },
+    Sender { ..sender, port: other.port },
+    Sender { ..sender, zone: other.zone },
+  )
 }
 
 test "the same datagram is a duplicate just when it has the same sender" (
-  first: Endpoint,
-  other: Endpoint,
+  first: Sender,
+  other: Sender,
 ) {
   declare_conveyor()
   second = neighbor_of(first, other)
@@ -47,7 +50,7 @@ test "the same datagram is a duplicate just when it has the same sender" (
   expect database.state().revision == 2
 }
 
-test "a held response goes only to its own sender" (first: Endpoint, other: Endpoint) {
+test "a held response goes only to its own sender" (first: Sender, other: Sender) {
   declare_conveyor()
   second = neighbor_of(first, other)
   var refusal = post(first, `{"revision":1,"values":{"belt_speed":600}}`).payload
@@ -65,6 +68,20 @@ test "every bit of an address counts" {
     addresses.extend([:v6(u64(1) << bit, 0), :v6(0, u64(1) << bit)])
   }
 
-  fingerprints = addresses.map(address => fingerprint_of(Endpoint { address, port: 5683 }, []))
+  fingerprints = addresses.map(address => fingerprint_of(Sender { address, port: 5683 }, []))
   expect Set.of(fingerprints).size == addresses.size
+}
+
+test "two machines with one link-local address, on different links, are told apart" {
+  declare_conveyor()
+  first = Sender { address: :v6(0xfe80 << 48, 1), port: 5683, zone: 2 }
+  expect post(first, `{"revision":1}`).code == changed
+  expect post(Sender { ..first, zone: 3 }, `{"revision":1}`).code == conflict
+}
+
+test "a fingerprint is what earlier releases stored in their receipts" {
+  expect fingerprint_of(Sender { address: :v4(0x0a00_0001), port: 5683 }, "x")
+    == sha256.sha256("10.0.0.1:5683 x")
+  expect fingerprint_of(Sender { address: :v6(0, 1), port: 5683 }, "x")
+    == sha256.sha256("[::1]:5683 x")
 }

@@ -14,7 +14,7 @@ import server/rules
 import server/saved_state
 import ./coap
 import ./declaration { Declaration }
-import ./exchanges
+import ./exchanges { Sender }
 import ./memory { Memory, Recent }
 import ./state { database, Misfit }
 
@@ -49,7 +49,8 @@ fn next_datagram(socket: net.Socket) -> tasks.Next<Datagram> {
 }
 
 fn handle_datagram(socket: net.Socket, datagram: Datagram) {
-  sender = datagram.sender.endpoint() else panic("only a Unix socket's peer has no address")
+  endpoint = datagram.sender.endpoint() else panic("only a Unix socket's peer has no address")
+  sender = Sender { address: endpoint.address, port: endpoint.port, zone: datagram.sender.zone }
   reply = exchanges.reply_to(sender, datagram.bytes) else return
 
   // If it's lost, the client asks again.
