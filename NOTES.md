@@ -20,6 +20,7 @@ There are none.
 ## Other rules
 - The first revision is 1. A change that alters no value still makes a new one.
 - A duplicate is the same datagram from the same address and port. If it made one of the last 10,000 revisions, it's confirmed again, even after a restart. A change that's sent again under a new message id gets 4.09.
+- An IPv6 link-local address includes the number of the network interface that it arrived on. If a reboot renumbers that, an earlier change's duplicate gets 4.09.
 - Any other answer to a POST is repeated for 247 seconds, unless the server restarts or is flooded. After that, a duplicate of a change that wasn't applied is judged afresh. Within that time, a duplicate of a non-confirmable POST gets no reply.
 - A long response is held for as long. After that, a later block gets 4.08 for a POST, and for a GET it's cut from the current body, whose ETag shows whether that changed.
 - A request for a later block of a POST's response gets the latest long one for that body. If it has no body, it gets its sender's latest, not counting duplicates. So a tool with two changes under way should repeat the body.

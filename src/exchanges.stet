@@ -16,7 +16,10 @@ pub data Sender { address: Addr, port: u16, zone: u32 = 0 }
 
 // Stored receipts are hashes of this text, so it has to stay as it is.
 Sender is Shown {
-  fn text(self) -> Text { "{Endpoint { address: @address, port: @port }}" }
+  fn text(self) -> Text {
+    endpoint = Endpoint { address: @address, port: @port }
+    if @zone == 0 { "{endpoint}" } else { "{endpoint}%{@zone}" }
+  }
 }
 
 // Returns none if nothing should be sent.
