@@ -28,7 +28,7 @@ There are none.
 - A value that isn't a 32-bit whole number gets 4.00, with no ranges.
 - The declaration is read at startup, and a changed one makes a new revision. Putting its settings in another order doesn't count. Stored values are kept, a new setting gets its initial value, and one that's no longer declared is dropped.
 - If those values break the declaration, the server exits with 2 and names the constraints. It never adjusts a value to fit, so change them under the old declaration first.
-- If it also swaps a unit, only the units are named. An empty text counts as a unit, and the message shows the first 1,000 bytes of a longer one.
+- If a declaration also swaps a unit, only the units are named. An empty text counts as a unit, and the message cuts a unit at 1,000 bytes.
 - A declaration has at most 256 settings and 512 constraints, and a sum at most 32 terms. A name is 1 to 64 letters, digits, hyphens or underscores, and no two are the same.
 - A rule names only declared settings, a ratio's two differ, and no `min` is over its `max`.
 - A term's `times` is a whole number within ±1,000,000, and isn't 0. A sum's bounds are within ±10^18. A ratio's are within ±100,000, with up to four decimal places, and its `to` setting can't have a negative `min`.

@@ -73,7 +73,7 @@ Those are also checked before each save, apart from the initial values and that 
 - The JSON of a 4.22 has exactly those names and ranges, and that of a 4.09 has the current settings.
 - That response is sent whole, or else its first block is. Each block is the right part of the response that it's cut from, and asking for a later one never makes a change.
 
-**Of every message,** up to where it's turned into bytes: it's an empty reset, or it has one Max-Age, of 0.
+**Of every message that's passed to the encoder:** it's an empty reset, or it has one Max-Age, of 0.
 
 **Of the declaration,** once it has been read:
 - It's valid just when it keeps to the rules on names, sizes and bounds that are here and in NOTES.md.
@@ -82,9 +82,9 @@ Those are also checked before each save, apart from the initial values and that 
 **Of panics and overflow:** there are none in reading a datagram, its options or a change, in validating a declaration, in judging a change and working out its ranges, or in applying it and checking the store's rules. That leaves out the store's checks on its own rows, running out of memory or time, and reaching revision 2^63 − 1. Judging needs a value for each name and sums of at most 32 terms. That's proved of all that this server saves, and is checked on every change too, since a proof can't know what's in the data folder. The other proofs are about calls that don't panic.
 
 ## What's only tested
-- That a datagram, a change's JSON and the declaration's file are read as what they say, with the limits on each number, and that a reply is written as the right datagram.
+- That a datagram, a change's JSON and the declaration's file are read as what they say, with the limits on each number, and that a reply is written as the right datagram, with its Max-Age.
 - The replies to a GET, the other error codes, and the other options on a block.
-- Which requests count as the same, and that a tool at another address is told apart, even on the same port. That goes by a SHA-256 of the sender and the datagram.
+- Which requests count as the same, and that a tool at another address is told apart, even on the same port. That goes by a SHA-256 of the sender and the datagram. Link-local senders were tried only with made-up addresses, and not on a real network.
 - What's remembered for 247 seconds: that a duplicate gets its own first answer, Max-Age included, and that a later block is cut from its own response.
 - That a confirmed change survives a crash, a power failure or a bad disk, and that 5.03 is sent only for one that wasn't saved.
 - That a reply is sent, however slow the disk is.
