@@ -16,16 +16,22 @@ There are none.
 10. No new declaration swaps a stored value's unit for another.
 11. No response permits a cache to reuse it.
 12. A tool on another machine is never taken for mine, even on the same port.
+13. If I post a plan's changes in turn, and nothing else gets in, each is accepted. I end with the values that I wanted, and only those and my `adjust` settings have moved.
+14. Asking for a plan changes nothing that's stored.
+15. I'm told `impossible` or `stop_first` only if there really is no end.
 
 ## Other rules
 - The first revision is 1. A change that alters no value still makes a new one.
 - A duplicate is the same datagram from the same address and port. If it made one of the last 10,000 revisions, it's confirmed again, even after a restart. A change that's sent again under a new message id gets 4.09.
 - An IPv6 link-local address includes the number of the network interface that it arrived on. If a reboot renumbers that, an earlier change's duplicate gets 4.09.
-- Any other answer to a POST is repeated for 247 seconds, unless the server restarts or is flooded. After that, a duplicate of a change that wasn't applied is judged afresh. Within that time, a duplicate of a non-confirmable POST gets no reply.
-- A long response is held for as long. After that, a later block gets 4.08 for a POST, and for a GET it's cut from the current body, whose ETag shows whether that changed.
-- A request for a later block of a POST's response gets the latest long one for that body. If it has no body, it gets its sender's latest, not counting duplicates. So a tool with two changes under way should repeat the body.
+- Any other answer to a POST or a FETCH is repeated for 247 seconds, unless the server restarts or is flooded. After that, a duplicate of a change that wasn't applied is judged afresh. Within that time, a duplicate of a non-confirmable one gets no reply.
+- A long response is held for as long. After that, a later block gets 4.08 for a POST or a FETCH, and for a GET it's cut from the current body, whose ETag shows whether that changed.
+- A request for a later block of a POST's or a FETCH's response gets the latest long one for that body. If it has no body, it gets its sender's latest, not counting duplicates. So a tool with two changes or plans under way should repeat the body.
 - Queries, If-Match and other unknown critical options get 4.02, or no reply if the request is non-confirmable. Observe is ignored.
 - A value that isn't a 32-bit whole number gets 4.00, with no ranges.
+- A request for a plan needs `values`, which may be empty. An unknown name gets 4.00 only on the current revision, as in a change. Its other mistakes get 4.00 on any revision.
+- A plan is for the settings as they were when its request arrived, even if it then waits its turn.
+- The search's limit counts work and not time, and covers the whole request. So it's `too_hard` even if only `nearest` or the route is left to find.
 - The declaration is read at startup, and a changed one makes a new revision. Putting its settings in another order doesn't count. Stored values are kept, a new setting gets its initial value, and one that's no longer declared is dropped.
 - If those values break the declaration, the server exits with 2 and names the constraints. It never adjusts a value to fit, so change them under the old declaration first.
 - If a declaration also swaps a unit, only the units are named. An empty text counts as a unit, and the message cuts a unit at 1,000 bytes.
