@@ -13,8 +13,17 @@ pub data Span { low: Int, high: Int }
 
 pub data Addend { axis: Size, times: Int }
 
-// The sum of its addends has to be from `min` to `max`.
-pub data Row { addends: List<Addend>, min: Int? = none, max: Int? = none }
+// The total of its constant and its addends has to be from `min` to `max`.
+pub data Row { constant: Int = 0, addends: List<Addend> = [], min: Int? = none, max: Int? = none }
+
+// An axis gets one addend, or else the search wouldn't see that two of them cancel out.
+pub fn Row.add(edit self, addend: Addend) {
+  if @addends.find_where(each => each.axis == addend.axis) is some(at) {
+    @addends[at].times += addend.times
+  } else {
+    @addends.push(addend)
+  }
+}
 
 // It counts work and not time, so that a search ends in the same way on any machine, however busy.
 // A unit is about what it takes to look at one addend.
@@ -79,7 +88,7 @@ fn Axis.nearest_in(self, span: Span) -> Int {
 fn Row.admits(self, total: Int) -> Bool { (@min else total) <= total <= (@max else total) }
 
 fn Row.holds_at(self, point: [Int]) -> Bool {
-  @admits(@addends.sum(addend => addend.times * point[addend.axis]))
+  @admits(@constant + @addends.sum(addend => addend.times * point[addend.axis]))
 }
 
 fn Row.holds_throughout(self, box: [Span]) -> Bool {
@@ -89,7 +98,7 @@ fn Row.holds_throughout(self, box: [Span]) -> Bool {
 
 // The least and the most that it can add up to in the box.
 fn Row.totals(self, box: [Span]) -> Span {
-  var low = 0, high = 0
+  var low = @constant, high = @constant
   for addend in @addends {
     span = box[addend.axis]
     low += addend.times * if addend.times > 0 { span.low } else { span.high }
