@@ -5,7 +5,17 @@ import ./declaration { Constraint, Declaration, Ratio, Value }
 import ./search { Addend, Axis, Budget, Row, Span, TooHard }
 
 // A setting that may move, from `low` to `high`.
-pub data Goal { name: Text, target: Value, low: Value, high: Value }
+pub data Goal {
+  name: Text,
+  target: Value,
+  low: Value = -2_147_483_648,
+  high: Value = 2_147_483_647,
+}
+
+// It may go neither back beyond `start`, nor on past its target.
+pub fn Goal.between(name: Text, start: Value, target: Value) -> Goal {
+  Goal { name, target, low: min(start, target), high: max(start, target) }
+}
 
 // The first goal matters most, and all else stays as it is. Returns none if no change would do.
 pub fn nearest(

@@ -1,7 +1,7 @@
 import ./declaration { Setting, Sum, Term }
 import ./samples { conveyor, conveyor_with }
 
-fn toward(name: Str, target: Value) -> Goal { Goal { name, target, low: -9999, high: 9999 } }
+fn toward(name: Str, target: Value) -> Goal { Goal { name, target } }
 
 // Returns the sample conveyor's values after the change.
 fn values_after(goals: [Goal], running: Bool = false) -> List<Value>? {
