@@ -192,7 +192,8 @@ test "a shutdown is prompt" {
 
 test "a tool can find the resources, and read the declaration" {
   with_server(() => {
-    expect ask("tool", get(".well-known/core")) == "2.05 </settings>;ct=50,</constraints>;ct=50"
+    expect ask("tool", get(".well-known/core"))
+      == "2.05 </settings>;ct=50,</constraints>;ct=50,</plan>;ct=50"
     expect json.decode<Declaration>(fetch("tool", get("constraints"), 6)) == conveyor()
     expect ask("tool", Message { ..get("constraints"), code: 2 }) == "4.05 use GET"
   })
@@ -746,6 +747,197 @@ test "in any order, a later block is cut from the response to its own request" (
 test "a request for a later block never makes a change" {
   with_server(() => {
     expect ask("tool", post(speed_up).for_block(1, 0)) == "4.08 that response is no longer held"
+    expect ask("tool", get("settings")) == initial_settings
+  })
+}
+
+// ## Plans
+
+const four = `["infeed_speed","ramp_up","ramp_down","stop_distance"]`
+
+fn plan_request(body: Str, id: u16 = 1) -> Message {
+  Message { ..get("plan"), code: 5, id, payload: copy body.bytes }
+}
+
+fn wish(revision: Int, values: Str, adjust: Str = "[]") -> Message {
+  plan_request(`{"revision":` + "{revision}" + `,"values":` + values + `,"adjust":` + adjust + "}")
+}
+
+// Asks for a plan on the current revision.
+fn plan_for(values: Str, adjust: Str = "[]") -> Text {
+  ask("tool", wish(stored().revision, values, adjust))
+}
+
+data Planned is json.Json { revision: Int, changes: List<json.RawJson> }
+
+// Posts a plan's changes in turn, each of which has to be accepted.
+fn follow(reply: Str) {
+  plan = json.decode<Planned>(reply.trim_prefix("2.05 ")) catch _ { panic("that isn't a plan") }
+  for at, values in plan.changes {
+    revision = plan.revision + at
+    change = post(`{"revision":` + "{revision}" + `,"values":` + json.encode(values) + "}")
+    expect ask("tool", change) == `2.04 {"revision":` + "{revision + 1}}"
+  }
+}
+
+fn start_conveyor() {
+  expect ask("tool", post(`{"revision":1,"running":true}`)).starts_with("2.04")
+}
+
+test "a plan works out the other settings, and stores nothing" {
+  with_server(() => {
+    plan = plan_for(`{"belt_speed":1200}`, four)
+    expect plan
+      == `2.05 {"revision":1,"changes":[{"belt_speed":1200,"infeed_speed":960,`
+        + `"ramp_up":1600,"ramp_down":1200,"stop_distance":720}]}`
+    expect ask("tool", get("settings")) == initial_settings
+
+    follow(plan)
+    expect plan_for(`{"belt_speed":1200}`, four) == `2.05 {"revision":2,"changes":[]}`
+  })
+}
+
+test "values that are impossible are answered with the nearest that aren't" {
+  with_server(() => {
+    expect ask("tool", set_clearance(1, 600)) == `2.04 {"revision":2}`
+    expect plan_for(`{"belt_speed":2000}`, four)
+      == `4.22 {"revision":2,"reason":"impossible","nearest":{"belt_speed":1500}}`
+    expect plan_for(`{"belt_speed":2000}`, four.replace("]", `,"clearance"]`))
+      == `2.05 {"revision":2,"changes":[{"belt_speed":2000,"infeed_speed":1600,`
+        + `"ramp_up":2700,"ramp_down":2000,"stop_distance":1200,"clearance":300}]}`
+    expect plan_for(`{"belt_speed":605}`, `["infeed_speed"]`)
+      == `4.22 {"revision":2,"reason":"impossible","nearest":{"belt_speed":600}}`
+  })
+}
+
+const plan_for_750 = `2.05 {"revision":2,"changes":[`
+  + `{"belt_speed":600,"infeed_speed":600,"stop_distance":450},`
+  + `{"belt_speed":700},{"belt_speed":750}]}`
+
+test "while it's running, a large move is split up" {
+  with_server(() => {
+    start_conveyor()
+    expect plan_for(`{"belt_speed":750}`, four) == plan_for_750
+    follow(plan_for_750)
+    now = stored()
+    expect now.revision == 5 and now.running
+    expect now.values.values() == [750, 600, 1000, 1000, 450, 200]
+  })
+}
+
+test "a locked setting can call for a stop, and an adjusted one can set the pace" {
+  with_server(() => {
+    start_conveyor()
+    expect plan_for(`{"belt_speed":1200}`, four)
+      == `4.22 {"revision":2,"reason":"stop_first","nearest":{"belt_speed":1000}}`
+    expect plan_for(`{"infeed_speed":300}`, `["belt_speed"]`)
+      == `2.05 {"revision":2,"changes":[{"belt_speed":400,"infeed_speed":320},`
+        + `{"belt_speed":370,"infeed_speed":300}]}`
+  })
+}
+
+fn with_declaration(declaration: Str, scenario: fn()) {
+  scenarios.run(
+    main,
+    settings: ["--listen", "127.0.0.1:8090", "--constraints", "declared.json"],
+    files: [("declared.json", declaration.bytes)],
+    scenario,
+  )
+}
+
+// MORE stands for any further constraints.
+const shares = `{"settings":{"a":{"min":0,"max":100,"initial":50},`
+  + `"b":{"min":0,"max":100,"initial":30},"c":{"min":0,"max":100,"step":2,"initial":20}},`
+  + `"constraints":[{"name":"whole","rule":{"sum":{"terms":[{"of":"a"},{"of":"b"},{"of":"c"}],`
+  + `"min":100,"max":100}}}MORE]}`
+
+const one_at_a_time = `{"name":"slowly","rule":{"change":{"of":"a","max":1}}}`
+
+test "the setting that's first in adjust moves least" {
+  with_declaration(shares.replace("MORE", ""), () => {
+    expect plan_for(`{"a":90}`, `["b","c"]`)
+      == `2.05 {"revision":1,"changes":[{"a":90,"b":10,"c":0}]}`
+    expect plan_for(`{"a":90}`, `["c","b"]`)
+      == `2.05 {"revision":1,"changes":[{"a":90,"b":0,"c":10}]}`
+    expect plan_for(`{"a":51}`, `["b","c"]`) == `2.05 {"revision":1,"changes":[{"a":51,"b":29}]}`
+  })
+}
+
+test "a route can get stuck short of its end" {
+  with_declaration(shares.replace("MORE", ",{one_at_a_time}"), () => {
+    expect plan_for(`{"a":52}`, `["b"]`)
+      == `2.05 {"revision":1,"changes":[{"a":51,"b":29},{"a":52,"b":28}]}`
+    expect plan_for(`{"a":52}`, `["c"]`) == `4.22 {"revision":1,"reason":"no_route"}`
+  })
+}
+
+test "a route may take 100 changes, and no more" {
+  declaration = `{"settings":{"a":{"min":0,"max":200,"initial":0}},"constraints":[RULE]}`
+  with_declaration(declaration.replace("RULE", one_at_a_time), () => {
+    changes = List.filled_by(100, at => `{"a":` + "{at + 1}}").join(",")
+    expect fetch("tool", wish(1, `{"a":100}`), 6).utf8_lossy()
+      == `{"revision":1,"changes":[` + changes + "]}"
+    expect plan_for(`{"a":101}`) == `4.22 {"revision":1,"reason":"no_route"}`
+  })
+}
+
+test "a plan on any other revision gets the current settings" {
+  with_server(() => {
+    expect ask("tool", wish(each(0, 2, 9), each(`{"belt_speed":600}`, `{"nope":1}`), four))
+      == initial_settings.replace("2.05", "4.09")
+  })
+}
+
+test "a request for a plan that can't be understood gets 4.00" {
+  with_server(() => {
+    for body in [
+      "",
+      `{"revision":1}`,
+      `{"values":{}}`,
+      `{"revision":1,"values":{},"running":true}`,
+      `{"revision":1,"values":{},"running":null}`,
+      `{"revision":1,"values":{},"adjust":null}`,
+      `{"revision":1,"values":{"clearance":4294967596}}`,
+      `{"revision":1,"values":{"clearance":300,"clearance":300}}`,
+    ] {
+      expect ask("tool", plan_request(body)).starts_with("4.00 ")
+    }
+
+    faster = `{"belt_speed":600}`
+    expect plan_for(`{"nope":1}`) == `4.00 there's no setting named "nope"`
+    expect plan_for(faster, `["nope"]`) == `4.00 there's no setting named "nope"`
+    expect plan_for(faster, `["ramp_up","ramp_up"]`) == `4.00 "ramp_up" is adjusted twice`
+    expect plan_for(faster, `["belt_speed"]`) == `4.00 "belt_speed" is both wanted and adjusted`
+    expect ask("tool", wish(1, faster).plus(number_option(:content_format, 60))) == "4.15 send JSON"
+    expect ask("tool", wish(1, faster).plus(number_option(:accept, 60))).starts_with("4.06")
+    expect ask("tool", get("settings")) == initial_settings
+  })
+}
+
+test "adjust may be left out, or have up to 8 names" {
+  names = List.filled_by(9, at => "s{at}")
+  settings = Map.of(names, name => (name, Setting { min: 0, max: 1, initial: 0 }))
+  with_declaration(json.encode(Declaration { settings }), () => {
+    planned = `2.05 {"revision":1,"changes":[{"s8":1}]}`
+    expect ask("tool", plan_request(`{"revision":1,"values":{"s8":1}}`)) == planned
+    expect plan_for(`{"s8":1}`, json.encode(names[..8])) == planned
+    expect plan_for("\{}", json.encode(names)) == "4.00 adjust may name at most 8 settings"
+  })
+}
+
+test "only /plan takes FETCH, and it takes nothing else" {
+  with_server(() => {
+    request = wish(1, `{"clearance":300}`)
+    for code in [1, 2, 3, 4, 6, 7] {
+      expect ask("tool", Message { ..request, code: u8(code) }) == "4.05 use FETCH"
+    }
+
+    for path in ["settings", "constraints", ".well-known/core", "nothing", "plan/more"] {
+      elsewhere = Message { ..request, options: get(path).options }
+      expect ask("tool", elsewhere) == "4.05 use GET or POST"
+      expect ask("tool", elsewhere.for_block(1, 0)) == "4.05 use GET or POST"
+    }
+
     expect ask("tool", get("settings")) == initial_settings
   })
 }

@@ -5,6 +5,7 @@ import ./declaration { Constraint, Declaration, Value }
 import ./moves { Goal }
 import ./search { Budget, TooHard }
 
+const max_adjusted = 8
 const max_changes = 100
 
 // It takes about a second to use this up.
@@ -17,6 +18,22 @@ pub data Wish {
 }
 
 pub Wish is Json
+
+// Returns what's wrong with it, whatever is declared.
+pub fn Wish.mistake(self) -> Text? {
+  if @adjust.size > max_adjusted { return "adjust may name at most {max_adjusted} settings" }
+
+  for at, name in @adjust {
+    if @values.has(name) { return "{json.quote(name)} is both wanted and adjusted" }
+    if @adjust[..at].has(name) { return "{json.quote(name)} is adjusted twice" }
+  }
+
+  none
+}
+
+pub fn Wish.undeclared_name(self, declaration: Declaration) -> Text? {
+  (@values.keys() + @adjust).first_where(name => not declaration.settings.has(name))
+}
 
 // One change of a route: the values that it alters, and the setup that it leaves behind.
 pub data Leg { values: Map<Text, Value>, outcome: Setup }

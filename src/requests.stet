@@ -4,6 +4,7 @@ import ./coap { Message, Option }
 pub table Method | code: u8 {
   get            | 1
   post           | 2
+  fetch          | 5
 }
 
 pub table Status         | class: u8 | detail: u8 {
@@ -85,11 +86,24 @@ pub fn Problem.response(self) -> Response { Response { status: @status, body: @r
 
 pub fn is_request(message: Message) -> Bool { 1 <= message.code <= 31 }
 
+// FETCH (RFC 8132) is known only at /plan.
+pub fn method_of(message: Message) -> Method? {
+  method = try Method.all.first_where(method => method.code == message.code)
+  if method is :fetch and not is_for_plan(message) { none } else { method }
+}
+
+fn is_for_plan(message: Message) -> Bool {
+  message.options.filter(option => option.number == OptionName.uri_path.number) is [part]
+    and part.value == "plan".bytes
+}
+
 pub fn parse(message: Message) -> Request fails Problem {
   claim never panics
 
-  method = Method.all.first_where(method => method.code == message.code)
-    else fail Problem { status: :method_not_allowed, reason: "use GET or POST" }
+  method = method_of(message) else {
+    reason = if is_for_plan(message) { "use FETCH" } else { "use GET or POST" }
+    fail Problem { status: :method_not_allowed, reason }
+  }
 
   var request = Request { method, payload: message.payload }
   for at, option in message.options {

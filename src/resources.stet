@@ -1,12 +1,16 @@
 // The server's resources, and the JSON that they take and give.
+import cores
 import json { Json }
 import server/rules
 import server/saved_state
 import ./changes { Change, Refusal, Remedy, Verdict }
-import ./declaration { Value }
+import ./constraints { Setup }
+import ./declaration { Declaration, Value }
 import ./meaning { is_outcome }
+import ./plans { Wish }
 import ./ranges { Range }
 import ./requests { Format, Problem, Request, Response, Status }
+import ./search { TooHard }
 import ./state { database, Fingerprint, State }
 
 data Settings is Json { revision: Int, running: Bool, values: Map<Text, Value> }
@@ -20,7 +24,12 @@ data Refused is Json {
   partial: Map<Text, Range> = Map(),
 }
 
-const links = `</settings>;ct=50,</constraints>;ct=50`
+data Planned is Json { revision: Int, changes: List<Map<Text, Value>> }
+
+type Reason = stop_first | impossible | no_route | too_hard
+data Unplanned is Json { revision: Int, reason: Reason, nearest: Map<Text, Value>? = none }
+
+const links = `</settings>;ct=50,</constraints>;ct=50,</plan>;ct=50`
 
 pub fn respond(request: Request, fingerprint: Fingerprint) -> Response fails Problem {
   // Only a POST can change anything, and nothing else is answered with 2.04.
@@ -42,6 +51,7 @@ pub fn respond(request: Request, fingerprint: Fingerprint) -> Response fails Pro
     ["settings"] if request.method is :post => post_change(request, fingerprint)
     ["settings"] => content(request, :json, json.encode(settings_in(database.state())))
     ["constraints"] => content(request, :json, json.encode(database.state().declaration.value))
+    ["plan"] => fetch_plan(request)
     [".well-known", "core"] => content(request, :link_format, links)
     else => fail Problem { status: :not_found, reason: "there's no such resource" }
   }
@@ -96,11 +106,15 @@ fn post_change(request: Request, fingerprint: Fingerprint) -> Response fails Pro
 fn read_change(request: Request) -> Change fails Problem {
   claim never panics
 
+  read_json<Change>(request)
+}
+
+fn read_json<T: Json + Owned>(request: Request) -> T fails Problem {
   if request.content_format is some(number) and number != Format.json.number {
     fail Problem { status: :unsupported_format, reason: "send JSON" }
   }
 
-  json.decode_strict<Change>(request.payload) catch e {
+  json.decode_strict<T>(request.payload) catch e {
     fail Problem { status: :bad_request, reason: e.public_message() }
   }
 }
@@ -135,14 +149,13 @@ fn submit(edit state: State, change: Change, fingerprint: Fingerprint) -> Respon
   match state.submit(change, fingerprint) {
     :accepted(_) => confirmation(change)
     :stale => json_response(:conflict, settings_in(state))
-    :undeclared(name) => {
-      Problem {
-        status: :bad_request,
-        reason: "there's no setting named {json.quote(name)}",
-      }.response()
-    }
+    :undeclared(name) => no_such_setting(name).response()
     :refused(refusal) => json_response(:unprocessable, refused(state.revision, refusal))
   }
+}
+
+fn no_such_setting(name: Str) -> Problem {
+  Problem { status: :bad_request, reason: "there's no setting named {json.quote(name)}" }
 }
 
 fn confirmation(change: Change) -> Response {
@@ -163,6 +176,43 @@ fn refused(revision: Int, refusal: Refusal) -> Refused {
   }
 
   body
+}
+
+fn fetch_plan(request: Request) -> Response fails Problem {
+  if request.method is not :fetch {
+    fail Problem { status: :method_not_allowed, reason: "use FETCH" }
+  }
+
+  check_accept(request, :json)
+  wish = read_json<Wish>(request)
+  if wish.mistake() is some(reason) { fail Problem { status: :bad_request, reason } }
+
+  state = database.state()
+  if wish.revision != state.revision { return json_response(:conflict, settings_in(state)) }
+  if wish.undeclared_name(state.declaration) is some(name) { fail no_such_setting(name) }
+
+  declaration = state.declaration
+  present = state.setup
+  cores.compute(() => plan_response(declaration, present, wish))
+    else fail Problem { status: :unavailable, reason: "there's no room for another plan" }
+}
+
+fn plan_response(declaration: Declaration, present: Setup, wish: Wish) -> Response {
+  revision = wish.revision
+  plan = plans.plan(declaration, present, wish) catch TooHard(_) {
+    return json_response(:unprocessable, Unplanned { revision, reason: :too_hard })
+  }
+
+  refusal = match plan {
+    :route(legs) => {
+      return json_response(:content, Planned { revision, changes: legs.map(leg => leg.values) })
+    }
+    :stop_first(nearest) => Unplanned { revision, reason: :stop_first, nearest }
+    :impossible(nearest) => Unplanned { revision, reason: :impossible, nearest }
+    :no_route => Unplanned { revision, reason: :no_route }
+  }
+
+  json_response(:unprocessable, refusal)
 }
 
 fn json_response<T: Json>(status: Status, body: T) -> Response {
