@@ -6,7 +6,7 @@ import server/saved_state
 import ./blocks
 import ./coap { Message }
 import ./memory { Recent }
-import ./requests { Method, Problem, Request, Response }
+import ./requests { Problem, Request, Response }
 import ./resources
 import ./state { Fingerprint }
 
@@ -35,9 +35,12 @@ pub fn reply_to(sender: Sender, datagram: [u8]) -> List<u8>? {
   // This covers more than the message's id, since a tool that restarts may use an id again too
   // soon, and its new change mustn't be confirmed with the reply to an old one.
   fingerprint = fingerprint_of(sender, datagram)
-  if message.code != Method.post.code { return answer(sender, message, fingerprint) }
+  if requests.method_of(message) is none | some(:get) {
+    return answer(sender, message, fingerprint)
+  }
 
   // A copy of a POST isn't judged again, so a change that its sender saw fail can't succeed later.
+  // A copy of a FETCH starts no second search, and can't replace the plan that's being read.
   match Recent.begin(fingerprint, Clock.monotonic()) {
     :first(_handling) => {
       reply = try answer(sender, message, fingerprint)
@@ -75,7 +78,7 @@ fn answer(sender: Sender, message: Message, fingerprint: Fingerprint) -> List<u8
 fn respond(sender: Sender, request: Request, fingerprint: Fingerprint) -> Response fails Problem {
   spec is_later_block = request.block is some(wanted) and wanted.number > 0
   spec block_size = if request.block is some(wanted) { 16 << wanted.size_exponent } else { 1024 }
-  claim if is_later_block and request.method is :post { resources.respond never called }
+  claim if is_later_block and request.method is not :get { resources.respond never called }
   claim if is_later_block { saved_state.Database.change never called }
   claim if not is_later_block {
     succeeds and every resources.respond(asked, receipt) returned response {
@@ -97,8 +100,8 @@ fn respond(sender: Sender, request: Request, fingerprint: Fingerprint) -> Respon
   if block.number > 0 {
     if Recent.held(transfer, Clock.monotonic()) is some(whole) { return whole.cut(block) }
 
-    // Such a request may repeat the POST's body, and mustn't be taken for a change.
-    if request.method is :post {
+    // Such a request may repeat the body, and mustn't be taken for a change, or for another plan.
+    if request.method is not :get {
       fail Problem { status: :incomplete, reason: "that response is no longer held" }
     }
   }

@@ -942,6 +942,43 @@ test "only /plan takes FETCH, and it takes nothing else" {
   })
 }
 
+test "a plan's blocks add up to one plan, even if the settings change meanwhile" {
+  request = wish(2, `{"belt_speed":750}`, four)
+  later = each(request, plan_request(""))
+  with_server(() => {
+    start_conveyor()
+    first = ask("tool", request.for_block(0, 0))
+    expect ask("other", set_clearance(2, 300)) == `2.04 {"revision":3}`
+
+    var whole = copy first
+    for block in 1..(plan_for_750.size - "2.05 ".size).ceil_div(16) {
+      expect ask("tool", request.for_block(0, 0)) == first  // A stray copy does no harm.
+      whole.add(ask("tool", later.for_block(block, 0)).trim_prefix("2.05 "))
+    }
+
+    expect whole == plan_for_750
+    change = `{"revision":2,"values":{"belt_speed":600,"infeed_speed":600,"stop_distance":450}}`
+    expect ask("tool", post(change)).starts_with("4.09")
+  })
+}
+
+test "a plan is held for its own tool and request, and for 247 seconds" {
+  request = wish(1, `{"belt_speed":1200}`, four)
+  with_server(() => {
+    whole = send("tool", request)?.payload else panic("no reply")
+    _ = send("tool", request.for_block(0, 0))
+    _ = send("tool", set_clearance(1, 5).for_block(0, 0))
+    expect send("tool", plan_request("").for_block(1, 0))?.payload == copy whole[16..32]
+
+    _ = send("tool", wish(1, `{"clearance":300}`).for_block(0, 0))
+    wait(246s)
+    expect send("tool", request.for_block(2, 0))?.payload == copy whole[32..48]
+    expect ask("other", request.for_block(2, 0)) == "4.08 that response is no longer held"
+    wait(1s)
+    expect ask("tool", request.for_block(3, 0)) == "4.08 that response is no longer held"
+  })
+}
+
 // ## Against a plain model
 //
 // The proofs leave out what's remembered of recent requests, and what survives a restart.
