@@ -2,12 +2,14 @@
 
     python3 client.py HOST:PORT PATH [JSON]
 
-It sends a GET, or with JSON a POST, and prints the response's code and body.
+It sends a GET, or with JSON a POST, or a FETCH if PATH is plan. It prints the response's code and
+body.
 """
 import random
 import socket
 import sys
 
+GET, POST, FETCH = 1, 2, 5
 ETAG, URI_PATH, CONTENT_FORMAT, BLOCK2 = 4, 11, 12, 23
 
 
@@ -42,7 +44,8 @@ class Client:
         if block:
             options.append((BLOCK2, (block << 4 | 6).to_bytes(3, "big")))
 
-        out = bytes([0x44, 1 if body is None else 2]) + self.id.to_bytes(2, "big")
+        method = GET if body is None else FETCH if path.strip("/") == "plan" else POST
+        out = bytes([0x44, method]) + self.id.to_bytes(2, "big")
         out += random.randbytes(4)
         previous = 0
         for number, value in options:

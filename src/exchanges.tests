@@ -7,9 +7,11 @@ import ./memory { Memory }
 import ./requests { number_option }
 import ./samples { conveyor }
 import ./state { database }
+import ./turns { Room, Turn }
 
 with Fs, Disk, FileInfo, FileControl = FakeDisk.new(), Env = FakeEnv.new()
 with saved_state.Store = database.open_in("data"), Recent = Memory.new()
+with Room = turns.new_room(), Turn = turns.new_turn()
 
 const changed = 0x44
 const conflict = 0x89

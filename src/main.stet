@@ -17,6 +17,7 @@ import ./declaration { Declaration }
 import ./exchanges { Sender }
 import ./memory { Memory, Recent }
 import ./state { database, Misfit }
+import ./turns { Room, Turn }
 
 // No message that the server writes permits a cache to reuse it.
 claim before coap.encode(message) { coap.is_empty_reset(message) or coap.forbids_reuse(message) }
@@ -59,7 +60,7 @@ fn handle_datagram(socket: net.Socket, datagram: Datagram) {
 
 // Returns true if it was canceled, and false if the socket failed.
 fn handle_datagrams(socket: net.Socket) -> Bool {
-  with Recent = Memory.new() {
+  with Recent = Memory.new(), Room = turns.new_room(), Turn = turns.new_turn() {
     tasks.workers<Datagram>(
       max_tasks: max_requests_at_once,
       limits: tasks.request_limits,

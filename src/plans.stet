@@ -9,7 +9,7 @@ const max_adjusted = 8
 const max_changes = 100
 
 // It takes about a second to use this up.
-pub const max_work = 500_000_000
+const max_work = 800_000_000
 
 pub data Wish {
   revision: Int,  // the revision that its sender last saw

@@ -1,5 +1,4 @@
 // The server's resources, and the JSON that they take and give.
-import cores
 import json { Json }
 import server/rules
 import server/saved_state
@@ -12,6 +11,7 @@ import ./ranges { Range }
 import ./requests { Format, Problem, Request, Response, Status }
 import ./search { TooHard }
 import ./state { database, Fingerprint, State }
+import ./turns
 
 data Settings is Json { revision: Int, running: Bool, values: Map<Text, Value> }
 data Accepted is Json { revision: Int }
@@ -193,7 +193,7 @@ fn fetch_plan(request: Request) -> Response fails Problem {
 
   declaration = state.declaration
   present = state.setup
-  cores.compute(() => plan_response(declaration, present, wish))
+  turns.take_turn(() => plan_response(declaration, present, wish))
     else fail Problem { status: :unavailable, reason: "there's no room for another plan" }
 }
 

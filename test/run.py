@@ -7,13 +7,14 @@ import random
 import socket
 import subprocess
 import sys
+import time
 from concurrent.futures import ThreadPoolExecutor
 from pathlib import Path
 
 ROOT = Path(__file__).resolve().parent.parent
 sys.dont_write_bytecode = True
 sys.path.insert(0, str(ROOT))
-from client import BLOCK2, Client
+from client import BLOCK2, Client, read_response
 
 PORT = int(os.environ["PORT"])
 LOW, HIGH = -2**31, 2**31 - 1
@@ -52,6 +53,11 @@ def connect_two_on_one_port():
 
 def ask(tool, change=None):
     code, body = tool.request("settings", change and json.dumps(change))
+    return code, json.loads(body)
+
+
+def plan(tool, wish):
+    code, body = tool.request("plan", json.dumps(wish))
     return code, json.loads(body)
 
 
@@ -231,6 +237,46 @@ def every_setting_that_stops_a_start_is_named():
         assert ask(connect())[1]["revision"] == 1
 
 
+def a_flood_of_hard_plans_does_not_hold_up_a_stop():
+    # b + c is even and b - c is a, so a can't be odd. The search can only see that by trying each b.
+    rules = [{"b": 1, "c": 1, "d": -2}, {"b": 1, "c": -1, "a": -1}]
+    Path("hard.json").write_text(json.dumps({
+        "settings": {name: {"min": 0, "max": HIGH, "initial": 0} for name in "abcd"},
+        "constraints": [{"name": f"r{i}", "rule": {"sum": {
+            "terms": [{"of": of, "times": times} for of, times in rule.items()], "min": 0, "max": 0,
+        }}} for i, rule in enumerate(rules)],
+    }))
+    hard = {"revision": 2, "values": {"a": 1}, "adjust": ["b", "c", "d"]}
+    too_hard = {"revision": 2, "reason": "too_hard"}
+
+    tool, flooders = connect(), [connect() for _ in range(10)]
+    with server("flooded", "hard.json"):
+        assert ask(tool, {"revision": 1, "running": True})[0] == "2.04"
+        began = time.monotonic()
+        assert plan(tool, hard) == ("4.22", too_hard)
+        search_time = time.monotonic() - began
+
+        for flooder in flooders:
+            for _ in range(40):
+                flooder.socket.send(flooder.datagram("plan", json.dumps(hard)))
+            assert ask(tool)[0] == "2.05"  # The server has read those, so none is dropped.
+
+        began = time.monotonic()
+        assert ask(tool, {"revision": 2, "running": False}) == ("2.04", {"revision": 3})
+        assert time.monotonic() - began < 2 * search_time
+
+        replies = []
+        for flooder in flooders:
+            flooder.socket.settimeout(20)
+            replies += [read_response(flooder.socket.recv(2048)) for _ in range(40)]
+        searched = [(code, json.loads(body)) for code, _, body in replies if code != "5.03"]
+        assert searched and all(reply == ("4.22", too_hard) for reply in searched)
+        assert len(searched) < 40
+
+        assert plan(tool, {**hard, "revision": 3, "values": {"a": 2}}) == (
+            "2.05", {"revision": 3, "changes": [{"a": 2, "b": 2, "d": 1}]})
+
+
 a_confirmed_change_survives_a_kill()
 damaged_data_is_never_served()
 missing_data_is_refused_once_it_should_be_there()
@@ -241,3 +287,4 @@ a_refusal_is_not_mixed_with_that_of_another_machine()
 damaged_requests_do_no_harm()
 the_largest_declaration_works_at_the_extremes()
 every_setting_that_stops_a_start_is_named()
+a_flood_of_hard_plans_does_not_hold_up_a_stop()
