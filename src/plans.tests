@@ -1,3 +1,4 @@
+import random
 import ./declaration { ChangeLimit, Factor, Ratio, Rule, Setting, Sum, Term }
 import ./samples { conveyor, conveyor_with }
 
@@ -54,6 +55,33 @@ test "with too little work, it's too hard, and never another answer" {
   full = plan(conveyor(), present, wish)
   for work in 0..5000 by 50 {
     expect (plan(conveyor(), present, wish, work) catch TooHard(_) { full }) == full
+  }
+}
+
+// Each setting is wanted, adjusted or left alone, in every combination. The conveyor follows each
+// plan, so the wishes are made from many different setups.
+test "on the sample, even with steps of 1, a thousandth of the limit is enough" {
+  var declaration = conveyor(), present = conveyor_with([("clearance", 150)], each(false, true))
+  if each(false, true) {
+    for _, edit setting in declaration.settings { setting.step = 1 }
+  }
+
+  var rng = random.new(1)
+  for choice in 0..3.pow(6) {
+    var wish = wish_for([], [])
+    for at, name in declaration.settings.keys() {
+      setting = declaration.settings[name]
+      match choice / 3.pow(at) % 3 {
+        0 => wish.values[name] = Value(rng.below(setting.max + 100) / setting.step * setting.step)
+        1 => wish.adjust.push(name)
+        else => {}
+      }
+    }
+
+    rng.shuffle(edit wish.adjust)
+    planned = plan(declaration, present, wish, work: max_work / 1000)
+    expect planned == plan(declaration, present, wish)
+    if planned is :route([.., last]) { present = last.outcome }
   }
 }
 

@@ -277,6 +277,39 @@ def a_flood_of_hard_plans_does_not_hold_up_a_stop():
             "2.05", {"revision": 3, "changes": [{"a": 2, "b": 2, "d": 1}]})
 
 
+def the_longest_plan_on_the_largest_declaration_can_be_followed():
+    names = [f"{i:064}" for i in range(256)]
+    terms = [{"of": name, "times": 1_000_000} for name in names[:32]]
+    stride = (HIGH - LOW) // 100 + 1
+    rules = [{"sum": {"terms": terms, "min": -10**18, "max": 10**18}}] * 255 + [
+        {"ratio": {"of": names[-1], "to": names[0], "min": -100_000, "max": 1}},
+    ] + [{"change": {"of": name, "max": stride}} for name in names]
+    settings = {name: {"min": LOW, "max": HIGH, "initial": LOW} for name in names}
+    settings[names[0]] = {"min": 0, "max": HIGH, "initial": 100_000}
+    constraints = [{"name": f"c{i:063}", "rule": rule} for i, rule in enumerate(rules)]
+    Path("longest.json").write_text(json.dumps({"settings": settings, "constraints": constraints}))
+
+    tool = connect()
+    with server("longest", "longest.json"):
+        wanted = dict.fromkeys(names[8:], HIGH)
+        code, planned = plan(tool, {"revision": 1, "values": wanted, "adjust": names[:8]})
+        assert code == "2.05" and len(planned["changes"]) == 100
+        for revision, values in enumerate(planned["changes"], 1):
+            assert ask(tool, {"revision": revision, "values": values})[0] == "2.04"
+        assert ask(tool)[1]["values"] == {**dict.fromkeys(names, LOW), **wanted, names[0]: HIGH}
+
+        assert plan(tool, {"revision": 101, "values": {names[0]: LOW}, "adjust": names[-8:]}) == (
+            "4.22", {"revision": 101, "reason": "impossible", "nearest": {names[0]: 0}})
+
+
+def the_sample_client_asks_for_a_plan():
+    with server("sample"):
+        wish = '{"revision":1,"values":{"belt_speed":600},"adjust":["infeed_speed"]}'
+        printed = subprocess.check_output(
+            [sys.executable, ROOT / "client.py", f"127.0.0.1:{PORT}", "plan", wish], timeout=30)
+        assert printed == b'2.05 {"revision":1,"changes":[{"belt_speed":600,"infeed_speed":480}]}\n'
+
+
 a_confirmed_change_survives_a_kill()
 damaged_data_is_never_served()
 missing_data_is_refused_once_it_should_be_there()
@@ -288,3 +321,5 @@ damaged_requests_do_no_harm()
 the_largest_declaration_works_at_the_extremes()
 every_setting_that_stops_a_start_is_named()
 a_flood_of_hard_plans_does_not_hold_up_a_stop()
+the_longest_plan_on_the_largest_declaration_can_be_followed()
+the_sample_client_asks_for_a_plan()
