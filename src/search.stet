@@ -5,6 +5,8 @@
 // is cut into parts, and each loses the edges where no solution can be.
 import ./declaration { Step, Value }
 
+part search_lemmas
+
 // A coordinate is a number of steps, and the target needn't be on one.
 pub data Axis { step: Step, target: Value }
 
@@ -18,6 +20,11 @@ pub data Row { constant: Int = 0, addends: List<Addend> = [], min: Int? = none, 
 
 // An axis gets one addend, or else the search wouldn't see that two of them cancel out.
 pub fn Row.add(edit self, addend: Addend) {
+  claim @min == old @min and @max == old @max
+  claim every point: List<Int> {
+    @total_at(point) == (old self).total_at(point) + addend.at(point)
+  }
+
   if @addends.find_where(each => each.axis == addend.axis) is some(at) {
     @addends[at].times += addend.times
   } else {
@@ -47,13 +54,35 @@ type Candidate { box: List<Span>, ranks: List<Int> }
 // The first axis matters most, then the second, and so on. Returns none if there's no solution.
 pub fn nearest(axes: [Axis], box: [Span], rows: [Row], edit budget: Budget) -> List<Int>?
     fails TooHard {
+  proved require axes.size == box.size
+  claim if succeeds and result is some(point) { is_inside(point, box) and solves(point, rows) }
+  claim if succeeds and result is none {
+    every point: List<Int> { not (is_inside(point, box) and solves(point, rows)) }
+  }
+
   if box.any(span => span.low > span.high) { return none }
 
   tight = rows.filter(row => not row.holds_throughout(box))
   work = tight.sum(row => 3 + row.addends.size)
   var candidates = Heap<Candidate>(), parts: List<List<Span>> = [copy box]
   loop {
-    for part in take parts {
+    invariant every part in parts { is_part_of(part, box) }
+    invariant every each in candidates.items() { is_part_of(each.box, box) }
+    invariant every point: List<Int> {
+      if is_inside(point, box) and solves(point, tight) {
+        (any part in parts { is_inside(point, part) }) or is_covered(point, candidates.items())
+      }
+    }
+
+    for done, part in parts {
+      invariant every each in candidates.items() { is_part_of(each.box, box) }
+      invariant every point: List<Int> {
+        if is_inside(point, box) and solves(point, tight) {
+          (any at in done..parts.size { is_inside(point, parts[at]) })
+            or is_covered(point, candidates.items())
+        }
+      }
+
       budget.spend(40 + 4 * axes.size)
       if narrowed(part, tight, work, edit budget) is some(smaller) {
         ranks = List.filled_by(axes.size, at => axes[at].rank(axes[at].nearest_in(smaller[at])))
@@ -80,6 +109,8 @@ fn Axis.rank(self, steps: Int) -> Int {
 }
 
 fn Axis.nearest_in(self, span: Span) -> Int {
+  claim span.low <= result <= span.high
+
   below = @target.floor_div(@step)
   best = if @rank(below + 1) < @rank(below) { below + 1 } else { below }
   best.clamp(span.low, span.high)
@@ -88,18 +119,35 @@ fn Axis.nearest_in(self, span: Span) -> Int {
 fn Row.admits(self, total: Int) -> Bool { (@min else total) <= total <= (@max else total) }
 
 fn Row.holds_at(self, point: [Int]) -> Bool {
+  claim result == @is_met_at(point)
+
   @admits(@constant + @addends.sum(addend => addend.times * point[addend.axis]))
 }
 
 fn Row.holds_throughout(self, box: [Span]) -> Bool {
+  claim every point: List<Int> {
+    if result and is_inside(point, box) { @is_met_at(point) }
+  }
+
   totals = @totals(box)
   @admits(totals.low) and @admits(totals.high)
 }
 
 // The least and the most that it can add up to in the box.
 fn Row.totals(self, box: [Span]) -> Span {
+  claim result.low == @constant + least_of(@addends, box)
+  claim result.high == @constant + most_of(@addends, box)
+  claim every point: List<Int> {
+    if is_inside(point, box) { result.low <= @total_at(point) <= result.high }
+  } by {
+    sum_is_bounded(@addends, box, point)
+  }
+
   var low = @constant, high = @constant
-  for addend in @addends {
+  for at, addend in @addends {
+    invariant low == @constant + least_of(@addends[..at], box)
+    invariant high == @constant + most_of(@addends[..at], box)
+
     span = box[addend.axis]
     low += addend.times * if addend.times > 0 { span.low } else { span.high }
     high += addend.times * if addend.times > 0 { span.high } else { span.low }
@@ -110,30 +158,64 @@ fn Row.totals(self, box: [Span]) -> Span {
 
 // ## Cutting a box
 
-// Cuts the box along the first axis that could mend a row that the point breaks. The point's own
-// coordinate gets a part to itself, since it's often right, and each side of that is halved.
+// Cuts the box along the first axis that could mend a row that the point breaks.
 fn parts_of(box: [Span], point: [Int], rows: [Row]) -> List<List<Span>> {
-  axis = rows
-      .filter(row => not row.holds_at(point))
-      .flat_map(row => row.addends.map(addend => addend.axis))
-      .filter(at => box[at].low < box[at].high)
-      .min()
-    else return []
-
-  Span { low, high } = box[axis]
-  own = point[axis]
-  starts = [low, own - (own - low) / 2, own, own + 1, own + 1 + (high - own) / 2, high + 1]
-
-  var parts = List<List<Span>>()
-  for at in 0..5 {
-    if starts[at] < starts[at + 1] {
-      var part = copy box
-      part[axis] = Span { low: starts[at], high: starts[at + 1] - 1 }
-      parts.push(part)
+  proved require is_inside(point, box), not solves(point, rows)
+  claim every part in result { is_part_of(part, box) }
+  claim every other: List<Int> {
+    if is_inside(other, box) and solves(other, rows) {
+      any part in result { is_inside(other, part) }
     }
   }
 
-  parts
+  broken = rows.filter(row => not row.holds_at(point))
+  axis = first_free_axis(broken, box) else {
+    prove every other: List<Int> {
+      if is_inside(other, box) {
+        every row in broken { not row.is_met_at(other) }
+      }
+    } by {
+      fixed_rows_stay(broken, box, point, other)
+    }
+
+    return []
+  }
+
+  box[axis].cut_around(point[axis]).map(span => {
+    var part = copy box
+    part[axis] = span
+    part
+  })
+}
+
+fn first_free_axis(rows: [Row], box: [Span]) -> Size? {
+  claim if result is none {
+    every row in rows { row.is_fixed_in(box) }
+  }
+
+  rows
+    .flat_map(row => row.addends.map(addend => addend.axis))
+    .filter(at => box[at].low < box[at].high)
+    .min()
+}
+
+// That coordinate gets a span to itself, since it's often right, and each side of it is halved.
+fn Span.cut_around(self, own: Int) -> List<Span> {
+  proved require @low <= own <= @high
+  claim every span in result { @low <= span.low <= span.high <= @high }
+  claim every x in @low..=@high {
+    any span in result { span.low <= x <= span.high }
+  }
+
+  below = own - (own - @low) / 2
+  above = own + (@high - own) / 2
+  [
+    Span { low: @low, high: below - 1 },
+    Span { low: below, high: own - 1 },
+    Span { low: own, high: own },
+    Span { low: own + 1, high: above },
+    Span { low: above + 1, high: @high },
+  ].filter(span => span.low <= span.high)
 }
 
 // ## Narrowing a box
@@ -141,6 +223,16 @@ fn parts_of(box: [Span], point: [Int], rows: [Row]) -> List<List<Span>> {
 // Returns a box that has all of this one's solutions, or none if it's plain that there aren't any.
 fn narrowed(take box: List<Span>, rows: [Row], work: Size, edit budget: Budget) -> List<Span>?
     fails TooHard {
+  proved require is_part_of(box, box)
+  claim if succeeds and result is some(smaller) { is_part_of(smaller, old box) }
+  claim if succeeds {
+    every point: List<Int> {
+      if is_inside(point, old box) and solves(point, rows) {
+        result is some(smaller) and is_inside(point, smaller)
+      }
+    }
+  }
+
   for _ in 0..max_rounds {
     budget.spend(3 * work)
     var is_settled = true
@@ -162,26 +254,54 @@ type Narrowing = emptied | shrank | unchanged
 
 // No addend can rise over its least by more than the whole sum may, or fall further below its most.
 fn Row.narrow(self, edit box: [Span]) -> Narrowing {
+  proved require is_part_of(box, box)
+  claim is_part_of(box, old box)
+  claim every point: List<Int> {
+    if is_inside(point, old box) and @is_met_at(point) {
+      result is not :emptied and is_inside(point, box)
+    }
+  }
+
   totals = @totals(box)
   rise = (@max else totals.high) - totals.low
   fall = totals.high - (@min else totals.low)
   if rise < 0 or fall < 0 { return :emptied }
 
-  // The sum moves in strides, which may step right over its bounds, as even numbers miss an odd
-  // one.
+  // The total may stride right over its bounds, as even numbers miss an odd one.
   if @min is some(min) and min > totals.low and @max is not none {
     stride = @stride(box)
     if stride > 1 and totals.low + rise / stride * stride < min { return :emptied }
   }
 
+  prove every point: List<Int> {
+    if is_inside(point, box) and @is_met_at(point) {
+      every addend in @addends {
+        addend.at(point) - addend.least_in(box) <= rise
+          and addend.most_in(box) - addend.at(point) <= fall
+      }
+    }
+  } by {
+    sum_is_bounded(@addends, box, point)
+  }
+
   var narrowing = Narrowing.unchanged
   for addend in @addends {
-    Span { low, high } = box[addend.axis]
-    size = addend.times.abs()
-    if size * (high - low) > min(rise, fall) {
-      (up, down) = if addend.times > 0 { (rise, fall) } else { (fall, rise) }
-      span = Span { low: max(low, high - down / size), high: min(high, low + up / size) }
-      if span.low > span.high { return :emptied }
+    invariant is_part_of(box, old box)
+    invariant every point: List<Int> {
+      if is_inside(point, old box) and @is_met_at(point) { is_inside(point, box) }
+    }
+
+    span = box[addend.axis].narrowed(addend.times, rise, fall)
+    prove box[addend.axis].least(addend.times) >= addend.least_in(old box)
+    prove box[addend.axis].most(addend.times) <= addend.most_in(old box)
+    prove every point: List<Int> {
+      if is_inside(point, old box) and @is_met_at(point) {
+        span.low <= point[addend.axis] <= span.high
+      }
+    }
+
+    if span.low > span.high { return :emptied }
+    if span != box[addend.axis] {
       box[addend.axis] = span
       narrowing = :shrank
     }
@@ -190,10 +310,38 @@ fn Row.narrow(self, edit box: [Span]) -> Narrowing {
   narrowing
 }
 
+// Keeps each x for which `times * x` is within `rise` of its least, and `fall` of its most.
+fn Span.narrowed(self, times: Int, rise: Int, fall: Int) -> Span {
+  proved require rise >= 0, fall >= 0, @low <= @high
+  claim @low <= result.low and result.high <= @high
+  claim every x in @low..=@high {
+    if times * x - @least(times) <= rise and @most(times) - times * x <= fall {
+      result.low <= x <= result.high
+    }
+  }
+
+  size = times.abs()
+  if size * (@high - @low) <= min(rise, fall) { return self }
+
+  (up, down) = if times > 0 { (rise, fall) } else { (fall, rise) }
+  Span { low: @high - min(down / size, @high - @low), high: @low + min(up / size, @high - @low) }
+}
+
 // Any two of its totals in the box differ by a multiple of this.
 fn Row.stride(self, box: [Span]) -> Int {
+  claim every point: List<Int> {
+    if result > 0 and is_inside(point, box) {
+      (sum_at(@addends, point) - least_of(@addends, box)) % result == 0
+    }
+  } by {
+    sum_moves_in_strides(@addends, box, point, result)
+  }
+
   var stride = 0
-  for addend in @addends {
+  for at, addend in @addends {
+    invariant stride >= 0
+    invariant every each in @addends[..at] { each.moves_by(stride, box) }
+
     if stride != 1 and box[addend.axis].low < box[addend.axis].high {
       stride = stride.gcd(addend.times)
     }
@@ -201,3 +349,24 @@ fn Row.stride(self, box: [Span]) -> Int {
 
   stride
 }
+
+// ## What a solution is
+
+pub spec fn is_inside(point: [Int], box: [Span]) -> Bool {
+  point.size == box.size and every at in 0..box.size { box[at].low <= point[at] <= box[at].high }
+}
+
+pub spec fn solves(point: [Int], rows: [Row]) -> Bool {
+  every row in rows { row.is_met_at(point) }
+}
+
+pub spec fn Row.is_met_at(self, point: [Int]) -> Bool {
+  (if @min is some(min) { min <= @total_at(point) } else { true })
+    and (if @max is some(max) { @total_at(point) <= max } else { true })
+}
+
+pub spec fn Row.total_at(self, point: [Int]) -> Int { @constant + sum_at(@addends, point) }
+
+pub spec fn sum_at(addends: [Addend], point: [Int]) -> Int { addends.sum(each => each.at(point)) }
+
+pub spec fn Addend.at(self, point: [Int]) -> Int { @times * (point.get(@axis) else 0) }
