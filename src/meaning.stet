@@ -3,6 +3,7 @@
 import ./changes { Advice, Change }
 import ./constraints { Setup }
 import ./declaration { Constraint, Declaration, Ratio, Setting, Rule, Sum, Term, UnitSwap, Value }
+import ./plans { Leg, Wish }
 import ./ranges { Range }
 
 pub spec fn value_in(setup: Setup, name: Text) -> Int { setup.values.get(name) else 0 }
@@ -272,4 +273,87 @@ pub spec fn is_full_advice(
         any advice in list { advice.setting == name }
       }
     }
+}
+
+// ## Plans
+
+pub spec fn is_involved(wish: Wish, name: Text) -> Bool {
+  wish.values.has(name) or wish.adjust.has(name)
+}
+
+// Whether no `change` rule that keeps a setting from moving even one step is broken.
+pub spec fn keeps_locks(declaration: Declaration, present: Setup, end: Setup) -> Bool {
+  every constraint in declaration.constraints {
+    if constraint.rule is :change(limit)
+        and (present.running or not constraint.while_running)
+        and declaration.settings.get(limit.of) is some(setting)
+        and limit.max < setting.step {
+      value_in(end, limit.of) == value_in(present, limit.of)
+    }
+  }
+}
+
+// Whether it has these values, and only the wish's settings have moved, and to where they may be.
+pub spec fn is_end(
+  declaration: Declaration,
+  present: Setup,
+  wish: Wish,
+  values: Map<Text, Value>,
+  end: Setup,
+) -> Bool {
+  end.running == present.running
+    and (every name, value in values { end.values.get(name) == value })
+    and (every name: Text {
+      is_involved(wish, name) or end.values.get(name) == present.values.get(name)
+    })
+    and satisfies(declaration, end)
+    and keeps_locks(declaration, present, end)
+}
+
+pub spec fn has_end(
+  declaration: Declaration,
+  present: Setup,
+  wish: Wish,
+  values: Map<Text, Value>,
+) -> Bool {
+  any end: Setup { is_end(declaration, present, wish, values, end) }
+}
+
+// Whether there's a value for just the wanted settings, and those values have an end.
+pub spec fn is_way_out(
+  declaration: Declaration,
+  present: Setup,
+  wish: Wish,
+  values: Map<Text, Value>,
+) -> Bool {
+  (every name: Text { values.has(name) == wish.values.has(name) })
+    and has_end(declaration, present, wish, values)
+}
+
+// Whether the leg is an acceptable change, which has just the values that it alters, and takes none
+// of them away from its end or past it.
+pub spec fn is_leg(declaration: Declaration, before: Setup, leg: Leg, end: Setup) -> Bool {
+  leg.outcome.running == before.running
+    and may_move(declaration, before, leg.outcome)
+    and (every name, value in leg.values {
+      declaration.settings.has(name) and value != value_in(before, name)
+    })
+    and every name: Text {
+      was = value_in(before, name)
+      now = value_in(leg.outcome, name)
+      leg.outcome.values.get(name) == (leg.values.get(name) else before.values.get(name))
+        and (was <= now <= value_in(end, name) or was >= now >= value_in(end, name))
+    }
+}
+
+pub spec fn setup_after(present: Setup, legs: [Leg], count: Int) -> Setup {
+  if 1 <= count <= legs.size { legs[count - 1].outcome } else { present }
+}
+
+pub spec fn is_route(declaration: Declaration, present: Setup, legs: [Leg], end: Setup) -> Bool {
+  legs.size <= 100
+    and (every at, leg in legs {
+      is_leg(declaration, setup_after(present, legs, at), leg, end)
+    })
+    and setup_after(present, legs, legs.size) == end
 }

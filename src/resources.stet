@@ -6,7 +6,7 @@ import ./changes { Change, Refusal, Remedy, Verdict }
 import ./constraints { Setup }
 import ./declaration { Declaration, Value }
 import ./meaning { is_outcome }
-import ./plans { Wish }
+import ./plans { Plan, Wish }
 import ./ranges { Range }
 import ./requests { Format, Problem, Request, Response, Status }
 import ./search { TooHard }
@@ -179,6 +179,8 @@ fn refused(revision: Int, refusal: Refusal) -> Refused {
 }
 
 fn fetch_plan(request: Request) -> Response fails Problem {
+  claim if succeeds { result.status is not :changed }
+
   if request.method is not :fetch {
     fail Problem { status: :method_not_allowed, reason: "use FETCH" }
   }
@@ -198,6 +200,12 @@ fn fetch_plan(request: Request) -> Response fails Problem {
 }
 
 fn plan_response(declaration: Declaration, present: Setup, wish: Wish) -> Response {
+  claim if plans.plan(declaration, present, wish) returns plan {
+    tells_plan(result, plan, wish.revision)
+  } else {
+    gives_reason(result, :too_hard, none, wish.revision)
+  }
+
   revision = wish.revision
   plan = plans.plan(declaration, present, wish) catch TooHard(_) {
     return json_response(:unprocessable, Unplanned { revision, reason: :too_hard })
@@ -252,6 +260,33 @@ spec fn tells(response: Response, verdict: Verdict, change: Change, state: State
     :refused(refusal) => response.status is :unprocessable and any body: Refused {
       json.spells(response.body, body) and body.revision == state.revision and body.reports(refusal)
     }
+  }
+}
+
+spec fn tells_plan(response: Response, plan: Plan, revision: Int) -> Bool {
+  match plan {
+    :route(legs) => response.status is :content and any body: Planned {
+      json.spells(response.body, body)
+        and body.revision == revision
+        and body.changes == legs.map(leg => leg.values)
+    }
+    :stop_first(nearest) => gives_reason(response, :stop_first, nearest, revision)
+    :impossible(nearest) => gives_reason(response, :impossible, nearest, revision)
+    :no_route => gives_reason(response, :no_route, none, revision)
+  }
+}
+
+spec fn gives_reason(
+  response: Response,
+  reason: Reason,
+  nearest: Map<Text, Value>?,
+  revision: Int,
+) -> Bool {
+  response.status is :unprocessable and any body: Unplanned {
+    json.spells(response.body, body)
+      and body.revision == revision
+      and body.reason == reason
+      and body.nearest == nearest
   }
 }
 
