@@ -47,6 +47,10 @@ pub fn respond(request: Request, fingerprint: Fingerprint) -> Response fails Pro
 
   claim every post_change(_, _) returned response { succeeds and result == response }
 
+  // So is every request for a plan.
+  claim if request.path is ["plan"] { fetch_plan(request) called }
+  claim every fetch_plan(_) returned response { succeeds and result == response }
+
   match request.path {
     ["settings"] if request.method is :post => post_change(request, fingerprint)
     ["settings"] => content(request, :json, json.encode(settings_in(database.state())))
@@ -179,6 +183,19 @@ fn refused(revision: Int, refusal: Refusal) -> Refused {
 }
 
 fn fetch_plan(request: Request) -> Response fails Problem {
+  // It's the plan for the settings that are stored, and for no other revision.
+  claim if succeeds {
+    any read_json<Wish>(given) returned wish {
+      given == request and any saved_state.Database<State>.state returned saved {
+        if wish.revision == saved.revision {
+          result == plan_response(saved.declaration, saved.setup, wish)
+        } else {
+          result.status is :conflict and shows(result, saved)
+        }
+      }
+    }
+  }
+
   claim if succeeds { result.status is not :changed }
 
   if request.method is not :fetch {
