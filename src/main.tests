@@ -979,6 +979,27 @@ test "a plan is held for its own tool and request, and for 247 seconds" {
   })
 }
 
+test "plans that are asked for along with a stop are each for one revision, or get 4.09" {
+  with_server(() => {
+    start_conveyor()
+    replies = simulate(only: [], () => {
+      tasks.map_index(4, i => {
+        request = if i == 1 {
+          post(`{"revision":2,"running":false}`)
+        } else {
+          wish(2, `{"belt_speed":750}`, four)
+        }
+
+        ask("tool-{i}", request)
+      })
+    })
+
+    stale = ask("reader", get("settings")).replace("2.05", "4.09")
+    expect replies[1] == `2.04 {"revision":3}` and stored().revision == 3
+    expect replies.count(reply => reply == plan_for_750 or reply == stale) == 3
+  })
+}
+
 // ## Against a plain model
 //
 // The proofs leave out what's remembered of recent requests, and what survives a restart.

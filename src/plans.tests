@@ -1,5 +1,5 @@
 import random
-import ./declaration { ChangeLimit, Factor, Ratio, Rule, Setting, Sum, Term }
+import ./declaration { ChangeLimit, Factor, Ratio, Rule, Setting, Step, Sum, Term, Weight }
 import ./samples { conveyor, conveyor_with }
 
 // A plan, as the tests write it.
@@ -256,4 +256,69 @@ test "and so it is when every setting has a limit on its changes" (
   for at, name in Name.all { rules.push((:change(name, limits[at]), true)) }
   parts: [Part; 3] = [:adjusted(orders[0]), :wanted(wanted), :adjusted(orders[1])]
   expect_as_model(rules, [1, 1, each(1, 2)], stored, parts, running: true)
+}
+
+// ## The largest numbers
+
+type Extreme = lowest | highest | zero
+
+fn Extreme.of(self, limit: Int) -> Int {
+  match self {
+    :lowest => -limit
+    :highest => limit
+    :zero => 0
+  }
+}
+
+test "no weight, factor, step or value makes a plan overflow" (
+  weights: [Weight; 3],
+  factors: [Extreme; 2],
+  bounds: [Extreme; 2],
+  steps: [Step; 3],
+  stored: [Extreme; 3],
+  wanted: Value,
+) {
+  var declaration = Declaration {}, present = Setup {}
+  for at, name in Name.all {
+    step = steps[at]
+    declaration.settings[name.name] = Setting {
+      min: -1 << 31,
+      max: (1 << 31) - 1,
+      step,
+      initial: 0,
+    }
+
+    present.values[name.name] = Value(stored[at].of((1 << 31) - 1) / step * step)
+  }
+
+  terms = List.filled_by(32, at => Term { of: Name.all[at / 15].name, times: weights[at / 15] })
+  (min, max) = (bounds[0].of(10.pow(18)), bounds[1].of(10.pow(18)))
+  (low, high) = (Factor.units(factors[0].of(10.pow(9))), Factor.units(factors[1].of(10.pow(9))))
+  rules: List<Rule> = [
+    :sum(Sum { terms, min, max }),
+    :ratio(Ratio { of: "a", to: "b", min: low, max: high }),
+    :ratio(Ratio { of: "c", to: "a", max: high }),
+  ]
+
+  for rule in rules {
+    declaration.constraints.push(Constraint { name: "rule", rule })
+    if not constraints.broken_at_rest(declaration, present).is_empty() {
+      _ = declaration.constraints.pop()
+    }
+  }
+
+  planned = plan(
+    declaration,
+    present,
+    wish_for([("a", wanted)], ["b", "c"]),
+    work: 100_000,
+  ) catch TooHard(_) {
+    return
+  }
+
+  match planned {
+    :route(legs) => expect (legs.last()?.outcome else present).value("a") == wanted
+    :impossible(nearest) => expect nearest["a"] != wanted
+    :stop_first(_) | :no_route => panic("it's stopped, and nothing limits a change")
+  }
 }
