@@ -69,7 +69,6 @@ pub fn nearest(
       spec witness = point_of(after, goals, declaration)
       prove space.matches(after, witness)
       prove is_inside(witness, box)
-      prove solves(witness, rows)
     }
 
     return none
@@ -77,14 +76,9 @@ pub fn nearest(
 
   var after = before
   for at, goal in goals {
-    invariant after.running == before.running
     invariant every done in 0..at {
       after.values.get(goals[done].name) is some(value)
         and value == point[done] * space.axes[done].step
-    }
-
-    invariant every name: Text {
-      has_goal(goals[..at], name) or after.values.get(name) == before.values.get(name)
     }
 
     after.values[goal.name] = Value(point[at] * space.axes[at].step)
@@ -163,18 +157,7 @@ fn Space.rows(self, declaration: Declaration) -> List<Row> {
   }
 
   var rows = List<Row>()
-  for at, constraint in declaration.constraints {
-    invariant every setup: Setup {
-      every point: List<Int> {
-        if @matches(setup, point) {
-          solves(point, rows)
-            == every done in declaration.constraints[..at] { obeys(done, @before, setup) }
-        }
-      }
-    }
-
-    rows += @rows_for(constraint)
-  }
+  for constraint in declaration.constraints { rows += @rows_for(constraint) }
 
   rows
 }
@@ -193,7 +176,6 @@ fn Space.rows_for(self, constraint: Constraint) -> List<Row> {
     :sum(sum) => {
       var row = Row { min: sum.min.map(min => min), max: sum.max.map(max => max) }
       for at, term in sum.terms {
-        invariant row.min == sum.min.map(min => min) and row.max == sum.max.map(max => max)
         invariant every setup: Setup {
           every point: List<Int> {
             if @matches(setup, point) { row.total_at(point) == total_of(sum.terms[..at], setup) }

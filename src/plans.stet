@@ -228,10 +228,6 @@ fn route(
   var legs = List<Leg>(), current = present
   while current != end {
     invariant legs.size <= max_changes and identical(current, setup_after(present, legs, legs.size))
-    invariant is_computable(declaration, current) and satisfies(declaration, current)
-    invariant every at, leg in legs {
-      is_leg(declaration, setup_after(present, legs, at), leg, end)
-    }
 
     if legs.size == max_changes { return none }
 

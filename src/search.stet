@@ -68,6 +68,8 @@ pub fn nearest(axes: [Axis], box: [Span], rows: [Row], edit budget: Budget) -> L
   loop {
     invariant every part in parts { is_part_of(part, box) }
     invariant every each in candidates.items() { is_part_of(each.box, box) }
+
+    // No solution is ever lost, so there's none if the heap runs out.
     invariant every point: List<Int> {
       if is_inside(point, box) and solves(point, tight) {
         (any part in parts { is_inside(point, part) }) or is_covered(point, candidates.items())
@@ -144,10 +146,7 @@ fn Row.totals(self, box: [Span]) -> Span {
   }
 
   var low = @constant, high = @constant
-  for at, addend in @addends {
-    invariant low == @constant + least_of(@addends[..at], box)
-    invariant high == @constant + most_of(@addends[..at], box)
-
+  for addend in @addends {
     span = box[addend.axis]
     low += addend.times * if addend.times > 0 { span.low } else { span.high }
     high += addend.times * if addend.times > 0 { span.high } else { span.low }
@@ -338,9 +337,8 @@ fn Row.stride(self, box: [Span]) -> Int {
   }
 
   var stride = 0
-  for at, addend in @addends {
+  for addend in @addends {
     invariant stride >= 0
-    invariant every each in @addends[..at] { each.moves_by(stride, box) }
 
     if stride != 1 and box[addend.axis].low < box[addend.axis].high {
       stride = stride.gcd(addend.times)

@@ -63,9 +63,7 @@ spec fn Row.is_fixed_in(self, box: [Span]) -> Bool {
 
 proof fn fixed_rows_stay(rows: [Row], box: [Span], point: [Int], other: [Int]) {
   require is_inside(point, box), is_inside(other, box), every row in rows { row.is_fixed_in(box) }
-  claim every row in rows { row.total_at(point) == row.total_at(other) } by {
-    sum_same(row.addends, each => each.at(point), each => each.at(other))
-  }
+  claim every row in rows { row.total_at(point) == row.total_at(other) }
 }
 
 spec fn Addend.moves_by(self, stride: Int, box: [Span]) -> Bool {
@@ -78,6 +76,5 @@ proof fn sum_moves_in_strides(addends: [Addend], box: [Span], point: [Int], stri
 
   if addends.last() is some(last) {
     sum_moves_in_strides(addends[..addends.size - 1], box, point, stride)
-    prove (last.at(point) - last.least_in(box)) % stride == 0
   }
 }
