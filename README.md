@@ -1,5 +1,5 @@
 # Settings that must agree
-A CoAP server over UDP that changes a controller's interdependent settings together. A tool sends several new values with the revision that it last saw. The server stores them all, or names the broken constraints and gives the ranges that would have been accepted.
+A CoAP server over UDP that changes a controller's interdependent settings together. A tool sends several new values with the revision that it last saw. The server stores them all, or names the broken constraints and gives the ranges that would have been accepted. It can also plan the changes that reach the values that you want.
 
     stet build
     tmp/main --listen 127.0.0.1:5683 --constraints conveyor.json --data data
@@ -17,12 +17,15 @@ Any CoAP client should do, and client.py is a small one:
 
 ## Limits
 - **A stop is no emergency stop.** Like any change, it needs the current revision and a working disk, and waits its turn. At the largest declaration, a burst of 250 refused changes delays it by about 5 seconds.
+- A search for a plan stops after a fixed amount of work, which takes about a second, or sooner if it needs more than about 50 MB. The sample needs under a thousandth of that. Exact sums over wide ranges can reach it, and so can two sums that pull the same four or more settings in opposite ways.
+- Plans are searched for one at a time, on a thread of their own, so a flood of them delays a stop by only the time that it takes to read them. Up to 32 may be under way. Any more get 5.03, and so does one that has waited 5 seconds for its turn.
+- The longest plan is about 2 MB. Long responses share 32 MB, so a flood of them can push one out before it's read, and its later blocks then get 4.08.
 - The server has no link to the machine, so a client sets `running`.
 - There's no DTLS or sign-in, so anyone who can reach the port may make a change. A reply can also be larger than its request, so listen only on a network that you trust.
 - A request has to fit one datagram. Block1 gets 4.02, as an unknown critical option does.
 
 ## The protocol
-`GET /settings` gives the revision and the values, `GET /constraints` the declaration, and `GET /.well-known/core` lists those two. Bodies are JSON. A response of over 1,024 bytes comes in blocks (Block2). Every response has Max-Age 0, whatever its code, so no cache may reuse it.
+`GET /settings` gives the revision and the values, `GET /constraints` the declaration, and `GET /.well-known/core` lists those two and `/plan`. Bodies are JSON. A response of over 1,024 bytes comes in blocks (Block2). Every response has Max-Age 0, whatever its code, so no cache may reuse it.
 
 `POST /settings` makes a change. It has a `revision`, and may have `values` and `running`. What it leaves out stays as it is.
 
@@ -39,6 +42,45 @@ A refusal has these:
 - `broken` names the constraints. A setting's own limits are `NAME.range` and `NAME.step`.
 - `permitted` has each setting that has a part in one of those, even if the change left it out. Send the change again with any one of them set to a multiple of `step` from `min` to `max`, and it's accepted, unless another change got in first. It's null if no value of that setting is enough by itself.
 - `partial` is for those nulls. Its ranges satisfy the constraints on that setting, but something else has to be mended too.
+
+## Plans
+`FETCH /plan` (RFC 8132) works out the changes that reach the `values` that you want. It has a `revision`, and may have `adjust`, a list of up to 8 other settings that may move. All else stays, including `running`, and asking stores nothing. Here the conveyor is started with its initial values, and then sped up:
+
+    $ python3 client.py 127.0.0.1:5683 settings '{"revision":1,"running":true}'
+    2.04 {"revision":2}
+    $ python3 client.py 127.0.0.1:5683 plan '{"revision":2,"values":{"belt_speed":750},"adjust":["infeed_speed","ramp_up","ramp_down","stop_distance"]}'
+    2.05 {"revision":2,"changes":[{"belt_speed":600,"infeed_speed":600,"stop_distance":450},{"belt_speed":700},{"belt_speed":750}]}
+    $ python3 client.py 127.0.0.1:5683 settings '{"revision":2,"values":{"belt_speed":600,"infeed_speed":600,"stop_distance":450}}'
+    2.04 {"revision":3}
+    $ python3 client.py 127.0.0.1:5683 settings '{"revision":3,"values":{"belt_speed":700}}'
+    2.04 {"revision":4}
+    $ python3 client.py 127.0.0.1:5683 settings '{"revision":4,"values":{"belt_speed":750}}'
+    2.04 {"revision":5}
+
+Post the first change with the plan's revision, and each later one with the revision that the last 2.04 gave. **The tool paces the changes,** since the server accepts them as fast as they come, whether or not the belt has caught up. **After a 4.09, plan again,** because the rest of the plan was for settings that have since changed.
+
+"In order" means the wanted settings as `GET /settings` lists them, and then `adjust` as given. "Nearest" means that the first is as near as it can be, then the second, and so on, with the lower value on a tie.
+- An *end* has exactly the wanted values, and satisfies every range, step, sum and ratio that now applies. A setting stays as it is if a `change` rule now keeps it from moving even one step. The plan is for the end whose `adjust` settings are nearest their present values, in order.
+- Each change is the acceptable one that brings the settings nearest that end, in order. No value moves away from its end, or past it. A change has only the values that it alters, and the list is empty if nothing has to move.
+
+| Code | Means | Body |
+|-|-|-|
+| 2.05 | There's a plan | The revision and up to 100 changes |
+| 4.22 | There's none | The revision and a `reason`, as below |
+| 4.09 | Its revision isn't the current one | The current settings |
+| 4.00 | It can't be read, or has `running`, too long an `adjust`, or a name that's unknown, repeated or in both | Why |
+| 5.03 | There's no room for it, so ask again later | |
+
+| Reason | Means |
+|-|-|
+| `stop_first` | There's no end, but there would be if the conveyor were stopped |
+| `impossible` | There's no end, even if it's stopped |
+| `no_route` | There's an end, but that route gets stuck, or takes over 100 changes. Another route might reach it |
+| `too_hard` | The search reached its limit, so there may or may not be a plan |
+
+The first two also have `nearest`: the values that are nearest the wanted ones, in order, and do have an end now, with the same `adjust`.
+
+The same request on the same revision gets the same plan or reason. A long reply's blocks are held as a POST's are, so they add up to one plan even if the settings change meanwhile.
 
 ## The declaration
 conveyor.json is a sample. Each setting is a 32-bit whole number, with a `min`, a `max`, an `initial` value, and optionally a `unit` and a `step` that it must be a multiple of. Each constraint has a `name` and one of these rules, whose bounds are inclusive:
@@ -73,6 +115,15 @@ Those are also checked before each save, apart from the initial values and that 
 - The JSON of a 4.22 has exactly those names and ranges, and that of a 4.09 has the current settings.
 - That response is sent whole, or else its first block is. Each block is the right part of the response that it's cut from, and asking for a later one never makes a change.
 
+**Of a plan,** once its request has been read, and unless it's answered from the memory of recent replies:
+- Asking changes nothing that's stored. A plan or a reason is worked out from the stored settings, and only on their revision.
+- If its changes are posted in turn, and nothing else gets in, each is accepted. They finish at an end, so with the wanted values, and no setting moves but those and the ones in `adjust`.
+- There are at most 100. Each has only the values that it alters, and takes none away from its end, or past it.
+- `impossible` and `stop_first` are given only if there's no end, and it's `stop_first` just when there would be one if stopped. The values in `nearest` have an end, and `no_route` is given only if the wanted values have one.
+- The JSON has exactly those changes, or that reason and those values. It's sent in blocks as a change's response is, and asking for a later block never makes another plan.
+
+A server that always said `too_hard` would satisfy those, so see below for the rest.
+
 **Of every message that's passed to the encoder:** it's an empty reset, or it has one Max-Age, of 0.
 
 **Of the declaration,** once it has been read:
@@ -82,7 +133,9 @@ Those are also checked before each save, apart from the initial values and that 
 **Of panics and overflow:** there are none in reading a datagram, its options or a change, in validating a declaration, in judging a change and working out its ranges, or in applying it and checking the store's rules. That leaves out the store's checks on its own rows, running out of memory or time, and reaching revision 2^63 − 1. Judging needs a value for each name and sums of at most 32 terms. That's proved of all that this server saves, and is checked on every change too, since a proof can't know what's in the data folder. The other proofs are about calls that don't panic.
 
 ## What's only tested
-- That a datagram, a change's JSON and the declaration's file are read as what they say, with the limits on each number, and that a reply is written as the right datagram, with its Max-Age.
+- That a datagram, a request's JSON and the declaration's file are read as what they say, with the limits on each number, and that a reply is written as the right datagram, with its Max-Age.
+- That a plan's end, each of its changes and `nearest` are the nearest ones, and that `no_route` is given only if that route does get stuck or run long. Those are compared with trying every value, on small declarations.
+- That the sample is never `too_hard`, even with steps of 1, on some 3,000 requests. How long a search takes, which plans get 5.03, and that a flood of them doesn't hold up a stop.
 - The replies to a GET, the other error codes, and the other options on a block.
 - Which requests count as the same, and that a tool at another address is told apart, even on the same port. That goes by a SHA-256 of the sender and the datagram. Link-local senders were tried only with made-up addresses, and not on a real network.
 - What's remembered for 247 seconds: that a duplicate gets its own first answer, Max-Age included, and that a later block is cut from its own response.
@@ -94,4 +147,4 @@ Those are also checked before each save, apart from the initial values and that 
 The only clients that it has met are client.py and the tests' own.
 
 ## How it's built
-A datagram goes from src/main.stet through exchanges.stet, which handles duplicates and blocks, to resources.stet. state.stet has what's stored. changes.stet judges a change, using constraints.stet and ranges.stet, and none of those three waits or saves.
+A datagram goes from src/main.stet through exchanges.stet, which handles duplicates and blocks, to resources.stet. state.stet has what's stored. changes.stet judges a change, using constraints.stet and ranges.stet, and none of those three waits or saves. Nor does plans.stet, which finds an end and each change by asking moves.stet for the nearest acceptable setup. That turns the constraints into the linear bounds that search.stet solves. turns.stet decides when a search may run.
