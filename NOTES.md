@@ -1,7 +1,8 @@
 # Notes
 
 ## Open questions about the spec
-There are none.
+- **Should an old stop undo a newer start?** The ticket on stops lets one past new values, declarations and stops, and doesn't mention starts. Undoing one would break rule 3, so it gets 4.09.
+- **May the receipts of old stops be dropped?** A stop may be of any age, so only its receipt keeps a duplicate from being applied (rule 4). They're all kept, and the data grows with each stop. A cap would mean 4.09 for very old stops on a conveyor that's already stopped.
 
 ## Rules that must always hold
 1. The stored settings satisfy every declared constraint, and no change moves a value further than one allows.
@@ -19,10 +20,14 @@ There are none.
 13. If I post a plan's changes in turn, and nothing else gets in, each is accepted. I end with the values that I wanted, and only those and my `adjust` settings have moved.
 14. Asking for a plan changes nothing that's stored.
 15. I'm told `impossible` or `stop_first` only if there really is no end.
+16. My stop is never refused just because values have changed since I read them.
+17. A stop alters no value.
 
 ## Other rules
 - The first revision is 1. A change that alters no value still makes a new one.
-- A duplicate is the same datagram from the same address and port. If it made one of the last 10,000 revisions, it's confirmed again, even after a restart. A change that's sent again under a new message id gets 4.09.
+- A duplicate is the same datagram from the same address and port. If it made one of the last 10,000 revisions, or was an accepted stop of any age, it's confirmed again, even after a restart. A change that's sent again under a new message id gets 4.09, but a stop counts as a new stop.
+- A stop gets 4.09 if the conveyor is running, and was started after the stop's revision. If it has been stopped again, the stop is accepted. `"running":true` on a running conveyor isn't a start.
+- Data from a release that refused all old stops has no record of starts or stops. So a stop that's based on a revision before that release's last gets 4.09 if the conveyor is running (rule 3), or if that revision is over 10,000 old (rule 4).
 - An IPv6 link-local address includes the number of the network interface that it arrived on. If a reboot renumbers that, an earlier change's duplicate gets 4.09.
 - Any other answer to a POST or a FETCH is repeated for 247 seconds, unless the server restarts or is flooded. After that, a duplicate of a change that wasn't applied is judged afresh. Within that time, a duplicate of a non-confirmable one gets no reply.
 - A long response is held for as long. After that, a later block gets 4.08 for a POST or a FETCH, and for a GET it's cut from the current body, whose ETag shows whether that changed.
