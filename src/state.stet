@@ -24,6 +24,13 @@ pub type State {
 
   // The requests that made the latest changes, by the revision that each was based on.
   receipts: store.Table<Int, Receipt> = store.Table(),
+
+  // The revision that the latest recorded start made, or 0 if there has been none.
+  started_at: Int = 0,
+
+  // Earlier releases recorded no starts. This is the last revision that one of them made, or 0 if
+  // none did. It's set along with the next revision, so read it through `recorded_since`.
+  upgraded_at: Int? = none,
 }
 
 pub State is store.Tables
@@ -68,11 +75,17 @@ pub State is saved_state.Stored {
 
     tx.guard_rule("a receipt comes with its change, and is kept as it is", receipts_are_true)
 
+    is_start = after.setup.running and not before.setup.running
+    records_start = after.recorded_since() == before.recorded_since()
+      and after.started_at == if is_start { after.revision } else { before.started_at }
+    tx.guard_rule("the latest start is recorded", records_start)
+
     if not tx.skips_proof {
       proved require if before.is_valid() {
         after.is_valid() and agree and keeps_values and receipts_are_true
       }
 
+      proved require records_start
       proved require is_same or after.revision == before.revision + 1
       proved require swaps_no_unit and keeps_units(before.declaration, after.declaration)
       proved require if is_redeclared {
@@ -114,6 +127,8 @@ pub proof fn valid_state_is_ready(state: State) {
   claim state.is_ready()
 }
 
+fn State.recorded_since(self) -> Int { @upgraded_at else @revision }
+
 // Whether this very request has been accepted before. `submit` would call it stale, which keeps it
 // from being applied twice, but would tell its sender that it had failed.
 pub fn State.has_applied(self, change: Change, request: Fingerprint) -> Bool {
@@ -153,12 +168,18 @@ pub fn State.submit(edit self, change: Change, request: Fingerprint) -> Verdict 
   verdict = changes.judge(@declaration, @revision, @setup, change)
   if verdict is :accepted(setup) {
     @receipts.put(@revision, Receipt { request })
-    @setup = setup
-    @revision += 1
+    @make_revision(setup)
     forget_before(edit @receipts, @revision - max_receipts)
   }
 
   verdict
+}
+
+fn State.make_revision(edit self, take setup: Setup) {
+  @upgraded_at = @recorded_since()
+  @revision += 1
+  if setup.running and not @setup.running { @started_at = @revision }
+  @setup = setup
 }
 
 fn forget_before(edit receipts: store.Table<Int, Receipt>, first: Int) {
@@ -224,6 +245,5 @@ pub fn State.declare(edit self, declaration: Declaration) fails Misfit {
   if not broken.is_empty() { fail Misfit.breaks(broken) }
 
   @declaration = Frozen.of(declaration)
-  @setup = setup
-  @revision += 1
+  @make_revision(setup)
 }

@@ -19,6 +19,14 @@ test "receipts are kept for the latest changes, and an older duplicate is stale"
   expect state.submit(Change { revision: 1 }, request) is :stale
 }
 
+test "a start is recorded just when a stopped conveyor begins to run" {
+  var state = started()
+  for (running, started_at) in [(false, 0), (true, 3), (true, 3), (false, 3), (true, 6)] {
+    expect state.submit(Change { revision: state.revision, running }, [7; 32]) is :accepted(_)
+    expect state.started_at == started_at and state.recorded_since() == 0
+  }
+}
+
 // ## The store's own rules, on edits that no request could make
 
 fn broken_rule(before: State, after: State) -> Text {
@@ -29,7 +37,8 @@ fn broken_rule(before: State, after: State) -> Text {
 }
 
 fn conveyor_at(revision: Int, values: [(Str, Int)] = [], running: Bool = false) -> State {
-  State { declaration: Frozen.of(conveyor()), revision, setup: conveyor_with(values, running) }
+  setup = conveyor_with(values, running)
+  State { declaration: Frozen.of(conveyor()), revision, setup, upgraded_at: 0 }
 }
 
 test "the store itself refuses values that break a constraint, or the wrong revision" {
@@ -43,7 +52,8 @@ test "the store itself refuses values that break a constraint, or the wrong revi
 }
 
 test "the store itself refuses a move that's over a limit on changes" {
-  after = conveyor_at(2, [("ramp_down", 900)], running: each(false, true))
+  var after = conveyor_at(2, [("ramp_down", 900)], running: each(false, true))
+  if after.setup.running { after.started_at = 2 }
   expect broken_rule(conveyor_at(1), after) == "none"
   expect broken_rule(conveyor_at(1, running: true), after)
     == "the settings satisfy every constraint"
@@ -112,4 +122,13 @@ test "the store itself refuses a receipt that's made up, altered or dropped earl
   expect broken_by_receipt(each(3, 10_000, 10_002), receipt) == rule
   expect broken_by_receipt(1, none) == "none"
   expect broken_by_receipt(each(2, 10_000), none) == rule
+}
+
+test "the store itself refuses a start that's left out of the record, or made up" {
+  rule = "the latest start is recorded"
+  running = conveyor_at(2, running: true)
+  expect broken_rule(conveyor_at(1), running) == rule
+  expect broken_rule(conveyor_at(1), State { ..running, started_at: 2 }) == "none"
+  expect broken_rule(conveyor_at(1), State { ..conveyor_at(2), started_at: 2 }) == rule
+  expect broken_rule(conveyor_at(1), State { ..conveyor_at(2), upgraded_at: none }) == rule
 }
