@@ -5,7 +5,7 @@ import ./declaration { Declaration, Value }
 import ./meaning {
   is_computable, is_in, is_outcome, is_retry, is_right, is_trial, keeps_other_constraints,
   is_full_advice, others_ignore, value_in, may_move, names_of_broken, names_only_settings,
-  satisfies,
+  satisfies, is_stop,
 }
 import ./ranges { Range }
 
@@ -17,6 +17,12 @@ pub data Change {
 }
 
 pub Change is Json { null_is_none = false }
+
+pub fn Change.only_stops(self) -> Bool {
+  claim result == is_stop(self)
+
+  @running == false and @values.is_empty()
+}
 
 // What one setting can do about a refusal, if the rest of the change stays as it is.
 // - `permitted`: with any of these values, the change is accepted.

@@ -68,6 +68,8 @@ pub spec fn is_outcome(change: Change, before: Setup, after: Setup) -> Bool {
   }
 }
 
+pub spec fn is_stop(change: Change) -> Bool { change.running == false and change.values.size == 0 }
+
 pub spec fn names_only_settings(change: Change, declaration: Declaration) -> Bool {
   every name, _ in change.values { declaration.settings.has(name) }
 }

@@ -85,7 +85,7 @@ fn post_change(request: Request, fingerprint: Fingerprint) -> Response fails Pro
   claim if fails Problem { status, .. } and status.class == 5 {
     any read_change(_) returned asked {
       last saved_state.Database<State>.state returned saved
-        and saved.applied_to(asked.revision) != fingerprint
+        and saved.receipt_for(asked, fingerprint) is none
     }
   }
 
@@ -96,7 +96,9 @@ fn post_change(request: Request, fingerprint: Fingerprint) -> Response fails Pro
     (state, _) => submit(edit state, change, fingerprint),
   ) catch e {
     // A store that has stopped taking changes doesn't run `submit`, even for a duplicate.
-    if database.state().has_applied(change, fingerprint) { return confirmation(change) }
+    if database.state().revision_made_by(change, fingerprint) is some(made) {
+      return confirmation(made)
+    }
 
     Log.line("can't save a change: {e}")
     if e.had_no_effect() {
@@ -127,8 +129,8 @@ fn submit(edit state: State, change: Change, fingerprint: Fingerprint) -> Respon
   spec before = old state
 
   // A tool is told that its change was stored just when it was, now or earlier.
-  claim (result.status is :changed) == (state.applied_to(change.revision) == fingerprint)
-  claim if result.status is :changed and before.applied_to(change.revision) != fingerprint {
+  claim (result.status is :changed) == (state.receipt_for(change, fingerprint) is not none)
+  claim if result.status is :changed and before.receipt_for(change, fingerprint) is none {
     before.revision == change.revision
       and state.revision == change.revision + 1
       and is_outcome(change, before.setup, state.setup)
@@ -136,22 +138,17 @@ fn submit(edit state: State, change: Change, fingerprint: Fingerprint) -> Respon
     identical(state, before)
   }
 
-  claim if before.applied_to(change.revision) == fingerprint {
-    confirms(result, change)
+  claim if before.receipt_for(change, fingerprint) is some(made) {
+    confirms(result, made)
   } else {
-    tells(
-      result,
-      changes.judge(before.declaration, before.revision, before.setup, change),
-      change,
-      before,
-    )
+    tells(result, changes.judge(before.declaration, before.revision, before.setup, change), before)
   }
 
-  if state.has_applied(change, fingerprint) { return confirmation(change) }
+  if state.revision_made_by(change, fingerprint) is some(made) { return confirmation(made) }
 
   // allow(slow-guard): It goes through the declaration once, as judging the change does anyway.
   match state.submit(change, fingerprint) {
-    :accepted(_) => confirmation(change)
+    :accepted(_) => confirmation(state.revision)
     :stale => json_response(:conflict, settings_in(state))
     :undeclared(name) => no_such_setting(name).response()
     :refused(refusal) => json_response(:unprocessable, refused(state.revision, refusal))
@@ -162,10 +159,10 @@ fn no_such_setting(name: Str) -> Problem {
   Problem { status: :bad_request, reason: "there's no setting named {json.quote(name)}" }
 }
 
-fn confirmation(change: Change) -> Response {
-  claim confirms(result, change)
+fn confirmation(revision: Int) -> Response {
+  claim confirms(result, revision)
 
-  json_response(:changed, Accepted { revision: change.revision + 1 })
+  json_response(:changed, Accepted { revision })
 }
 
 fn refused(revision: Int, refusal: Refusal) -> Refused {
@@ -269,9 +266,9 @@ fn check_accept(request: Request, format: Format) fails Problem {
 
 // ## What a tool reads in a reply
 
-spec fn tells(response: Response, verdict: Verdict, change: Change, state: State) -> Bool {
+spec fn tells(response: Response, verdict: Verdict, state: State) -> Bool {
   match verdict {
-    :accepted(_) => confirms(response, change)
+    :accepted(_) => confirms(response, state.revision + 1)
     :stale => response.status is :conflict and shows(response, state)
     :undeclared(_) => response.status is :bad_request
     :refused(refusal) => response.status is :unprocessable and any body: Refused {
@@ -307,16 +304,16 @@ spec fn gives_reason(
   }
 }
 
-spec fn confirms(response: Response, change: Change) -> Bool {
+spec fn confirms(response: Response, revision: Int) -> Bool {
   response.status is :changed and any body: Accepted {
-    json.spells(response.body, body) and body.revision == change.revision + 1
+    json.spells(response.body, body) and body.revision == revision
   }
 }
 
 spec fn confirms_saved_receipt(response: Response, request: Request, receipt: Fingerprint) -> Bool {
   any read_change(given) returned asked {
     given == request and any saved_state.Database<State>.state returned saved {
-      saved.applied_to(asked.revision) == receipt and confirms(response, asked)
+      saved.receipt_for(asked, receipt) is some(made) and confirms(response, made)
     }
   }
 }

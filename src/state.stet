@@ -6,7 +6,7 @@ import ./constraints { Setup }
 import ./declaration { Declaration, UnitSwap }
 import ./meaning {
   is_carried_over, is_computable, is_outcome, is_well_formed, keeps_units, lists_unit_swaps,
-  may_move, names_of_broken, satisfies,
+  may_move, names_of_broken, satisfies, is_stop,
 }
 
 const max_receipts = 10_000
@@ -25,11 +25,14 @@ pub type State {
   // The requests that made the latest changes, by the revision that each was based on.
   receipts: store.Table<Int, Receipt> = store.Table(),
 
+  // The revision that each stop made. A stop never gets too old, so neither do these receipts.
+  stops: store.Table<Fingerprint, Int> = store.Table(),
+
   // The revision that the latest recorded start made, or 0 if there has been none.
   started_at: Int = 0,
 
-  // Earlier releases recorded no starts. This is the last revision that one of them made, or 0 if
-  // none did. It's set along with the next revision, so read it through `recorded_since`.
+  // Earlier releases recorded neither of those. This is the last revision that one of them made, or
+  // 0 if none did. It's set along with the next revision, so read it through `recorded_since`.
   upgraded_at: Int? = none,
 }
 
@@ -75,6 +78,12 @@ pub State is saved_state.Stored {
 
     tx.guard_rule("a receipt comes with its change, and is kept as it is", receipts_are_true)
 
+    stops_are_true = after.stops.all_changes(before.stops, (_, was, now) => {
+      was is none and now == after.revision and is_change
+    })
+
+    tx.guard_rule("a stop's receipt comes with its revision, and is kept for good", stops_are_true)
+
     is_start = after.setup.running and not before.setup.running
     records_start = after.recorded_since() == before.recorded_since()
       and after.started_at == if is_start { after.revision } else { before.started_at }
@@ -85,7 +94,7 @@ pub State is saved_state.Stored {
         after.is_valid() and agree and keeps_values and receipts_are_true
       }
 
-      proved require records_start
+      proved require stops_are_true and records_start
       proved require is_same or after.revision == before.revision + 1
       proved require swaps_no_unit and keeps_units(before.declaration, after.declaration)
       proved require if is_redeclared {
@@ -115,6 +124,11 @@ pub spec fn State.applied_to(self, revision: Int) -> Fingerprint? {
   @receipts.row(revision)?.request
 }
 
+// The revision that this request made, according to its receipt.
+pub spec fn State.receipt_for(self, change: Change, request: Fingerprint) -> Int? {
+  if @applied_to(change.revision) == request { change.revision + 1 } else { @stops.row(request) }
+}
+
 pub proof fn new_state_is_valid() { claim State {}.is_valid() }
 
 fn State.is_ready(self) -> Bool {
@@ -129,12 +143,13 @@ pub proof fn valid_state_is_ready(state: State) {
 
 fn State.recorded_since(self) -> Int { @upgraded_at else @revision }
 
-// Whether this very request has been accepted before. `submit` would call it stale, which keeps it
-// from being applied twice, but would tell its sender that it had failed.
-pub fn State.has_applied(self, change: Change, request: Fingerprint) -> Bool {
-  claim result == (@applied_to(change.revision) == request)
+// The revision that this very request made, if it has been accepted before. Ask this first, since
+// `submit` would apply a stop again, and would call any other duplicate stale.
+pub fn State.revision_made_by(self, change: Change, request: Fingerprint) -> Int? {
+  claim result == @receipt_for(change, request)
 
-  @receipts.get(change.revision) is some(receipt) and receipt.request == request
+  if @receipts.get(change.revision)?.request == request { return change.revision + 1 }
+  @stops.get(request)
 }
 
 pub fn State.submit(edit self, change: Change, request: Fingerprint) -> Verdict {
@@ -169,6 +184,7 @@ pub fn State.submit(edit self, change: Change, request: Fingerprint) -> Verdict 
   if verdict is :accepted(setup) {
     @receipts.put(@revision, Receipt { request })
     @make_revision(setup)
+    if change.only_stops() { @stops.put(request, @revision) }
     forget_before(edit @receipts, @revision - max_receipts)
   }
 

@@ -14,9 +14,29 @@ test "receipts are kept for the latest changes, and an older duplicate is stale"
   }
 
   expect state.receipts.size() == max_receipts
-  expect state.has_applied(Change { revision: 2 }, request)
-  expect not state.has_applied(Change { revision: 1 }, request)
+  expect state.revision_made_by(Change { revision: 2 }, request) == 3
+  expect state.revision_made_by(Change { revision: 1 }, request) is none
   expect state.submit(Change { revision: 1 }, request) is :stale
+}
+
+fn stop(revision: Int) -> Change { Change { revision, running: false } }
+
+// Makes this many revisions, which set clearance to 300 and 200 in turn.
+fn State.change_values(edit self, count: Int) {
+  for at in 0..count {
+    var change = Change { revision: @revision }
+    change.values["clearance"] = if at % 2 == 0 { 300 } else { 200 }
+    expect @submit(change, [0; 32]) is :accepted(_)
+  }
+}
+
+test "a stop's receipt outlasts the others" {
+  var state = started()
+  expect state.submit(stop(1), [1; 32]) is :accepted(_)
+  state.change_values(max_receipts + 1)
+  expect state.revision_made_by(stop(1), [1; 32]) == 2
+  expect state.revision_made_by(stop(1), [2; 32]) is none
+  expect state.stops.size() == 1
 }
 
 test "a start is recorded just when a stopped conveyor begins to run" {
@@ -122,6 +142,17 @@ test "the store itself refuses a receipt that's made up, altered or dropped earl
   expect broken_by_receipt(each(3, 10_000, 10_002), receipt) == rule
   expect broken_by_receipt(1, none) == "none"
   expect broken_by_receipt(each(2, 10_000), none) == rule
+}
+
+test "the store itself refuses a stop's receipt that's made up, altered or dropped" {
+  rule = "a stop's receipt comes with its revision, and is kept for good"
+  var stopped = conveyor_at(2), later = conveyor_at(3)
+  stopped.stops.put([1; 32], 2)
+  later.stops.put([1; 32], 3)
+  expect broken_rule(conveyor_at(1), stopped) == "none"
+  expect broken_rule(conveyor_at(2), stopped) == rule
+  expect broken_rule(stopped, later) == rule
+  expect broken_rule(stopped, conveyor_at(3)) == rule
 }
 
 test "the store itself refuses a start that's left out of the record, or made up" {
