@@ -5,7 +5,7 @@ import ./declaration { Declaration, Value }
 import ./meaning {
   is_computable, is_in, is_outcome, is_retry, is_right, is_trial, keeps_other_constraints,
   is_full_advice, others_ignore, value_in, may_move, names_of_broken, names_only_settings,
-  satisfies, is_stop,
+  satisfies, is_stop, is_in_time,
 }
 import ./ranges { Range }
 
@@ -37,11 +37,19 @@ pub data Refusal { proposed: Setup, broken: List<Text>, advice: List<Advice> }
 
 pub type Verdict = accepted(Setup) | stale | undeclared(name: Text) | refused(Refusal)
 
-pub fn judge(declaration: Declaration, revision: Int, current: Setup, change: Change) -> Verdict {
+// The revisions that a change may be based on. Only a stop may have any but the current one.
+pub data Revisions { current: Int, oldest_for_stop: Int }
+
+pub fn judge(
+  declaration: Declaration,
+  revisions: Revisions,
+  current: Setup,
+  change: Change,
+) -> Verdict {
   proved require is_computable(declaration, current)
   claim never panics
   claim terminates
-  claim (result is :stale) == (change.revision != revision)
+  claim (result is :stale) != is_in_time(change, revisions)
   claim match result {
     :stale => true
     :undeclared(name) => change.values.has(name) and not declaration.settings.has(name)
@@ -56,7 +64,9 @@ pub fn judge(declaration: Declaration, revision: Int, current: Setup, change: Ch
       and is_full_advice(refusal.advice, declaration, current, refusal.proposed)
   }
 
-  if change.revision != revision { return :stale }
+  is_late_stop =
+    change.only_stops() and revisions.oldest_for_stop <= change.revision < revisions.current
+  if change.revision != revisions.current and not is_late_stop { return :stale }
 
   for name, _ in change.values {
     if not declaration.settings.has(name) { return :undeclared(name) }
@@ -72,6 +82,7 @@ pub fn judge(declaration: Declaration, revision: Int, current: Setup, change: Ch
 // value was permitted, and only then.
 pub proof fn permitted_values_are_accepted(
   declaration: Declaration,
+  revisions: Revisions,
   current: Setup,
   change: Change,
   advice: Advice,
@@ -79,15 +90,16 @@ pub proof fn permitted_values_are_accepted(
   retry: Change,
 ) {
   require is_computable(declaration, current), is_retry(change, retry, advice.setting, value)
-  claim if judge(declaration, change.revision, current, change) returns :refused(refusal)
+  require change.revision == revisions.current
+  claim if judge(declaration, revisions, current, change) returns :refused(refusal)
       and refusal.advice.has(advice)
-      and judge(declaration, change.revision, current, retry) returns verdict {
+      and judge(declaration, revisions, current, retry) returns verdict {
     (verdict is :accepted(_)) == (advice.remedy is :permitted(range) and is_in(range, value))
   }
 
-  if judge(declaration, change.revision, current, change) returns :refused(refusal)
+  if judge(declaration, revisions, current, change) returns :refused(refusal)
       and refusal.advice.has(advice)
-      and judge(declaration, change.revision, current, retry) returns verdict {
+      and judge(declaration, revisions, current, retry) returns verdict {
     prove if verdict is :accepted(trial) {
       is_trial(refusal.proposed, trial, advice.setting) and value_in(trial, advice.setting) == value
     }
@@ -95,14 +107,17 @@ pub proof fn permitted_values_are_accepted(
 }
 
 // No declaration, however strict, can keep a conveyor from being stopped.
-pub proof fn stopping_is_always_accepted(declaration: Declaration, current: Setup, stop: Change) {
+pub proof fn stopping_is_always_accepted(
+  declaration: Declaration,
+  revisions: Revisions,
+  current: Setup,
+  stop: Change,
+) {
   require is_computable(declaration, current), satisfies(declaration, current)
-  require stop.running == false, stop.values.is_empty()
+  require is_stop(stop), is_in_time(stop, revisions)
 
   // `judge` neither panics nor loops, so only a lack of memory keeps it from returning.
-  claim if judge(declaration, stop.revision, current, stop) returns verdict {
-    verdict is :accepted(_)
-  }
+  claim if judge(declaration, revisions, current, stop) returns verdict { verdict is :accepted(_) }
 }
 
 fn advise(declaration: Declaration, before: Setup, after: Setup) -> List<Advice> {

@@ -1,10 +1,12 @@
 import ./declaration { ChangeLimit, Constraint, Factor, Ratio, Rule, Setting, Sum, Term }
 import ./samples { conveyor, conveyor_with }
 
+const at_first = Revisions { current: 1, oldest_for_stop: 1 }
+
 // Returns a line for each offending setting, if the sample conveyor is given these values.
 fn advice_for(values: [(Str, Int)], running: Bool = false) -> List<Text> {
   change = Change { revision: 1, values: Map.of(values, ((name, n)) => (Text(name), Value(n))) }
-  :refused(refusal) = judge(conveyor(), 1, conveyor_with([], running), change) else return []
+  :refused(refusal) = judge(conveyor(), at_first, conveyor_with([], running), change) else return []
   refusal.advice.map(advice => match advice.remedy {
     :permitted(range) => "{advice.setting} {range.min} to {range.max} by {range.step}"
     :partial(range) => "{advice.setting} {range.min} to {range.max} isn't enough"
@@ -82,7 +84,7 @@ test "the permitted values are just those that are accepted when they're tried" 
 
   current = Setup { running: was_running, values: small_values(stored) }
   change = Change { revision: 1, running, values: small_values(proposed) }
-  :refused(refusal) = judge(declared, 1, current, change) else return
+  :refused(refusal) = judge(declared, at_first, current, change) else return
 
   for name in Name.all {
     remedy = refusal.advice.first_where(advice => advice.setting == name.name)?.remedy
@@ -92,7 +94,7 @@ test "the permitted values are just those that are accepted when they're tried" 
       is_permitted = remedy is some(:permitted(range))
         and range.min <= value <= range.max
         and value % range.step == 0
-      expect is_permitted == (judge(declared, 1, current, retry) is :accepted(_))
+      expect is_permitted == (judge(declared, at_first, current, retry) is :accepted(_))
     }
   }
 }

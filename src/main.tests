@@ -1,8 +1,8 @@
 // These tests run the real main on a simulated network, disk and clock.
 import tasks
 import server/scenarios {
-  checkpoint, wait, power_loss, set_disk_fault, run_command, send_sigterm, start, udp_connect_to,
-  write_bytes, write_file,
+  checkpoint, kill, wait, power_loss, set_disk_fault, run_command, send_sigterm, start,
+  udp_connect_to, write_bytes, write_file,
 }
 import ./coap { Message, Option }
 import ./declaration { Setting, Value }
@@ -997,6 +997,141 @@ test "plans that are asked for along with a stop are each for one revision, or g
     stale = ask("reader", get("settings")).replace("2.05", "4.09")
     expect replies[1] == `2.04 {"revision":3}` and stored().revision == 3
     expect replies.count(reply => reply == plan_for_750 or reply == stale) == 3
+  })
+}
+
+// ## Stops
+
+fn stop(revision: Int) -> Message { post(`{"revision":` + "{revision}" + `,"running":false}`) }
+
+test "a stop is accepted though a value has changed, and leaves it as it is" {
+  with_server(() => {
+    start_conveyor()
+    expect ask("tool", set_clearance(2, 300)) == `2.04 {"revision":3}`
+    expect ask("panel", stop(2)) == `2.04 {"revision":4}`
+    now = stored()
+    expect now.revision == 4 and not now.running
+    expect now.values.values() == [500, 450, 1000, 1000, 400, 300]
+  })
+}
+
+test "a stop gets in partway through a plan, whose next change is then stale" {
+  with_server(() => {
+    start_conveyor()
+    follow(plan_for_750.replace(`,{"belt_speed":750}`, ""))
+    expect ask("panel", post(`{"revision":2,"running":false,"values":{}}`)) == `2.04 {"revision":5}`
+    expect stored().values["belt_speed"] == 700
+    expect ask("tool", post(`{"revision":4,"values":{"belt_speed":750}}`)).starts_with("4.09")
+  })
+}
+
+test "what isn't a stop still needs the current revision" {
+  with_server(() => {
+    start_conveyor()
+    expect ask("tool", set_clearance(2, 300)) == `2.04 {"revision":3}`
+    for request in [
+      post(`{"revision":2,"running":false,"values":{"clearance":300}}`),
+      post(`{"revision":2,"running":true}`),
+      post(`{"revision":2}`),
+      wish(2, `{}`),
+    ] {
+      expect ask("panel", request).starts_with("4.09")
+    }
+
+    expect stored().revision == 3 and stored().running
+  })
+}
+
+test "a stop needs a revision that there has been" {
+  with_server(() => {
+    start_conveyor()
+    for revision in [Int.min_value(), -1, 0, 3, Int.max_value()] {
+      expect ask("panel", stop(revision)).starts_with("4.09")
+    }
+
+    expect ask("panel", post(`{"running":false}`)).starts_with("4.00")
+    expect stored().revision == 2 and stored().running
+  })
+}
+
+test "a stop is accepted after another, and makes a revision of its own" {
+  with_server(() => {
+    start_conveyor()
+    expect ask("first", stop(2)) == `2.04 {"revision":3}`
+    expect ask("second", stop(2)) == `2.04 {"revision":4}`
+    expect ask("first", Message { ..stop(2), id: 2 }) == `2.04 {"revision":5}`
+  })
+}
+
+test "a stop is accepted after 200 changes" {
+  with_server(() => {
+    start_conveyor()
+    for revision in 2..202 {
+      clearance = if revision % 2 == 0 { 300 } else { 200 }
+      expect ask("tool", set_clearance(revision, clearance)).starts_with("2.04")
+    }
+
+    expect ask("panel", stop(2)) == `2.04 {"revision":203}`
+    expect stored().values["clearance"] == 200
+  })
+}
+
+test "a stop is accepted after a new declaration, and survives a kill" {
+  with_server(() => {
+    start_conveyor()
+    expect ask("tool", set_clearance(2, 300)) == `2.04 {"revision":3}`
+    write_file("conveyor.json", conveyor_json.replace(`"max": 1500`, `"max": 1400`))
+    start([])
+    expect ask("panel", stop(2)) == `2.04 {"revision":5}`
+
+    kill()
+    start([])
+    now = stored()
+    expect now.revision == 5 and not now.running and now.values["clearance"] == 300
+  })
+}
+
+test "a stop doesn't undo a newer start, but is accepted once there's none to undo" {
+  with_server(() => {
+    start_conveyor()
+    expect ask("panel", stop(1)).starts_with(`4.09 {"revision":2,"running":true`)
+    expect ask("tool", stop(2)) == `2.04 {"revision":3}`
+    expect ask("tool", post(`{"revision":3,"running":true}`)) == `2.04 {"revision":4}`
+    if each(false, true) { start([]) }
+    expect ask("panel", stop(each(2, 3))).starts_with(`4.09 {"revision":4,"running":true`)
+
+    expect ask("panel", stop(4)) == `2.04 {"revision":5}`
+    expect ask("other", stop(2)) == `2.04 {"revision":6}`
+  })
+}
+
+test "a tool that repeats `running` along with its values doesn't hold up a stop" {
+  with_server(() => {
+    start_conveyor()
+    expect ask("tool", post(`{"revision":2,"running":true,"values":{"clearance":300}}`))
+      == `2.04 {"revision":3}`
+    expect ask("panel", stop(2)) == `2.04 {"revision":4}`
+  })
+}
+
+test "an old stop's duplicate gets the revision that it made, and isn't applied again" {
+  running = each(false, true)
+  with_server(() => {
+    start_conveyor()
+    expect ask("tool", set_clearance(2, 300)) == `2.04 {"revision":3}`
+    expect ask("panel", stop(2)) == `2.04 {"revision":4}`
+    expect ask("tool", post(`{"revision":4,"running":` + "{running}}")) == `2.04 {"revision":5}`
+
+    power_loss()
+    start([])
+    if each(false, true) {
+      set_disk_fault(:error)
+      expect ask("other", stop(5)) == "5.00 the change may have been saved"
+    }
+
+    expect ask("panel", stop(2)) == `2.04 {"revision":4}`
+    expect ask("tool", set_clearance(2, 300)) == `2.04 {"revision":3}`
+    expect stored().revision == 5 and stored().running == running
   })
 }
 

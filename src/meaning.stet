@@ -1,6 +1,6 @@
 // What a declaration means, for the claims. It's written from README.md's words in exact
 // arithmetic, and calls none of the code that it judges.
-import ./changes { Advice, Change }
+import ./changes { Advice, Change, Revisions }
 import ./constraints { Setup }
 import ./declaration { Constraint, Declaration, Ratio, Setting, Rule, Sum, Term, UnitSwap, Value }
 import ./plans { Leg, Wish }
@@ -69,6 +69,11 @@ pub spec fn is_outcome(change: Change, before: Setup, after: Setup) -> Bool {
 }
 
 pub spec fn is_stop(change: Change) -> Bool { change.running == false and change.values.size == 0 }
+
+pub spec fn is_in_time(change: Change, revisions: Revisions) -> Bool {
+  change.revision == revisions.current
+    or (is_stop(change) and revisions.oldest_for_stop <= change.revision < revisions.current)
+}
 
 pub spec fn names_only_settings(change: Change, declaration: Declaration) -> Bool {
   every name, _ in change.values { declaration.settings.has(name) }

@@ -1,6 +1,6 @@
 // Works out the changes that reach the values that an engineer wants.
 import json { Json }
-import ./changes { Change }
+import ./changes { Change, Revisions }
 import ./constraints { Setup }
 import ./declaration { Constraint, Declaration, Value }
 import ./meaning {
@@ -113,14 +113,15 @@ pub proof fn legs_are_accepted(
   expected: Setup,
   leg: Leg,
   end: Setup,
+  revisions: Revisions,
   current: Setup,
   change: Change,
 ) {
   require is_computable(declaration, current),
     is_leg(declaration, expected, leg, end),
     current == expected
-  require change.running is none, change.values == leg.values
-  claim if changes.judge(declaration, change.revision, current, change) returns verdict {
+  require change.revision == revisions.current, change.running is none, change.values == leg.values
+  claim if changes.judge(declaration, revisions, current, change) returns verdict {
     verdict is :accepted(setup) and setup == leg.outcome
   }
 

@@ -5,7 +5,7 @@ import server/saved_state
 import ./changes { Change, Refusal, Remedy, Verdict }
 import ./constraints { Setup }
 import ./declaration { Declaration, Value }
-import ./meaning { is_outcome }
+import ./meaning { is_in_time, is_outcome }
 import ./plans { Plan, Wish }
 import ./ranges { Range }
 import ./requests { Format, Problem, Request, Response, Status }
@@ -131,8 +131,8 @@ fn submit(edit state: State, change: Change, fingerprint: Fingerprint) -> Respon
   // A tool is told that its change was stored just when it was, now or earlier.
   claim (result.status is :changed) == (state.receipt_for(change, fingerprint) is not none)
   claim if result.status is :changed and before.receipt_for(change, fingerprint) is none {
-    before.revision == change.revision
-      and state.revision == change.revision + 1
+    is_in_time(change, before.revisions())
+      and state.revision == before.revision + 1
       and is_outcome(change, before.setup, state.setup)
   } else {
     identical(state, before)
@@ -141,7 +141,11 @@ fn submit(edit state: State, change: Change, fingerprint: Fingerprint) -> Respon
   claim if before.receipt_for(change, fingerprint) is some(made) {
     confirms(result, made)
   } else {
-    tells(result, changes.judge(before.declaration, before.revision, before.setup, change), before)
+    tells(
+      result,
+      changes.judge(before.declaration, before.revisions(), before.setup, change),
+      before,
+    )
   }
 
   if state.revision_made_by(change, fingerprint) is some(made) { return confirmation(made) }

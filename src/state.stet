@@ -1,7 +1,7 @@
 // What's stored, and the rules that every change to it has to follow.
 import server/saved_state
 import server/store
-import ./changes { Change, Verdict }
+import ./changes { Change, Revisions, Verdict }
 import ./constraints { Setup }
 import ./declaration { Declaration, UnitSwap }
 import ./meaning {
@@ -22,7 +22,7 @@ pub type State {
   pub readonly revision: Int = 0,
   pub readonly setup: Setup = Setup {},
 
-  // The requests that made the latest changes, by the revision that each was based on.
+  // The requests that made the latest changes, by the revision that each was applied to.
   receipts: store.Table<Int, Receipt> = store.Table(),
 
   // The revision that each stop made. A stop never gets too old, so neither do these receipts.
@@ -143,8 +143,19 @@ pub proof fn valid_state_is_ready(state: State) {
 
 fn State.recorded_since(self) -> Int { @upgraded_at else @revision }
 
-// The revision that this very request made, if it has been accepted before. Ask this first, since
-// `submit` would apply a stop again, and would call any other duplicate stale.
+pub fn State.revisions(self) -> Revisions {
+  oldest = if @setup.running {
+    // An older stop would undo a start that its sender never saw, or might, if it wasn't recorded.
+    max(@started_at, @recorded_since())
+  } else {
+    // An older one might be the duplicate of a stop that has no receipt of either kind.
+    min(@revision - max_receipts, @recorded_since())
+  }
+
+  Revisions { current: @revision, oldest_for_stop: max(oldest, 1) }
+}
+
+// The revision that this very request made, if it has been accepted before.
 pub fn State.revision_made_by(self, change: Change, request: Fingerprint) -> Int? {
   claim result == @receipt_for(change, request)
 
@@ -155,11 +166,15 @@ pub fn State.revision_made_by(self, change: Change, request: Fingerprint) -> Int
 pub fn State.submit(edit self, change: Change, request: Fingerprint) -> Verdict {
   // A proof starts from any stored data at all, so this is tested. See `valid_state_is_ready`.
   require @is_ready()
+  proved require @receipt_for(change, request) is none  // Or else a stop could be applied twice.
   claim never panics except [store.panic_too_many_rows, store.panic_key_has_wrong_type]
-  claim identical(result, changes.judge(old @declaration, old @revision, old @setup, change))
-  claim if change.revision != old @revision { result is :stale }
+  claim identical(
+    result,
+    changes.judge(old @declaration, (old self).revisions(), old @setup, change),
+  )
+  claim if change.revision != old @revision and not is_stop(change) { result is :stale }
   claim if result is :accepted(_) {
-    @revision == change.revision + 1
+    @revision == old @revision + 1
       and is_outcome(change, old @setup, @setup)
       and may_move(@declaration, old @setup, @setup)
       and satisfies(@declaration, @setup)
@@ -171,16 +186,16 @@ pub fn State.submit(edit self, change: Change, request: Fingerprint) -> Verdict 
 
   // An accepted change gets its own receipt and no other, and the last 10,000 are kept.
   claim if result is :accepted(_) {
-    @applied_to(change.revision) == request and every earlier: Int {
-      if earlier <= change.revision - 10_000 {
+    @applied_to(old @revision) == request and every earlier: Int {
+      if earlier <= old @revision - 10_000 {
         @applied_to(earlier) is none
-      } else if earlier != change.revision {
+      } else if earlier != old @revision {
         @applied_to(earlier) == (old self).applied_to(earlier)
       }
     }
   }
 
-  verdict = changes.judge(@declaration, @revision, @setup, change)
+  verdict = changes.judge(@declaration, @revisions(), @setup, change)
   if verdict is :accepted(setup) {
     @receipts.put(@revision, Receipt { request })
     @make_revision(setup)
