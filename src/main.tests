@@ -1135,42 +1135,102 @@ test "an old stop's duplicate gets the revision that it made, and isn't applied 
   })
 }
 
+test "stops that race with changes are each accepted once, and undo none of them" {
+  with_server(() => {
+    start_conveyor()
+    replies = simulate(only: [], () => {
+      tasks.map_index(3, i => ask("tool-{i}", if i == 0 { set_clearance(2, 300) } else { stop(2) }))
+    })
+
+    was_changed = replies[0] == `2.04 {"revision":3}`
+    last = if was_changed { 5 } else { 4 }
+    expect replies[1..].sorted() == [last - 1, last].map(made => `2.04 {"revision":` + "{made}}")
+
+    now = stored()
+    expect now.revision == last and not now.running
+    expect now.values["clearance"] == if was_changed { 300 } else { 200 }
+  })
+}
+
+test "whatever fails, an old stop that's sent again after a restart makes just one revision" {
+  with_server(() => {
+    start_conveyor()
+    expect ask("tool", set_clearance(2, 300)) == `2.04 {"revision":3}`
+    _ = simulate(() => ask("panel", stop(2)))
+    power_loss()
+    start([])
+
+    expect ask("panel", stop(2)) == `2.04 {"revision":4}`
+    now = stored()
+    expect now.revision == 4 and not now.running and now.values["clearance"] == 300
+  })
+}
+
 // ## Against a plain model
 //
 // The proofs leave out what's remembered of recent requests, and what survives a restart.
 
 type Tool = first | second
 type Offset = Int where -1 <= it <= 1
+type StopOffset = Int where -4 <= it <= 1
 type Pick = Int where 0 <= it <= 2
 
 // A change is based on the current revision plus its offset. The last value is off its step.
-type Action = change(Tool, Offset, value: Pick) | duplicate(age: Pick) | forget | crash | redeclare
+type Action =
+  | change(Tool, Offset, value: Pick)
+  | run(Tool)
+  | stop(Tool, StopOffset)
+  | duplicate(age: Pick)
+  | forget
+  | crash
+  | redeclare
+
 type Actions = List<Action> where it.size <= 12
 
 const clearances = [300, 400, 401]
 
-data Sent { tool: Tool, revision: Int, clearance: Int }
+type Wanted = clearance(Int) | run | stop
+data Sent { tool: Tool, revision: Int, wanted: Wanted }
+
+fn Sent.message(self) -> Message {
+  match @wanted {
+    :clearance(clearance) => set_clearance(@revision, clearance)
+    :run => post(`{"revision":` + "{@revision}" + `,"running":true}`)
+    :stop => stop(@revision)
+  }
+}
 
 data Model {
   revision: Int = 1,
   clearance: Int = 200,
-  applied: List<Sent> = [],
+  running: Bool = false,
+  starts: List<Int> = [],
+  applied: Map<Sent, Int> = Map(),
   remembered: Map<Sent, Text> = Map(),
 }
 
 // Returns how the reply begins.
 fn Model.answer(edit self, sent: Sent) -> Text {
-  if @applied.has(sent) { return `2.04 {"revision":` + "{sent.revision + 1}}" }
+  if @applied.get(sent) is some(made) { return `2.04 {"revision":` + "{made}}" }
   if @remembered.get(sent) is some(reply) { return reply }
 
-  if sent.revision != @revision {
+  undoes_start = @running and @starts.any(made => made > sent.revision)
+  is_good_stop = sent.wanted is :stop and 1 <= sent.revision <= @revision and not undoes_start
+  if sent.revision != @revision and not is_good_stop {
     @remembered[sent] = `4.09 {"revision":` + "{@revision},"
-  } else if sent.clearance % 5 != 0 {
+  } else if sent.wanted is :clearance(clearance) and clearance % 5 != 0 {
     @remembered[sent] = `4.22 {"revision":` + "{@revision}," + `"broken":["clearance.step"]`
   } else {
-    @applied.push(sent)
-    @clearance = sent.clearance
     @revision += 1
+    @applied[sent] = @revision
+    match sent.wanted {
+      :clearance(clearance) => @clearance = clearance
+      :run => {
+        if not @running { @starts.push(@revision) }
+        @running = true
+      }
+      :stop => @running = false
+    }
   }
 
   @answer(sent)
@@ -1184,8 +1244,10 @@ test "through duplicates, crashes and new declarations, the server agrees with a
     for action in actions {
       sending: Sent? = match action {
         :change(tool, offset, value) => {
-          Sent { tool, revision: model.revision + offset, clearance: clearances[value] }
+          Sent { tool, revision: model.revision + offset, wanted: :clearance(clearances[value]) }
         }
+        :run(tool) => Sent { tool, revision: model.revision, wanted: :run }
+        :stop(tool, offset) => Sent { tool, revision: model.revision + offset, wanted: :stop }
         :duplicate(age) => history.get(history.size - 1 - age)
         :forget => {
           wait(5m)
@@ -1207,12 +1269,13 @@ test "through duplicates, crashes and new declarations, the server agrees with a
       if action is :forget | :crash | :redeclare { model.remembered.clear() }
       if sending is some(sent) {
         history.push(sent)
-        reply = ask(sent.tool.name, set_clearance(sent.revision, sent.clearance))
+        reply = ask(sent.tool.name, sent.message())
         expect reply.starts_with(model.answer(sent))
       }
 
       now = stored()
       expect now.revision == model.revision and now.values["clearance"] == model.clearance
+      expect now.running == model.running
     }
   })
 }

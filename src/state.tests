@@ -47,6 +47,45 @@ test "a start is recorded just when a stopped conveyor begins to run" {
   }
 }
 
+test "a stop is accepted after more changes than there are receipts" {
+  var state = started()
+  expect state.submit(Change { revision: 1, running: each(false, true) }, [1; 32]) is :accepted(_)
+  if each(false, true) { expect state.submit(stop(2), [2; 32]) is :accepted(_) }
+
+  state.change_values(max_receipts + 1)
+  expect state.submit(stop(0), [3; 32]) is :stale
+  expect state.submit(stop(2), [4; 32]) is :accepted(_)
+  expect state.setup == conveyor_with([("clearance", 300)])
+}
+
+// ## Data from a release that recorded no starts or stops
+
+fn stored_earlier(revision: Int, running: Bool) -> State {
+  State { declaration: Frozen.of(conveyor()), revision, setup: conveyor_with([], running) }
+}
+
+test "a conveyor that's running at the upgrade may have been started by the last revision" {
+  var state = stored_earlier(5, running: true)
+  if each(false, true) { state.declare(conveyor_in([("clearance", none)])) }
+
+  state.change_values(each(0, 2))
+  expect state.submit(stop(4), [1; 32]) is :stale
+  expect state.submit(stop(5), [2; 32]) is :accepted(_)
+  expect state.submit(stop(1), [3; 32]) is :accepted(_)
+}
+
+test "a stop from before the upgrade is known by its receipt, and is stale once that has gone" {
+  var state = stored_earlier(5, running: false)
+  state.receipts.put(4, Receipt { request: [1; 32] })
+  state.change_values(max_receipts - 1)
+  expect state.revision_made_by(stop(4), [1; 32]) == 5
+  expect state.submit(stop(4), [2; 32]) is :accepted(_)
+
+  expect state.revision_made_by(stop(4), [1; 32]) is none
+  expect state.submit(stop(4), [1; 32]) is :stale
+  expect state.submit(stop(5), [3; 32]) is :accepted(_)
+}
+
 // ## The store's own rules, on edits that no request could make
 
 fn broken_rule(before: State, after: State) -> Text {

@@ -210,6 +210,12 @@ def the_largest_declaration_works_at_the_extremes():
         assert ask(tool) == ("2.05", {"revision": 2, "running": False, "values": lowest})
         assert len(json.loads(tool.request("constraints")[1])["constraints"]) == 512
 
+        assert ask(tool, {"revision": 2, "running": True})[0] == "2.04"
+        assert ask(tool, {"revision": 3, "values": {names[-1]: HIGH}})[0] == "2.04"
+        assert ask(tool, {"revision": 3, "running": False}) == ("2.04", {"revision": 5})
+        assert ask(tool)[1] == {
+            "revision": 5, "running": False, "values": {**lowest, names[-1]: HIGH}}
+
 
 def every_setting_that_stops_a_start_is_named():
     names = [f"{i:064}" for i in range(256)]
