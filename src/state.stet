@@ -195,6 +195,31 @@ pub fn State.submit(edit self, change: Change, request: Fingerprint) -> Verdict 
     }
   }
 
+  // So does an accepted stop, among the receipts that are kept for good.
+  claim every other: Fingerprint {
+    if result is :accepted(_) and is_stop(change) and other == request {
+      @stops.row(other) == @revision
+    } else {
+      @stops.row(other) == (old @stops).row(other)
+    }
+  }
+
+  // A stop alters no value, and nothing that's recorded keeps it out but a start that it would
+  // undo.
+  claim if is_stop(change) { @setup.values == (old @setup).values }
+  spec undoes_start = (old @setup).running and change.revision < old @started_at
+  spec is_recorded = change.revision >= (old self).recorded_since()
+  claim if is_stop(change) and (old self).is_valid() and 1 <= change.revision <= old @revision {
+    if is_recorded and not undoes_start { result is :accepted(_) }
+  }
+
+  // No old stop gets in if it might undo a start, or might have had a receipt that's now gone.
+  claim if result is :accepted(_) and change.revision != old @revision {
+    1 <= change.revision < old @revision
+      and not undoes_start
+      and (is_recorded or (not (old @setup).running and old @revision - change.revision <= 10_000))
+  }
+
   verdict = changes.judge(@declaration, @revisions(), @setup, change)
   if verdict is :accepted(setup) {
     @receipts.put(@revision, Receipt { request })
