@@ -16,7 +16,9 @@ Any CoAP client should do, and client.py is a small one:
 **After the first start, set `DATA_THERE=1` in the server's environment.** It then exits with 2 if it finds no stored data, and makes no store. Without that it starts afresh: stopped, with the initial values, at revision 1. A revision from the lost data can then match a new one, so a tool's old change could overwrite settings that it never saw.
 
 ## Limits
-- **A stop is no emergency stop.** Like any change, it needs the current revision and a working disk, and waits its turn. At the largest declaration, a burst of 250 refused changes delays it by about 5 seconds.
+- **A stop is no emergency stop.** Like any change, it needs a working disk, and waits its turn. At the largest declaration, a burst of 250 refused changes delays it by about 5 seconds.
+- Each accepted stop leaves a receipt for good, which takes about 100 bytes of memory and 60 of disk. So don't send stops on a timer: a million take 100 MB, and a full store refuses changes, including stops.
+- Data from a release that refused all old stops still opens, but that release won't start on it once this one has made a revision.
 - A search for a plan stops after a fixed amount of work, which takes about a second, or sooner if it needs more than about 50 MB. The sample needs under a thousandth of that. Exact sums over wide ranges can reach it, and so can two sums that pull the same four or more settings in opposite ways.
 - Plans are searched for one at a time, on a thread of their own, so a flood of them delays a stop by only the time that it takes to read them. Up to 32 may be under way. Any more get 5.03, and so does one that has waited 5 seconds for its turn.
 - The longest plan is about 2 MB. Long responses share 32 MB, so a flood of them can push one out before it's read, and its later blocks then get 4.08.
@@ -33,7 +35,7 @@ Any CoAP client should do, and client.py is a small one:
 |-|-|-|
 | 2.04 | It's stored, and on disk | The new revision |
 | 4.22 | It breaks constraints | As below |
-| 4.09 | Its revision isn't the current one | The current settings |
+| 4.09 | Its revision isn't the current one, though a stop's may be older | The current settings |
 | 4.00 | It can't be read, or names an unknown setting | Why |
 | 5.03 | It couldn't be saved | |
 | 5.00 | It may have been saved, so read the settings | |
@@ -42,6 +44,16 @@ A refusal has these:
 - `broken` names the constraints. A setting's own limits are `NAME.range` and `NAME.step`.
 - `permitted` has each setting that has a part in one of those, even if the change left it out. Send the change again with any one of them set to a multiple of `step` from `min` to `max`, and it's accepted, unless another change got in first. It's null if no value of that setting is enough by itself.
 - `partial` is for those nulls. Its ranges satisfy the constraints on that setting, but something else has to be mended too.
+
+## Stops
+A *stop* is a change that has `"running":false`, and whose `values` is left out or empty. It's accepted even if values or the declaration have been changed since its `revision`, however many times, or another stop got in first. It leaves every value as it is now and makes the next revision, even if the conveyor is already stopped. Its duplicate gets that same revision, and isn't applied again.
+
+A stop gets 4.09 only in these cases:
+- Its revision is under 1, or over the current one.
+- **The conveyor is running, and was started after that revision.** An old change never overwrites a newer one, so to stop this run, send the stop again with the revision in the 4.09.
+- Its revision is from before an upgrade, and it might undo a start or be a duplicate that the earlier release didn't record. NOTES.md says when.
+
+`"running":false` with any value isn't a stop, even if it wouldn't alter that value, so it needs the current revision.
 
 ## Plans
 `FETCH /plan` (RFC 8132) works out the changes that reach the `values` that you want. It has a `revision`, and may have `adjust`, a list of up to 8 other settings that may move. All else stays, including `running`, and asking stores nothing. Here the conveyor is started with its initial values, and then sped up:
@@ -102,13 +114,15 @@ src/meaning.stet says what the constraints mean. The proofs take the store and t
 - The settings satisfy every constraint of the stored declaration, and no value moves further than a `change` constraint allows.
 - Any change to the values, `running` or the declaration adds 1 to the revision, which never goes back.
 - A new declaration is a valid one. It keeps `running` and the value of each setting that's still declared, and gives a new setting its initial value. It swaps no setting's unit for another.
-- A receipt, which is what a duplicate is confirmed from, is saved only along with its revision. It's never altered, and is kept for 10,000 revisions.
+- A receipt, which is what a duplicate is confirmed from, is saved only along with its revision. It's never altered, and is kept for 10,000 revisions, or for good if it's a stop's.
+- The revision of the latest start is recorded.
 
 Those are also checked before each save, apart from the initial values and that the declaration is valid, which is checked at startup.
 
 **Of a change,** once it has been read, and unless it's answered from the memory of recent replies:
-- It's accepted just when it has the current revision, names only declared settings and breaks no constraint. It then stores exactly the values that were asked for, and otherwise nothing changes. So neither an old change nor a duplicate can be applied.
-- One that only stops the conveyor, on the current revision, is accepted.
+- Unless it's a stop, it's accepted just when it has the current revision, names only declared settings and breaks no constraint. So neither an old change nor a duplicate can be applied.
+- If it's accepted, it stores exactly what was asked for, and otherwise nothing changes. A stop alters no value.
+- A stop is accepted just when none of the three cases under Stops applies. One that has a receipt isn't applied again.
 - A refusal names just the broken constraints, and covers just the offending settings. A retry with another value for one of them is accepted if that value was permitted, and only then. A `partial` range has just the values that satisfy the constraints on its setting.
 - An accepted change gets a receipt for its own request, and no other change gets one.
 - The reply is 2.04 just when that request has a receipt, whether new or old, and it gives the revision that the request made. That receipt is one that the store reports as saved. A failing disk can't turn the reply into 5.03 or 5.00.
@@ -141,6 +155,7 @@ A server that always said `too_hard` would satisfy those, so see below for the r
 - What's remembered for 247 seconds: that a duplicate gets its own first answer, Max-Age included, and that a later block is cut from its own response.
 - That a confirmed change survives a crash, a power failure or a bad disk, and that 5.03 is sent only for one that wasn't saved.
 - That a reply is sent, however slow the disk is.
+- That an earlier release's data opens. The compiler compares the saved types, and a real folder was tried by hand.
 - That the file's declaration is taken up at startup, the message if it's refused, what `DATA_THERE=1` does, and the exit codes 2, 3 and 4.
 - That the rest of the code doesn't panic, up to the largest declaration.
 
