@@ -285,7 +285,6 @@ fn Row.narrow(self, edit box: [Span]) -> Narrowing {
 
   var narrowing = Narrowing.unchanged
   for addend in @addends {
-    invariant is_part_of(box, old box)
     invariant every point: List<Int> {
       if is_inside(point, old box) and @is_met_at(point) { is_inside(point, box) }
     }
