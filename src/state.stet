@@ -204,21 +204,15 @@ pub fn State.submit(edit self, change: Change, request: Fingerprint) -> Verdict 
     }
   }
 
-  // A stop alters no value, and nothing that's recorded keeps it out but a start that it would
-  // undo.
   claim if is_stop(change) { @setup.values == (old @setup).values }
-  spec undoes_start = (old @setup).running and change.revision < old @started_at
-  spec is_recorded = change.revision >= (old self).recorded_since()
-  claim if is_stop(change) and (old self).is_valid() and 1 <= change.revision <= old @revision {
-    if is_recorded and not undoes_start { result is :accepted(_) }
-  }
 
-  // No old stop gets in if it might undo a start, or might have had a receipt that's now gone.
-  claim if result is :accepted(_) and change.revision != old @revision {
-    1 <= change.revision < old @revision
-      and not undoes_start
-      and (is_recorded or (not (old @setup).running and old @revision - change.revision <= 10_000))
-  }
+  // An old stop gets in just when it can't undo a start, or have had a receipt that's now gone.
+  spec undoes_start = (old @setup).running and change.revision < old @started_at
+  spec is_in_doubt = change.revision < (old self).recorded_since()
+    and ((old @setup).running or old @revision - change.revision > 10_000)
+  spec is_safe = 1 <= change.revision <= old @revision and not undoes_start and not is_in_doubt
+  claim if is_stop(change) and is_safe and (old self).is_valid() { result is :accepted(_) }
+  claim if result is :accepted(_) and change.revision != old @revision { is_safe }
 
   verdict = changes.judge(@declaration, @revisions(), @setup, change)
   if verdict is :accepted(setup) {
