@@ -110,41 +110,44 @@ A setting's unit can't be swapped for another, since that would change what its 
 ## What's proved
 src/meaning.stet says what the constraints mean. The proofs take the store and the JSON library at their word.
 
+**No proof says that a request is dealt with, or answered.** A change or a plan may get an error code before it's judged, as when the disk fails or memory is short, or it may get no reply. So the rules on changes and plans are about those that have been read and judged, and the replies that are worked out for them. They leave out answers from the memory of recent replies.
+
 **Of whatever is saved,** by any route, including one that's added later:
-- The settings satisfy every constraint of the stored declaration, and no value moves further than a `change` constraint allows.
+- The settings satisfy every constraint of the stored declaration, and no value moves further than a `change` constraint allows. But a setting that's renamed, or dropped and declared again, is a new one. It gets its initial value, even if it was locked.
 - Any change to the values, `running` or the declaration adds 1 to the revision, which never goes back.
 - A new declaration is a valid one. It keeps `running` and the value of each setting that's still declared, and gives a new setting its initial value. It swaps no setting's unit for another.
 - A receipt, which is what a duplicate is confirmed from, is saved only along with its revision. It's never altered, and is kept for 10,000 revisions, or for good if it's a stop's.
-- The revision of the latest start is recorded.
+- When the conveyor is started, that revision is recorded as the latest start.
 
-Those are also checked before each save, apart from the initial values and that the declaration is valid, which is checked at startup.
+Those are also checked before each save, with two exceptions: the declaration is validated at startup, and that a new setting got its initial value isn't checked again.
 
-**Of a change,** once it has been read, and unless it's answered from the memory of recent replies:
+**Of a change:**
 - Unless it's a stop, it's accepted just when it has the current revision, names only declared settings and breaks no constraint. So neither an old change nor a duplicate can be applied.
 - If it's accepted, it stores exactly what was asked for, and otherwise nothing changes. A stop alters no value.
-- A stop is accepted just when none of the three cases under Stops applies. One that has a receipt isn't applied again.
+- A stop is accepted just when none of the three cases under Stops applies. Which revisions count as before an upgrade is only tested.
+- A stop that has a receipt isn't applied again.
 - A refusal names just the broken constraints, and covers just the offending settings. A retry with another value for one of them is accepted if that value was permitted, and only then. A `partial` range has just the values that satisfy the constraints on its setting.
 - An accepted change gets a receipt for its own request, and no other change gets one.
-- The reply is 2.04 just when that request has a receipt, whether new or old, and it gives the revision that the request made. That receipt is one that the store reports as saved. A failing disk can't turn the reply into 5.03 or 5.00.
+- The reply is 2.04 just when the store has saved a receipt for that request, now or earlier, and it gives the revision that the request made. A request with a saved receipt never gets 5.03 or 5.00, even if the disk is failing.
 - The JSON of a 4.22 has exactly those names and ranges, and that of a 4.09 has the current settings.
-- That response is sent whole, or else its first block is. Each block is the right part of the response that it's cut from, and asking for a later one never makes a change.
+- The reply has that whole response, or else its first block. Asking for a later block never makes a change.
 
-**Of a plan,** once its request has been read, and unless it's answered from the memory of recent replies:
+**Of a plan:**
 - Asking changes nothing that's stored. A plan or a reason is worked out from the stored settings, and only on their revision.
 - If its changes are posted in turn, and nothing else gets in, each is accepted. They finish at an end, so with the wanted values, and no setting moves but those and the ones in `adjust`.
 - There are at most 100. Each has only the values that it alters, and takes none away from its end, or past it.
 - `impossible` and `stop_first` are given only if there's no end, and it's `stop_first` just when there would be one if stopped. The values in `nearest` have an end, and `no_route` is given only if the wanted values have one.
-- The JSON has exactly those changes, or that reason and those values. It's sent in blocks as a change's response is, and asking for a later block never makes another plan.
+- The JSON has exactly those changes, or that reason and those values. The reply has all of it, or else its first block. Asking for a later block never makes another plan.
 
-A server that always said `too_hard` would satisfy those, so see below for the rest.
+A server that always said `too_hard` would satisfy those. That it does find plans, and the nearest ones, is only tested.
 
 **Of every message that's passed to the encoder:** it's an empty reset, or it has one Max-Age, of 0.
 
 **Of the declaration,** once it has been read:
 - It's valid just when it keeps to the rules on names, sizes and bounds that are here and in NOTES.md.
-- Taking it up either puts it in force, or changes nothing and finds why: just the settings whose units it would swap, each with both units, or if there are none, the constraints that the values break.
+- When it's taken up, it's either put in force, or refused with nothing changed. A refusal has just the settings whose units it would swap, each with both units. If there are none, it has just the constraints that the values break.
 
-**Of panics and overflow:** there are none in reading a datagram, its options or a change, in validating a declaration, in judging a change and working out its ranges, or in applying it and checking the store's rules. That leaves out the store's checks on its own rows, running out of memory or time, and reaching revision 2^63 − 1. Judging needs a value for each name and sums of at most 32 terms. That's proved of all that this server saves, and is checked on every change too, since a proof can't know what's in the data folder. The other proofs are about calls that don't panic.
+**Of panics and overflow:** there are none in reading a datagram, its options or a change, in validating a declaration, in judging a change and working out its ranges, or in applying it and checking the store's rules. That leaves out the search for a plan, the store's checks on its own rows, running out of memory or time, and reaching revision 2^63 − 1. Judging needs a value for each name and sums of at most 32 terms. That's proved of all that this server saves, and is checked on every change too, since a proof can't know what's in the data folder. The other proofs are about calls that don't panic.
 
 ## What's only tested
 - That a datagram, a request's JSON and the declaration's file are read as what they say, with the limits on each number, and that a reply is written as the right datagram, with its Max-Age.
@@ -152,9 +155,9 @@ A server that always said `too_hard` would satisfy those, so see below for the r
 - That the sample is never `too_hard`, even with steps of 1, on some 3,000 requests. How long a search takes, which plans get 5.03, and that a flood of them doesn't hold up a stop.
 - The replies to a GET, the other error codes, and the other options on a block.
 - Which requests count as the same, and that a tool at another address is told apart, even on the same port. That goes by a SHA-256 of the sender and the datagram. Link-local senders were tried only with made-up addresses, and not on a real network.
-- What's remembered for 247 seconds: that a duplicate gets its own first answer, Max-Age included, and that a later block is cut from its own response.
+- What's remembered for 247 seconds: that a duplicate gets its own first answer, Max-Age included, and that a later block is the one that was asked for, cut from its own response.
 - That a confirmed change survives a crash, a power failure or a bad disk, and that 5.03 is sent only for one that wasn't saved.
-- That a reply is sent, however slow the disk is.
+- That a good request goes on to be judged, and that its reply is sent, however slow the disk is.
 - That an earlier release's data opens. The compiler compares the saved types, and a real folder was tried by hand.
 - That the file's declaration is taken up at startup, the message if it's refused, what `DATA_THERE=1` does, and the exit codes 2, 3 and 4.
 - That the rest of the code doesn't panic, up to the largest declaration.
