@@ -40,3 +40,42 @@ In a scratch copy, all 182 claims were still proved with these four slips togeth
 - `recorded_since` takes the upgrade to be at revision 1,000,000, which refuses old stops on a running conveyor.
 - `answer` sends no reply to an accepted change.
 - `respond` gives the first block, whichever later one was asked for.
+
+## 2027-01-09, of 3b63826
+The code is as the last review saw it, so its bugs and questions still stand. This one looked at failing disks, many readers, and plans on larger declarations.
+
+### Bugs
+Each begins with no stored data.
+
+**1. Under a memory limit, reads alone can leave the server refusing every stop.**
+- Input: start it on conveyor.json with `STET_MEMORY=32M`, and post `{"revision":1,"running":true}`. Send one `GET /constraints` from each of 16,000 ports, as a script that runs client.py again and again would. Then post the stop `{"revision":2,"running":false}`.
+- Right answer: 2.05 for each read, and 2.04 for the stop. The reads stored nothing, the disk works, and NOTES.md says that a long response is held for 247 seconds.
+- What it did: after about 15,000 reads, they got no reply. The stop got 5.03, and so did new ones over the next 6 minutes, with no other load. A speed change got 5.03 too. `GET /settings` went on giving `"running":true`, and the log has "memory is full, so nothing was saved".
+- It needs no flood. With a pause of 260 seconds after the first 8,000 reads, it failed at about the same count.
+- At 48M, 60,000 reads from three addresses were all answered, and stops were then refused in the same way. At 64M, 100,000 didn't do it.
+- Unlike the last review's first bug, it takes no POST at all, so try a cure for that one on this input too.
+
+**2. After a 5.00, reading the settings can say that a start wasn't saved, and a restart then applies it.**
+- Input: on conveyor.json, set clearance to 300, which makes revision 2. Then make the disk act as one that fails and turns read-only, by `strace -f -p PID -e inject=fdatasync:error=EIO -e inject=ftruncate:error=EROFS`. Post `{"revision":2,"running":true}`, and read the settings. Restart the server without the fault, and read them again.
+- Right answer: both reads agree, or else the first doesn't pass for a sure answer. For 5.00, README.md says "It may have been saved, so read the settings".
+- What it did: 5.00, and then 2.05 with revision 2 and `"running":false`, at once and 5 seconds later. After the restart it gave revision 3 and `"running":true`. So an operator who checked, and saw that the start had failed, later finds the conveyor running.
+- It's the same after a kill and after a shutdown, which exits with 0. If only the sync fails, the start is dropped for good.
+
+**3. A few more readers of a large declaration turn a fraction of a second into minutes.**
+- Input: declare 256 settings and 512 sums of 32 terms, all with 64-character names, so that `GET /constraints` is 1.6 MB. Have N tools read it at once, each from its own port, asking for each block when the last one arrives.
+- Right answer: a time that grows in step with N, so about 1.5 seconds for 100 tools. They all read the same 1.6 MB, and README.md's Limits gives no such cost.
+- What it did: 21 tools took 0.3 seconds, 22 took 44 seconds, and 100 took 197. Each got all of its blocks, and a stop among the 100 was answered in 0.15 seconds.
+
+### For the owner to decide
+1. **Is room for 8 of the longest plans enough?** README.md says that long responses share 32 MB, and that 32 plans may be under way. Nine tools each asked for a plan of 2 MB, 18 MB in all, and then for its second block. The first tool got 4.08.
+2. **Should a plan that runs out of memory get 5.03?** At 32M, a plan on seven settings and six sums got no reply. With no limit it's `too_hard`, and the process takes 40 MB. README.md allows the silence. Stops and an easy plan were still answered.
+
+### What else was tried, with no fault found
+- About 290,000 changes from five tools at once, across 252 kills and shutdowns, while writes, syncs and truncations failed at random, as on a full, read-only or broken disk. No confirmed change was lost, no revision had two values, and none that got 5.03 or 4.09 turned up later.
+- Once such a fault had ended, a stop was accepted with no restart. A change whose sync took 45 seconds was still confirmed.
+- Each data file removed or emptied in turn, after 20 and 40,000 changes, and 448 flipped bits in the journal. With `DATA_THERE=1`, it either had the latest settings or wouldn't start.
+- About 59,000 plans on 3,000 random declarations of 3 to 9 settings, with ranges of up to 100,000 and no exact sums. 48 were `too_hard`, each within a second. These weren't compared with a model.
+- A declaration that's both reordered and changed, whose order and `nearest` stayed the same across restarts. One that's piped in, doubled, cut short or kept in the data folder, or has a byte order mark or two rules in one.
+- A stop's duplicate after a restart on an IPv4-mapped address, an empty datagram, and a plan on one core.
+
+The disk's faults were injected into system calls. A disk that's really full, a real power failure and another CoAP client still haven't been tried. As the issue asked, what README.md calls proved wasn't checked again.
