@@ -1,6 +1,5 @@
 #!/usr/bin/env python3
 """Tries the built server on real sockets: a kill, damage, many tools, and the largest sizes."""
-import contextlib
 import json
 import os
 import random
@@ -11,35 +10,11 @@ import time
 from concurrent.futures import ThreadPoolExecutor
 from pathlib import Path
 
-ROOT = Path(__file__).resolve().parent.parent
 sys.dont_write_bytecode = True
-sys.path.insert(0, str(ROOT))
-from client import BLOCK2, Client, read_response
+from harness import PORT, ROOT, ask, command, connect, plan, server
+from client import BLOCK2, read_response
 
-PORT = int(os.environ["PORT"])
 LOW, HIGH = -2**31, 2**31 - 1
-
-
-def command(declaration, data):
-    return [os.environ["PROGRAM"], "--listen", f"127.0.0.1:{PORT}",
-            "--constraints", declaration, "--data", data]
-
-
-@contextlib.contextmanager
-def server(data, declaration=ROOT / "conveyor.json", env=None):
-    process = subprocess.Popen(command(declaration, data), stdout=subprocess.PIPE, env=env)
-    try:
-        assert process.stdout.readline().startswith(b"listening on")
-        yield process
-        if process.poll() is None:
-            process.terminate()
-            assert process.wait(20) == 0
-    finally:
-        process.kill()
-
-
-def connect():
-    return Client("127.0.0.1", PORT)
 
 
 def connect_two_on_one_port():
@@ -49,16 +24,6 @@ def connect_two_on_one_port():
     second.socket.bind(("127.0.0.2", first.socket.getsockname()[1]))
     second.socket.connect(("127.0.0.1", PORT))
     return first, second
-
-
-def ask(tool, change=None):
-    code, body = tool.request("settings", change and json.dumps(change))
-    return code, json.loads(body)
-
-
-def plan(tool, wish):
-    code, body = tool.request("plan", json.dumps(wish))
-    return code, json.loads(body)
 
 
 def a_confirmed_change_survives_a_kill():
