@@ -2,11 +2,12 @@
 """Tries the built server under a memory limit, which a scene doesn't have."""
 import json
 import os
+import random
 import socket
 import sys
 
 sys.dont_write_bytecode = True
-from harness import PORT, ask, connect, server
+from harness import PORT, ask, connect, plan, server
 
 START, STOP = {"revision": 1, "running": True}, {"revision": 2, "running": False}
 
@@ -54,6 +55,55 @@ def a_stop_gets_in_after_many_readers():
         assert ask(connect(), STOP) == ("2.04", {"revision": 3})
 
 
+# Each kind of request, as its path, its body for a revision and a size, and the code that it gets.
+TRAFFIC = [
+    ("settings", lambda revision, size: None, "2.05"),
+    ("constraints", lambda revision, size: None, "2.05"),
+    (".well-known/core", lambda revision, size: None, "2.05"),
+    ("nothing", lambda revision, size: {}, "4.04"),
+    ("settings", lambda revision, size: {"revision": revision}, "2.04"),
+    ("settings", lambda revision, size: {"revision": revision, "running": False}, "2.04"),
+    ("settings", lambda revision, size: {"revision": 0}, "4.09"),
+    ("settings", lambda revision, size: {"revision": revision, "values": {"clearance": 1}}, "4.22"),
+    ("settings", lambda revision, size: {"revision": revision, "values": {"x" * size: 1}}, "4.00"),
+    ("plan", lambda revision, size: {"revision": revision, "values": {"clearance": 300}}, "2.05"),
+    ("plan", lambda revision, size: {"revision": revision, "values": {"x" * size: 1}}, "4.00"),
+]
+
+
+def check_that_all_is_served():
+    tool = connect()
+    revision = ask(tool)[1]["revision"]
+    assert tool.request("constraints")[0] == "2.05"
+    assert plan(tool, {"revision": revision, "values": {"clearance": 300}})[0] == "2.05"
+    for change in ({"running": True}, {"values": {"belt_speed": 550}}, {"running": False}):
+        assert ask(tool, {"revision": revision, **change}) == ("2.04", {"revision": revision + 1})
+        revision += 1
+
+
+def no_mix_of_traffic_keeps_a_request_from_being_served(limit, seed):
+    """Floods one server with every kind of request in turn, with drawn sizes and senders."""
+    rng, senders = random.Random(seed), 0
+    with limited(f"mixed{limit}", limit):
+        for path, body_for, expected in rng.sample(TRAFFIC * 2, 2 * len(TRAFFIC)):
+            tool, largest = connect(), rng.choice([10, 500, 1_100, 9_000, 65_000])
+            has_many_senders = rng.random() < 0.7
+            block2 = rng.choice([b"", b"\xc1\x00", b"\xc1\x03"])  # Blocks of 1,024, 16 or 128 bytes.
+            revision = ask(tool)[1]["revision"]
+            for _ in range(min(6_000, 60_000_000 // largest)):
+                if has_many_senders:
+                    senders += 1
+                    tool = connect_as(senders)
+                body = body_for(revision, rng.randint(largest // 2, largest))
+                datagram = tool.datagram(path, None if body is None else "") + block2
+                if body is not None:
+                    datagram += b"\xff" + json.dumps(body).encode()
+                assert tool.exchange(datagram)[0] == expected
+                revision += expected == "2.04"
+            check_that_all_is_served()
+
+
 a_stop_gets_in_after_many_refusals()
 a_stop_gets_in_after_many_long_errors()
 a_stop_gets_in_after_many_readers()
+no_mix_of_traffic_keeps_a_request_from_being_served("32M", seed=1)
