@@ -22,6 +22,7 @@
 15. I'm told `impossible` or `stop_first` only if there really is no end.
 16. My stop is never refused just because values have changed since I read them.
 17. A stop alters no value.
+18. With conveyor.json, at least 32M and a working disk, no earlier traffic keeps me from stopping the belt.
 
 ## Other rules
 - The first revision is 1. A change that alters no value still makes a new one.
@@ -29,7 +30,7 @@
 - A stop gets 4.09 if the conveyor is running, and was started after the stop's revision. If it has been stopped again, the stop is accepted. `"running":true` on a running conveyor isn't a start.
 - Data from a release that refused all old stops has no record of starts or stops. So a stop that's based on a revision before that release's last gets 4.09 if the conveyor is running (rule 3), or if that revision is over 10,000 old (rule 4).
 - An IPv6 link-local address includes the number of the network interface that it arrived on. If a reboot renumbers that, an earlier change's duplicate gets 4.09.
-- Any other answer to a POST or a FETCH is repeated for 247 seconds, unless the server restarts or is flooded. After that, a duplicate of a change that wasn't applied is judged afresh. Within that time, a duplicate of a non-confirmable one gets no reply.
+- Any other answer to a POST or a FETCH is repeated for 247 seconds, unless the server restarts, is flooded or is short of memory. After that, a duplicate of a change that wasn't applied is judged afresh. Within that time, a duplicate of a non-confirmable one gets no reply.
 - A long response is held for as long. After that, a later block gets 4.08 for a POST or a FETCH, and for a GET it's cut from the current body, whose ETag shows whether that changed.
 - A request for a later block of a POST's or a FETCH's response gets the latest long one for that body. If it has no body, it gets its sender's latest, not counting duplicates. So a tool with two changes or plans under way should repeat the body.
 - Queries, If-Match and other unknown critical options get 4.02, or no reply if the request is non-confirmable. Observe is ignored.

@@ -17,11 +17,13 @@ Any CoAP client should do, and client.py is a small one:
 
 ## Limits
 - **A stop is no emergency stop.** Like any change, it needs a working disk, and waits its turn. At the largest declaration, a burst of 250 refused changes delays it by about 5 seconds.
+- **With conveyor.json, the least memory limit that's safe is 32M,** whether it's `STET_MEMORY` or a container's. No earlier traffic then keeps a request from being answered, or a change from being saved. During a flood a request may be lost, and is served when it's sent again.
+- The server remembers up to 100,000 recent answers in 32 MB, and as much again for long responses. Under a limit of less than 512M it remembers less, and so forgets sooner: at 32M, about 6,500 answers in 2 MB, and 4 MB of long responses.
 - Each accepted stop leaves a receipt for good, which takes about 100 bytes of memory and 60 of disk. So don't send stops on a timer: a million take 100 MB, and a full store refuses changes, including stops.
 - Data from a release that refused all old stops still opens, but that release won't start on it once this one has made a revision.
 - A search for a plan stops after a fixed amount of work, which takes about a second, or sooner if it needs more than about 50 MB. The sample needs under a thousandth of that. Exact sums over wide ranges can reach it, and so can two sums that pull the same four or more settings in opposite ways.
 - Plans are searched for one at a time, on a thread of their own, so a flood of them delays a stop by only the time that it takes to read them. Up to 32 may be under way. Any more get 5.03, and so does one that has waited 5 seconds for its turn.
-- The longest plan is about 2 MB. Long responses share 32 MB, so a flood of them can push one out before it's read, and its later blocks then get 4.08.
+- The longest plan is about 2 MB. Long responses share their room, so a flood of them can push one out before it's read, and its later blocks then get 4.08.
 - The server has no link to the machine, so a client sets `running`.
 - There's no DTLS or sign-in, so anyone who can reach the port may make a change. A reply can also be larger than its request, so listen only on a network that you trust.
 - A request has to fit one datagram. Block1 gets 4.02, as an unknown critical option does.

@@ -6,6 +6,7 @@ import error
 import io
 import json
 import net
+import runtime
 import serving
 import system
 import tasks
@@ -60,7 +61,8 @@ fn handle_datagram(socket: net.Socket, datagram: Datagram) {
 
 // Returns true if it was canceled, and false if the socket failed.
 fn handle_datagrams(socket: net.Socket) -> Bool {
-  with Recent = Memory.new(), Room = turns.new_room(), Turn = turns.new_turn() {
+  memory = Memory.new(runtime.read(:memory_limit))
+  with Recent = take memory, Room = turns.new_room(), Turn = turns.new_turn() {
     tasks.workers<Datagram>(
       max_tasks: max_requests_at_once,
       limits: tasks.request_limits,

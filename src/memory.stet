@@ -1,11 +1,14 @@
-// What the server remembers of recent requests. None of it is saved, and under a flood the oldest
-// is forgotten early. No rule about the settings depends on it.
+// What the server remembers of recent requests. None of it is saved, and it's forgotten early under
+// a flood, or if memory is short. No rule about the settings depends on it.
 import lru { Lru }
+import server/config
 import ./blocks { Whole }
 import ./state { Fingerprint }
 
 // CoAP's EXCHANGE_LIFETIME, after which no copy of a message is still on its way.
 const lifetime = 247s
+
+// These are for each of the two caches, where memory is plentiful.
 const max_entries = 100_000
 const max_bytes = 32 << 20
 
@@ -21,13 +24,31 @@ pub type Arrival = first(Handling) | in_progress | answered(reply: List<u8>)
 
 pub type Memory {
   last_id: u16,
-  posts: Lru<Fingerprint, Progress> = Lru.new(max_entries, max_bytes),
+  posts: Lru<Fingerprint, Progress>,
 
   // The latest long response for each sender, method, path and body, for its later blocks.
-  transfers: Lru<Fingerprint, Frozen<Whole>> = Lru.new(max_entries, max_bytes),
+  transfers: Lru<Fingerprint, Frozen<Whole>>,
 }
 
-pub fn Memory.new() -> Memory { Memory { last_id: u16(Random.below(1 << 16)) } }
+// An entry takes up to 400 bytes besides its weight, so the caches take about a third of the
+// process's limit at most. At 32 MB, that leaves room to hold the longest plan under both its keys.
+pub fn Memory.new(process_limit: Int? = none) -> Memory {
+  limit = process_limit else Int.max_value()
+  entries = min(max_entries, limit / 5_120)
+  Memory {
+    last_id: u16(Random.below(1 << 16)),
+    posts: Lru.new(entries, min(max_bytes, limit / 16)),
+    transfers: Lru.new(entries, min(max_bytes, limit / 8)),
+  }
+}
+
+// Entries that are kept in use can pin far more pages than they weigh. This frees those before the
+// store starts to refuse changes, and the runtime to refuse edits of the caches themselves.
+fn Memory.forget_if_short(edit self) {
+  if config.has_memory_for_growth() { return }
+  @posts.clear()
+  @transfers.clear()
+}
 
 // Returns an id for a message that isn't an acknowledgment.
 pub fn Memory.next_id(edit self) -> u16 {
@@ -36,6 +57,7 @@ pub fn Memory.next_id(edit self) -> u16 {
 }
 
 pub fn Memory.begin(edit self, request: Fingerprint, now: MonotonicTime) -> Arrival {
+  @forget_if_short()
   match @posts.get(request, now) {
     some(:in_progress) => :in_progress
     some(:answered(reply)) => :answered(reply)
@@ -55,6 +77,7 @@ pub fn Memory.abandon(edit self, request: Fingerprint, began: MonotonicTime) {
 }
 
 pub fn Memory.hold(edit self, transfer: Fingerprint, whole: Frozen<Whole>, now: MonotonicTime) {
+  @forget_if_short()
   _ = @transfers.put(transfer, whole, weight: whole.size(), expires: now + lifetime)
 }
 
