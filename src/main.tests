@@ -1,8 +1,8 @@
 // These tests run the real main on a simulated network, disk and clock.
 import tasks
 import server/scenarios {
-  checkpoint, kill, wait, power_loss, set_disk_fault, run_command, send_sigterm, start,
-  udp_connect_to, write_bytes, write_file,
+  checkpoint, kill, start_command, udp_listen_at, wait, power_loss, set_disk_fault, run_command,
+  send_sigterm, start, udp_connect_to, write_bytes, write_file,
 }
 import ./coap { Message, Option }
 import ./declaration { Setting, Value }
@@ -272,9 +272,9 @@ fn restart_with(declaration: Declaration) {
 fn refusal_of(declaration: Declaration) -> Text {
   send_sigterm()
   write_file("edited.json", json.encode(declaration))
-  result = run_command("--listen 127.0.0.1:8090 --constraints edited.json")
-  expect result.exit_code == 2
-  result.stderr
+  process = start_command("--listen 127.0.0.1:8090 --constraints edited.json")
+  expect process.wait_for_exit(5s) == 2
+  process.stderr()
 }
 
 test "a running belt's speed can't be given another unit, and the old file still starts" {
@@ -321,6 +321,57 @@ test "a setting that takes another's place may have any unit" {
     restart_with(declaration)
     now = stored()
     expect now.revision == 2 and now.values["gap"] == 20 and not now.values.has("clearance")
+  })
+}
+
+// ## Starts that are refused
+
+fn misspelled() -> Declaration {
+  json.decode<Declaration>(conveyor_json.replace("ramp_down", "rampdown"))
+}
+
+test "a setting is dropped only while the conveyor is stopped, and its last value is logged" {
+  with_server(() => {
+    expect ask("tool", post(`{"revision":1,"running":true,"values":{"ramp_down":2000}}`))
+      == `2.04 {"revision":2}`
+    before = stored()
+    expect refusal_of(misspelled()).contains("while the conveyor is running: ramp_down\n")
+    start([])
+    expect stored() == before and before.running and before.values["ramp_down"] == 2000
+
+    expect ask("tool", stop(2)) == `2.04 {"revision":3}`
+    since = checkpoint()
+    restart_with(misspelled())
+    now = stored()
+    expect now.revision == 4 and not now.running and now.values["rampdown"] == 1000
+    expect since.was_logged("dropping ramp_down, whose last value is 2000")
+  })
+}
+
+test "a start whose port is taken leaves the settings as they were" {
+  with_server(() => {
+    expect ask("tool", set_clearance(1, 300)) == `2.04 {"revision":2}`
+    before = stored()
+    send_sigterm()
+    udp_listen_at("squatter", 8091)
+    write_file("oven.json", `{"settings":{"heat":{"min":0,"max":9,"initial":0}}}`)
+    expect run_command("--listen 127.0.0.1:8091 --constraints oven.json").exit_code == 1
+
+    start([])
+    expect stored() == before
+  })
+}
+
+test "a first start that's refused leaves no data for DATA_THERE to find" {
+  scenarios.run(main, autostart: false, files: [("conveyor.json", conveyor_json)], () => {
+    write_file("edited.json", conveyor_json.replace(`"initial": 450`, `"initial": 100`))
+    expect run_command("--listen 127.0.0.1:8090 --constraints edited.json").exit_code == 2
+
+    expecting = start_command("DATA_THERE=1 --listen 127.0.0.1:8090 --constraints conveyor.json")
+    expect expecting.wait_for_exit(5s) == 2 and expecting.stderr().contains("DATA_THERE")
+
+    start(["--listen", "127.0.0.1:8090", "--constraints", "conveyor.json"])
+    expect ask("tool", get("settings")) == initial_settings
   })
 }
 
