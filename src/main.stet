@@ -136,6 +136,9 @@ fn explain(misfit: Misfit) -> LogLine {
 // The exit code is 2 for a bad option or declaration, 3 if the data is in use, 4 if it's damaged,
 // and 1 for any other failure.
 fn main() {
+  // A start that can't have its port has saved nothing.
+  claim before saved_state.Database.change(_, _, _) { net.listen_udp returned _ }
+
   system.private_file_modes()
   options = cli.read<Options>("settings")
   declaration = read_declaration(options.constraints.path())

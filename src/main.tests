@@ -375,6 +375,103 @@ test "a first start that's refused leaves no data for DATA_THERE to find" {
   })
 }
 
+// Each declaration has `base`, and may have `a` and `b`. If it starts, `running` is then set.
+data Attempt {
+  has_a: Bool,
+  has_b: Bool,
+  flaw: Flaw?,
+  is_port_taken: Bool,
+  expects_data: Bool,
+  running: Bool,
+}
+
+type Flaw = other_unit | broken | other_unit_and_broken
+type Attempts = List<Attempt> where it.size <= 6
+
+fn Attempt.declaration(self) -> Declaration {
+  unit = if @flaw is some(:other_unit | :other_unit_and_broken) { "cm" } else { "mm" }
+  max = if @flaw is some(:broken | :other_unit_and_broken) { 0 } else { 99 }
+  var declaration = Declaration {}
+  declaration.settings["base"] = Setting { unit, min: 0, max: Value(max), initial: 1 }
+  if @has_a {
+    declaration.settings["a"] = Setting { min: 0, max: 99, initial: 1 }
+  }
+
+  if @has_b {
+    declaration.settings["b"] = Setting { min: 0, max: 99, initial: 1 }
+  }
+
+  declaration
+}
+
+data Kept { declaration: Declaration = Declaration {}, settings: Stored? = none }
+
+fn Kept.dropped_by(self, declaration: Declaration) -> List<Text> {
+  @declaration.settings.keys().filter(name => not declaration.settings.has(name))
+}
+
+// Returns the exit code and a part of the message, or none if it starts.
+fn Kept.refusal_of(self, attempt: Attempt) -> (Int, Text)? {
+  declaration = attempt.declaration()
+  base = declaration.settings["base"]
+  dropped = @dropped_by(declaration)
+  if @settings is none and attempt.expects_data { return (2, "DATA_THERE") }
+  if @declaration.settings.get("base") is some(was) and was.unit != base.unit {
+    return (2, "can't be swapped: base")
+  }
+
+  if @settings?.running == true and not dropped.is_empty() {
+    return (2, "is running: {dropped.join(", ")}\n")
+  }
+
+  if base.max == 0 { return (2, "constraints: base.range") }
+  if attempt.is_port_taken { (1, "8091") } else { none }
+}
+
+test "in any series of starts, only one that succeeds alters anything, and it tells what's lost" (
+  attempts: Attempts,
+) {
+  scenarios.run(main, autostart: false, () => {
+    udp_listen_at("squatter", 8091)
+    var kept = Kept {}
+    for attempt in attempts {
+      declaration = attempt.declaration()
+      write_file("next.json", json.encode(declaration))
+      process = start_command(
+        "DATA_THERE={if attempt.expects_data { 1 } else { 0 }} --constraints next.json"
+          + " --listen 127.0.0.1:{if attempt.is_port_taken { 8091 } else { 8090 }}"
+      )
+      exit_code = process.wait_for_exit(1s)
+      if kept.refusal_of(attempt) is some((code, message)) {
+        expect exit_code == code and process.stderr().contains(message)
+        expect not process.stderr().contains("dropping")
+        continue
+      }
+
+      was = copy kept.settings else Stored { revision: 0, running: false, values: Map() }
+      revision = was.revision + if declaration == kept.declaration { 0 } else { 1 }
+      names = declaration.settings.keys()
+      values = Map.of(names, name => (name, was.values.get(name) else 1))
+      expect stored() == Stored { revision, running: was.running, values }
+      for name in kept.dropped_by(declaration) {
+        expect process.stderr()
+          .contains("dropping {name}, whose last value is {was.values[name]}\n")
+      }
+
+      change = Stored {
+        revision,
+        running: attempt.running,
+        values: Map.of(names, name => (name, revision + 1)),
+      }
+
+      expect ask("tool", post(json.encode(change))).starts_with("2.04")
+      kept = Kept { declaration, settings: stored() }
+      process.signal(:kill)
+      _ = process.wait_for_exit(1s)
+    }
+  })
+}
+
 // ## Changes
 
 const speed_up = `{"revision":1,"values":{"belt_speed":700,"infeed_speed":650,"stop_distance":450}}`

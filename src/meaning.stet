@@ -90,6 +90,10 @@ pub spec fn is_carried_over(declaration: Declaration, before: Setup, after: Setu
   }
 }
 
+pub spec fn keeps_settings(before: Setup, after: Setup) -> Bool {
+  every name, _ in before.values { after.values.has(name) }
+}
+
 // Whether each setting that has a unit in both declarations has the same one.
 pub spec fn keeps_units(before: Declaration, after: Declaration) -> Bool {
   every name, setting in after.settings {

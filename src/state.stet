@@ -6,7 +6,7 @@ import ./constraints { Setup }
 import ./declaration { Declaration, UnitSwap }
 import ./meaning {
   is_carried_over, is_computable, is_outcome, is_well_formed, keeps_units, lists_unit_swaps,
-  may_move, names_of_broken, satisfies, is_stop,
+  may_move, names_of_broken, satisfies, is_stop, keeps_settings,
 }
 
 const max_receipts = 10_000
@@ -97,6 +97,7 @@ pub State is saved_state.Stored {
       proved require stops_are_true and records_start
       proved require is_same or after.revision == before.revision + 1
       proved require swaps_no_unit and keeps_units(before.declaration, after.declaration)
+      proved require if before.setup.running { keeps_settings(before.setup, after.setup) }
       proved require if is_redeclared {
         is_well_formed(after.declaration)
           and is_carried_over(after.declaration, before.setup, after.setup)
