@@ -23,6 +23,7 @@
 16. My stop is never refused just because values have changed since I read them.
 17. A stop alters no value.
 18. With conveyor.json, at least 32M and a working disk, no earlier traffic keeps me from stopping the belt.
+19. No declaration drops a running conveyor's setting, and a refused start changes no setting.
 
 ## Other rules
 - The first revision is 1. A change that alters no value still makes a new one.
@@ -38,11 +39,12 @@
 - A request for a plan needs `values`, which may be empty. An unknown name gets 4.00 only on the current revision, as in a change. Its other mistakes get 4.00 on any revision.
 - A plan is for the settings as they were when its request arrived, even if it then waits its turn.
 - The search's limit counts work and not time, and covers the whole request. So it's `too_hard` even if only `nearest` or the route is left to find.
-- The declaration is read at startup, and a changed one makes a new revision. Putting its settings in another order doesn't count. Stored values are kept, a new setting gets its initial value, and one that's no longer declared is dropped.
+- The declaration is read at startup, and a changed one makes a new revision. Putting its settings in another order doesn't count. Stored values are kept, and a new setting gets its initial value.
+- A dropped value is logged just before it's dropped, so the line is there even if that start is then killed or can't save.
 - If those values break the declaration, the server exits with 2 and names the constraints. It never adjusts a value to fit, so change them under the old declaration first.
-- If a declaration also swaps a unit, only the units are named. An empty text counts as a unit, and the message cuts a unit at 1,000 bytes.
+- A refused declaration gets one kind of reason: swapped units, or else settings that are dropped while running, or else broken constraints. An empty text counts as a unit, and the message cuts a unit at 1,000 bytes.
 - A declaration has at most 256 settings and 512 constraints, and a sum at most 32 terms. A name is 1 to 64 letters, digits, hyphens or underscores, and no two are the same.
 - A rule names only declared settings, a ratio's two differ, and no `min` is over its `max`.
 - A term's `times` is a whole number within ±1,000,000, and isn't 0. A sum's bounds are within ±10^18. A ratio's are within ±100,000, with up to four decimal places, and its `to` setting can't have a negative `min`.
 - `running` is kept across a restart.
-- The exit code is 2 for a bad option or declaration, 3 if the data is in use, 4 if it's damaged, and 1 for any other failure.
+- The exit code is 2 for a bad option or declaration, 3 if the data is in use, 4 if it's damaged, and 1 for any other failure. A port that's taken is reported only if nothing else is wrong.

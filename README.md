@@ -13,7 +13,7 @@ Any CoAP client should do, and client.py is a small one:
     $ python3 client.py 127.0.0.1:5683 settings '{"revision":1,"values":{"belt_speed":600,"infeed_speed":550}}'
     2.04 {"revision":2}
 
-**After the first start, set `DATA_THERE=1` in the server's environment.** It then exits with 2 if it finds no stored data, and makes no store. Without that it starts afresh: stopped, with the initial values, at revision 1. A revision from the lost data can then match a new one, so a tool's old change could overwrite settings that it never saw.
+**After the first start, set `DATA_THERE=1` in the server's environment.** It then exits with 2 if it finds no stored settings, and makes no store. Without that it starts afresh: stopped, with the initial values, at revision 1. A revision from the lost data can then match a new one, so a tool's old change could overwrite settings that it never saw.
 
 ## Limits
 - **A stop is no emergency stop.** Like any change, it needs a working disk, and waits its turn. At the largest declaration, a burst of 250 refused changes delays it by about 5 seconds.
@@ -107,6 +107,10 @@ conveyor.json is a sample. Each setting is a 32-bit whole number, with a `min`, 
 
 A sum or a ratio needs only one bound. With `"while_running": true`, it applies if a change leaves the conveyor running, and a `change` rule applies if the conveyor was running when the change arrived.
 
+A start that fails on its declaration or its port leaves the stored settings and revision as they were.
+
+A setting that's no longer declared, or is renamed, loses its value. **While the conveyor is running, such a declaration is refused:** the server exits with 2, and names every such setting. While it's stopped, each one is dropped, and its name and last value are logged.
+
 A setting's unit can't be swapped for another, since that would change what its stored value means. If the stored and the new declaration both give it a unit, and the two texts differ at all, the server exits with 2, whether the conveyor is running or not. It names every such setting with both units, and changes nothing that's stored. Removing a unit is allowed, and so is giving one to a setting that has none. So a misspelled unit is mended in two starts: one without it, and one with the right spelling. Each makes a new revision, and the number stays as it is.
 
 ## What's proved
@@ -116,6 +120,7 @@ src/meaning.stet says what the constraints mean. The proofs take the store and t
 
 **Of whatever is saved,** by any route, including one that's added later:
 - The settings satisfy every constraint of the stored declaration, and no value moves further than a `change` constraint allows. But a setting that's renamed, or dropped and declared again, is a new one. It gets its initial value, even if it was locked.
+- No setting is dropped while the conveyor is running.
 - Any change to the values, `running` or the declaration adds 1 to the revision, which never goes back.
 - A new declaration is a valid one. It keeps `running` and the value of each setting that's still declared, and gives a new setting its initial value. It swaps no setting's unit for another.
 - A receipt, which is what a duplicate is confirmed from, is saved only along with its revision. It's never altered, and is kept for 10,000 revisions, or for good if it's a stop's.
@@ -147,7 +152,8 @@ A server that always said `too_hard` would satisfy those. That it does find plan
 
 **Of the declaration,** once it has been read:
 - It's valid just when it keeps to the rules on names, sizes and bounds that are here and in NOTES.md.
-- When it's taken up, it's either put in force, or refused with nothing changed. A refusal has just the settings whose units it would swap, each with both units. If there are none, it has just the constraints that the values break.
+- When it's taken up, it's either put in force, or refused with nothing changed. A refusal has just the settings whose units it would swap, each with both units. If there are none, it has just the settings that it would drop while running, and failing that, just the constraints that the values break.
+- No change or declaration is saved until the server has its port.
 
 **Of panics and overflow:** there are none in reading a datagram, its options or a change, in validating a declaration, in judging a change and working out its ranges, or in applying it and checking the store's rules. That leaves out the search for a plan, the store's checks on its own rows, running out of memory or time, and reaching revision 2^63 − 1. Judging needs a value for each name and sums of at most 32 terms. That's proved of all that this server saves, and is checked on every change too, since a proof can't know what's in the data folder. The other proofs are about calls that don't panic.
 
@@ -161,7 +167,7 @@ A server that always said `too_hard` would satisfy those. That it does find plan
 - That a confirmed change survives a crash, a power failure or a bad disk, and that 5.03 is sent only for one that wasn't saved.
 - That a good request goes on to be judged, and that its reply is sent, however slow the disk is.
 - That an earlier release's data opens. The compiler compares the saved types, and a real folder was tried by hand.
-- That the file's declaration is taken up at startup, the message if it's refused, what `DATA_THERE=1` does, and the exit codes 2, 3 and 4.
+- That the file's declaration is taken up at startup, the message if it's refused, the log of what's dropped, what `DATA_THERE=1` does, and the exit codes 2, 3 and 4.
 - That the rest of the code doesn't panic, up to the largest declaration.
 
 The only clients that it has met are client.py and the tests' own.

@@ -8,6 +8,7 @@ import json
 import net
 import runtime
 import serving
+import settings
 import system
 import tasks
 import server/config
@@ -74,9 +75,11 @@ fn handle_datagrams(socket: net.Socket) -> Bool {
   tasks.is_canceled()
 }
 
-fn serve(address: net.Address) {
+fn serve(address: net.Address, declaration: Declaration) {
   _serving = serving.begin()
   socket = net.listen_udp(address.host, address.port)
+  declare(declaration)
+
   port = LocalPort.of_socket(socket) else panic("an open UDP socket has a port")
   Console.line("listening on {address.line_with_port(port)}")
 
@@ -100,7 +103,28 @@ fn read_declaration(file: Path) -> Declaration {
   declaration
 }
 
+// The store is made before the first declaration is saved, so a refused start can leave it empty.
+fn check_data_is_there() {
+  if database.state().revision == 0 and settings.bool("DATA_THERE") == true {
+    fail config.exit_error(2, "DATA_THERE: it's set, but no settings have been stored")
+  }
+}
+
+// Tries the declaration on a copy, so that it's refused ahead of a port that's taken.
+fn check_fit(declaration: Declaration) {
+  var trial = copy database.state().value
+
+  // allow(lost-edit): Nothing may be saved yet.
+  trial.declare(declaration) catch misfit { fail config.exit_error(2, explain(misfit)) }
+}
+
 fn declare(declaration: Declaration) {
+  // This is logged first, so that no crash can drop a value without a trace.
+  before = database.state()
+  for name in before.dropped_by(declaration) {
+    Log.line("dropping {name}, whose last value is {before.setup.values[name]}")
+  }
+
   database.change(
     rules.no_caller(),
     (state, _) => state.declare(declaration),
@@ -121,16 +145,20 @@ fn explain(misfit: Misfit) -> LogLine {
 
       line
     }
-    :breaks(names) => {
-      var line: LogLine = "the stored or initial values break these constraints:"
-      for at, name in names {
-        if at > 0 { line.add(",") }
-        line.add(" {name}")
-      }
-
-      line
+    :drops_while_running(names) => {
+      with_names("these settings can't be dropped while the conveyor is running:", names)
     }
+    :breaks(names) => with_names("the stored or initial values break these constraints:", names)
   }
+}
+
+fn with_names(take line: LogLine, names: [Text]) -> LogLine {
+  for at, name in names {
+    if at > 0 { line.add(",") }
+    line.add(" {name}")
+  }
+
+  line
 }
 
 // The exit code is 2 for a bad option or declaration, 3 if the data is in use, 4 if it's damaged,
@@ -144,7 +172,8 @@ fn main() {
   declaration = read_declaration(options.constraints.path())
   data: Path = options.data?.path() else "data"
   with saved_state.Store = database.open_in(data) {
-    declare(declaration)
-    database.upkeep().run(() => serve(options.listen))
+    check_data_is_there()
+    check_fit(declaration)
+    database.upkeep().run(() => serve(options.listen, declaration))
   }
 }

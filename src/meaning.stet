@@ -94,6 +94,16 @@ pub spec fn keeps_settings(before: Setup, after: Setup) -> Bool {
   every name, _ in before.values { after.values.has(name) }
 }
 
+pub spec fn drops_while_running(setup: Setup, declaration: Declaration) -> Bool {
+  setup.running and any name, _ in setup.values { not declaration.settings.has(name) }
+}
+
+pub spec fn lists_dropped(names: [Text], setup: Setup, declaration: Declaration) -> Bool {
+  every name: Text {
+    names.has(name) == (setup.values.has(name) and not declaration.settings.has(name))
+  }
+}
+
 // Whether each setting that has a unit in both declarations has the same one.
 pub spec fn keeps_units(before: Declaration, after: Declaration) -> Bool {
   every name, setting in after.settings {

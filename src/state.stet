@@ -6,7 +6,7 @@ import ./constraints { Setup }
 import ./declaration { Declaration, UnitSwap }
 import ./meaning {
   is_carried_over, is_computable, is_outcome, is_well_formed, keeps_units, lists_unit_swaps,
-  may_move, names_of_broken, satisfies, is_stop, keeps_settings,
+  may_move, names_of_broken, satisfies, is_stop, keeps_settings, lists_dropped, drops_while_running,
 }
 
 const max_receipts = 10_000
@@ -67,6 +67,10 @@ pub State is saved_state.Stored {
     swaps_no_unit = not is_redeclared or after.declaration.unit_swaps(before.declaration).is_empty()
     tx.guard_rule("a new declaration swaps no unit", swaps_no_unit)
 
+    drops_nothing =
+      not before.setup.running or before.setup.values.all((name, _) => after.setup.values.has(name))
+    tx.guard_rule("a running conveyor keeps its settings", drops_nothing)
+
     is_change = not is_redeclared and after.revision != before.revision
     receipts_are_true = after.receipts.all_changes(before.receipts, (revision, was, now) => {
       match (was, now) {
@@ -97,7 +101,8 @@ pub State is saved_state.Stored {
       proved require stops_are_true and records_start
       proved require is_same or after.revision == before.revision + 1
       proved require swaps_no_unit and keeps_units(before.declaration, after.declaration)
-      proved require if before.setup.running { keeps_settings(before.setup, after.setup) }
+      proved require drops_nothing
+        and (not before.setup.running or keeps_settings(before.setup, after.setup))
       proved require if is_redeclared {
         is_well_formed(after.declaration)
           and is_carried_over(after.declaration, before.setup, after.setup)
@@ -248,10 +253,22 @@ fn forget_before(edit receipts: store.Table<Int, Receipt>, first: Int) {
   }
 }
 
-pub type Misfit = swaps_units(List<UnitSwap>) | breaks(constraints: List<Text>)
+// The settings that have a value now, and that this declaration leaves out.
+pub fn State.dropped_by(self, declaration: Declaration) -> List<Text> {
+  claim lists_dropped(result, @setup, declaration)
+
+  @setup.values.keys().filter(name => not declaration.settings.has(name))
+}
+
+// If several of these apply, it's the first that's reported.
+pub type Misfit =
+  | swaps_units(List<UnitSwap>)
+  | drops_while_running(settings: List<Text>)
+  | breaks(constraints: List<Text>)
 
 // Takes up the operator's declaration at startup. Stored values are kept, and are never adjusted to
-// fit. A new setting gets its initial value, and one that's no longer declared is dropped.
+// fit. A new setting gets its initial value, and one that's no longer declared is dropped, unless
+// the conveyor is running.
 pub fn State.declare(edit self, declaration: Declaration) fails Misfit {
   spec is_new = declaration != (old @declaration).value
   claim if succeeds { @declaration.value == declaration }
@@ -260,6 +277,7 @@ pub fn State.declare(edit self, declaration: Declaration) fails Misfit {
       and identical(@declaration.value, declaration)
       and is_well_formed(declaration)
       and keeps_units(old @declaration, declaration)
+      and not drops_while_running(old @setup, declaration)
       and is_carried_over(declaration, old @setup, @setup)
       and satisfies(@declaration, @setup)
       and identical(@receipts, old @receipts)
@@ -273,6 +291,13 @@ pub fn State.declare(edit self, declaration: Declaration) fails Misfit {
       and lists_unit_swaps(swaps, old @declaration, declaration)
   }
 
+  claim if fails Misfit.drops_while_running(names) {
+    keeps_units(old @declaration, declaration)
+      and drops_while_running(old @setup, declaration)
+      and lists_dropped(names, old @setup, declaration)
+  }
+
+  claim if fails Misfit.breaks(_) { not drops_while_running(old @setup, declaration) }
   claim if fails Misfit.breaks(broken) {
     is_new and keeps_units(old @declaration, declaration) and any kept: Setup {
       is_carried_over(declaration, old @setup, kept)
@@ -286,6 +311,9 @@ pub fn State.declare(edit self, declaration: Declaration) fails Misfit {
 
   swaps = declaration.unit_swaps(@declaration)
   if not swaps.is_empty() { fail Misfit.swaps_units(swaps) }
+
+  dropped = @dropped_by(declaration)
+  if @setup.running and not dropped.is_empty() { fail Misfit.drops_while_running(dropped) }
 
   var setup = Setup { running: @setup.running }
   for name, setting in declaration.settings {

@@ -148,6 +148,17 @@ test "the store itself holds a new declaration to the next revision and the stor
     == "the settings satisfy every constraint"
 }
 
+test "the store itself lets a setting be dropped only while the conveyor is stopped" {
+  running = each(false, true)
+  var after = conveyor_at(2, running: running)
+  after.setup.values.swap_remove("clearance")
+  var settings = conveyor().settings
+  settings.swap_remove("clearance")
+  after.declaration = Frozen.of(Declaration { settings })
+  expect broken_rule(conveyor_at(1, running: running), after)
+    == if running { "a running conveyor keeps its settings" } else { "none" }
+}
+
 test "the store itself lets a unit be removed or given, but not swapped" {
   (was, now) = (each<Text?>(none, "", "mm", "MM"), each<Text?>(none, "", "mm", "MM"))
   before = State { ..conveyor_at(1), declaration: Frozen.of(conveyor_in([("clearance", was)])) }

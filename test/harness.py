@@ -19,8 +19,8 @@ def command(declaration, data):
 
 
 @contextlib.contextmanager
-def server(data, declaration=ROOT / "conveyor.json", env=None):
-    process = subprocess.Popen(command(declaration, data), stdout=subprocess.PIPE, env=env)
+def server(data, declaration=ROOT / "conveyor.json", **options):
+    process = subprocess.Popen(command(declaration, data), stdout=subprocess.PIPE, **options)
     try:
         assert process.stdout.readline().startswith(b"listening on")
         yield process

@@ -205,7 +205,19 @@ def every_setting_that_stops_a_start_is_named():
     assert all(f"{name}.range" in message and f"{name}.step" in message for name in names)
 
     with server("many", declare(unit="\u00b5m")):
-        assert ask(connect())[1]["revision"] == 1
+        assert ask(connect(), {"revision": 1, "running": True}) == ("2.04", {"revision": 2})
+
+    Path("oven.json").write_text('{"settings":{"heat":{"min":0,"max":9,"initial":0}}}')
+    message = refusal("oven.json")
+    assert all(name in message for name in names)
+
+    with server("many", declare(unit="\u00b5m")):
+        assert ask(connect(), {"revision": 2, "running": False}) == ("2.04", {"revision": 3})
+
+    with open("dropped.log", "w") as log, server("many", "oven.json", stderr=log):
+        assert ask(connect())[1] == {"revision": 4, "running": False, "values": {"heat": 0}}
+    log = Path("dropped.log").read_text()
+    assert all(f'dropping "{name}", whose last value is 5' in log for name in names), log
 
 
 def a_flood_of_hard_plans_does_not_hold_up_a_stop():
