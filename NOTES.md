@@ -24,6 +24,7 @@
 17. A stop alters no value.
 18. With conveyor.json, at least 32M and a working disk, no earlier traffic keeps me from stopping the belt.
 19. No declaration drops a running conveyor's setting, and a refused start changes no setting.
+20. If I've read the settings, a restart with the same declaration finds those or a later change's.
 
 ## Other rules
 - The first revision is 1. A change that alters no value still makes a new one.
@@ -32,7 +33,8 @@
 - Data from a release that refused all old stops has no record of starts or stops. So a stop that's based on a revision before that release's last gets 4.09 if the conveyor is running (rule 3), or if that revision is over 10,000 old (rule 4).
 - An IPv6 link-local address includes the number of the network interface that it arrived on. If a reboot renumbers that, an earlier change's duplicate gets 4.09.
 - Any other answer to a POST or a FETCH is repeated for 247 seconds, unless the server restarts, is flooded or is short of memory. After that, a duplicate of a change that wasn't applied is judged afresh. Within that time, a duplicate of a non-confirmable one gets no reply.
-- A long response is held for as long. After that, a later block gets 4.08 for a POST or a FETCH, and for a GET it's cut from the current body, whose ETag shows whether that changed.
+- While the settings are in doubt after a 5.00, that change's duplicate gets 5.00 too, however late it comes. A reply that was worked out earlier is still repeated, and its later blocks are still served.
+- A long response is held for 247 seconds. After that, a later block gets 4.08 for a POST or a FETCH, and for a GET it's cut from the current body, whose ETag shows whether that changed.
 - A request for a later block of a POST's or a FETCH's response gets the latest long one for that body. If it has no body, it gets its sender's latest, not counting duplicates. So a tool with two changes or plans under way should repeat the body.
 - Queries, If-Match and other unknown critical options get 4.02, or no reply if the request is non-confirmable. Observe is ignored.
 - A value that isn't a 32-bit whole number gets 4.00, with no ranges.

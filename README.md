@@ -42,6 +42,8 @@ Any CoAP client should do, and client.py is a small one:
 | 5.03 | It couldn't be saved | |
 | 5.00 | It may have been saved, so read the settings | |
 
+**After a 5.00, `GET /settings` and plans get 5.03 for as long as a restart could give other settings.** The server tries the disk twice a second, and once it works, the change is either stored or dropped for good. So a restart with the same declaration finds the settings that you read, or a later change's.
+
 A refusal has these:
 - `broken` names the constraints. A setting's own limits are `NAME.range` and `NAME.step`.
 - `permitted` has each setting that has a part in one of those, even if the change left it out. Send the change again with any one of them set to a multiple of `step` from `min` to `max`, and it's accepted, unless another change got in first. It's null if no value of that setting is enough by itself.
@@ -83,7 +85,7 @@ Post the first change with the plan's revision, and each later one with the revi
 | 4.22 | There's none | The revision and a `reason`, as below |
 | 4.09 | Its revision isn't the current one | The current settings |
 | 4.00 | It can't be read, or has `running`, too long an `adjust`, or a name that's unknown, repeated or in both | Why |
-| 5.03 | There's no room for it, so ask again later | |
+| 5.03 | There's no room for it, or a 5.00 has left the settings in doubt, so ask again later | |
 
 | Reason | Means |
 |-|-|
@@ -165,6 +167,7 @@ A server that always said `too_hard` would satisfy those. That it does find plan
 - Which requests count as the same, and that a tool at another address is told apart, even on the same port. That goes by a SHA-256 of the sender and the datagram. Link-local senders were tried only with made-up addresses, and not on a real network.
 - What's remembered for 247 seconds: that a duplicate gets its own first answer, Max-Age included, and that a later block is the one that was asked for, cut from its own response.
 - That a confirmed change survives a crash, a power failure or a bad disk, and that 5.03 is sent only for one that wasn't saved.
+- That a restart finds the settings that were read, and that they can be read again once the disk recovers. A read or a plan is proved to check first that no change is in doubt, but which changes are is only tested.
 - That a good request goes on to be judged, and that its reply is sent, however slow the disk is.
 - That an earlier release's data opens. The compiler compares the saved types, and a real folder was tried by hand.
 - That the file's declaration is taken up at startup, the message if it's refused, the log of what's dropped, what `DATA_THERE=1` does, and the exit codes 2, 3 and 4.
@@ -173,4 +176,4 @@ A server that always said `too_hard` would satisfy those. That it does find plan
 The only clients that it has met are client.py and the tests' own.
 
 ## How it's built
-A datagram goes from src/main.stet through exchanges.stet, which handles duplicates and blocks, to resources.stet. state.stet has what's stored. changes.stet judges a change, using constraints.stet and ranges.stet, and none of those three waits or saves. Nor does plans.stet, which finds an end and each change by asking moves.stet for the nearest acceptable setup. That turns the constraints into the linear bounds that search.stet solves. turns.stet decides when a search may run.
+A datagram goes from src/main.stet through exchanges.stet, which handles duplicates and blocks, to resources.stet. state.stet has what's stored. changes.stet judges a change, using constraints.stet and ranges.stet, and none of those three waits or saves. Nor does plans.stet, which finds an end and each change by asking moves.stet for the nearest acceptable setup. That turns the constraints into the linear bounds that search.stet solves. turns.stet decides when a search may run, and doubts.stet when the settings may be read.

@@ -3,6 +3,7 @@ import system { FakeDisk, FakeEnv }
 import tasks
 import server/rules
 import ./coap { Option }
+import ./doubts { Doubts, Unsettled }
 import ./memory { Memory }
 import ./requests { number_option }
 import ./samples { conveyor }
@@ -11,7 +12,7 @@ import ./turns { Room, Turn }
 
 with Fs, Disk, FileInfo, FileControl = FakeDisk.new(), Env = FakeEnv.new()
 with saved_state.Store = database.open_in("data"), Recent = Memory.new()
-with Room = turns.new_room(), Turn = turns.new_turn()
+with Room = turns.new_room(), Turn = turns.new_turn(), Doubts = Unsettled.new()
 
 const changed = 0x44
 const conflict = 0x89

@@ -16,6 +16,7 @@ import server/rules
 import server/saved_state
 import ./coap
 import ./declaration { Declaration }
+import ./doubts { Doubts, Unsettled }
 import ./exchanges { Sender }
 import ./memory { Memory, Recent }
 import ./state { database, Misfit }
@@ -83,9 +84,13 @@ fn serve(address: net.Address, declaration: Declaration) {
   port = LocalPort.of_socket(socket) else panic("an open UDP socket has a port")
   Console.line("listening on {address.line_with_port(port)}")
 
-  was_told_to_stop =
-    tasks.cancel_when(() => handle_datagrams(socket), () => { _ = Signal.wait_for_term() })
-  if not was_told_to_stop { fail error.other("the socket failed") }
+  with Doubts = Unsettled.new() {
+    was_told_to_stop = tasks.cancel_when(
+      () => tasks.cancel_when(() => handle_datagrams(socket), doubts.keep_settling),
+      () => { _ = Signal.wait_for_term() },
+    )
+    if not was_told_to_stop { fail error.other("the socket failed") }
+  }
 }
 
 fn read_declaration(file: Path) -> Declaration {

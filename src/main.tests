@@ -581,6 +581,63 @@ test "a change whose sync fails isn't reported as dropped, since it may be on th
   })
 }
 
+const in_doubt = "5.03 a change may have been saved, so ask again later"
+
+test "after a 5.00, the settings and plans get 5.03 until the disk has recovered" {
+  with_server(() => {
+    expect ask("tool", set_clearance(1, 300)) == `2.04 {"revision":2}`
+    set_disk_fault(:error)
+    expect ask("tool", post(`{"revision":2,"running":true}`)).starts_with("5.00")
+    wait(each(0s, 9m))
+    expect ask("tool", get("settings")) == in_doubt
+    expect ask("tool", wish(each(2, 3), `{}`)) == in_doubt
+    expect ask("tool", get("constraints")).starts_with("2.05")
+
+    set_disk_fault(:ok)
+    wait(1s)
+    seen = stored()
+    expect (seen.revision, seen.running) is (2, false) | (3, true)
+    expect ask("other", wish(seen.revision, `{}`)).starts_with("2.05")
+
+    if each(false, true) { kill() } else { power_loss() }
+    start([])
+    expect stored() == seen
+  })
+}
+
+test "a change that's saved after a 5.00 ends the doubt at once" {
+  with_server(() => {
+    set_disk_fault(:error)
+    expect ask("tool", post(speed_up)).starts_with("5.00")
+    set_disk_fault(:ok)
+    expect ask("panel", stop(1)) == `2.04 {"revision":2}`
+    expect stored().revision == 2
+  })
+}
+
+test "however late it comes, the duplicate of a change that's in doubt isn't told it wasn't saved" {
+  with_server(() => {
+    set_disk_fault(:error)
+    expect ask("tool", post(speed_up)) == "5.00 the change may have been saved"
+    wait(5m)
+    expect ask("tool", post(speed_up)) == "5.00 the change may have been saved"
+  })
+}
+
+test "whatever fails while several tools act, what's read afterward is what a restart finds" {
+  with_server(() => {
+    _ = simulate(() => tasks.map_index(3, i => {
+      ask("tool-{i}", [post(speed_up), stop(1), get("settings")][i])
+    }))
+
+    wait(1s)
+    seen = stored()
+    power_loss()
+    start([])
+    expect stored() == seen
+  })
+}
+
 test "whatever fails, a change is stored whole or not at all, and a confirmed one is kept" {
   with_server(() => {
     reply = simulate(() => ask("tool", post(speed_up)))
@@ -1279,6 +1336,9 @@ test "an old stop's duplicate gets the revision that it made, and isn't applied 
 
     expect ask("panel", stop(2)) == `2.04 {"revision":4}`
     expect ask("tool", set_clearance(2, 300)) == `2.04 {"revision":3}`
+
+    set_disk_fault(:ok)
+    wait(1s)
     expect stored().revision == 5 and stored().running == running
   })
 }

@@ -5,6 +5,7 @@ import server/saved_state
 import ./changes { Change, Refusal, Remedy, Verdict }
 import ./constraints { Setup }
 import ./declaration { Declaration, Value }
+import ./doubts { Attempt, Doubts }
 import ./meaning { is_in_time, is_outcome }
 import ./plans { Plan, Wish }
 import ./ranges { Range }
@@ -40,6 +41,11 @@ pub fn respond(request: Request, fingerprint: Fingerprint) -> Response fails Pro
     }
   }
 
+  // The settings aren't read or planned for while they're in doubt.
+  claim if succeeds and request.method is not :post and request.path is ["settings"] | ["plan"] {
+    Doubts.any returned false
+  }
+
   // Every change is passed on, and its response is passed back as it is.
   claim if request.method is :post and request.path is ["settings"] {
     post_change(request, fingerprint) called
@@ -53,12 +59,24 @@ pub fn respond(request: Request, fingerprint: Fingerprint) -> Response fails Pro
 
   match request.path {
     ["settings"] if request.method is :post => post_change(request, fingerprint)
-    ["settings"] => content(request, :json, json.encode(settings_in(database.state())))
+    ["settings"] => content(request, :json, json.encode(settings_in(settled_state())))
     ["constraints"] => content(request, :json, json.encode(database.state().declaration.value))
     ["plan"] => fetch_plan(request)
     [".well-known", "core"] => content(request, :link_format, links)
     else => fail Problem { status: :not_found, reason: "there's no such resource" }
   }
+}
+
+// Returns settings that a restart would find too, unless it finds a later change's.
+fn settled_state() -> Frozen<State> fails Problem {
+  if Doubts.any() {
+    fail Problem {
+      status: :unavailable,
+      reason: "a change may have been saved, so ask again later",
+    }
+  }
+
+  database.state()
 }
 
 // The response is sent only once the change is on disk.
@@ -91,22 +109,30 @@ fn post_change(request: Request, fingerprint: Fingerprint) -> Response fails Pro
 
   check_accept(request, :json)
   change = read_change(request)
-  database.change(
+  attempt = Attempt(fingerprint)
+  response = database.change(
     rules.no_caller(),
     (state, _) => submit(edit state, change, fingerprint),
   ) catch e {
+    if e.had_no_effect() { attempt.had_no_effect() }
+
     // A store that has stopped taking changes doesn't run `submit`, even for a duplicate.
     if database.state().revision_made_by(change, fingerprint) is some(made) {
       return confirmation(made)
     }
 
     Log.line("can't save a change: {e}")
-    if e.had_no_effect() {
+
+    // An earlier copy of this request may be the change that's in doubt.
+    if e.had_no_effect() and not Doubts.has(fingerprint) {
       fail Problem { status: :unavailable, reason: "the change wasn't saved" }
     }
 
     fail Problem { status: :internal_error, reason: "the change may have been saved" }
   }
+
+  attempt.succeeded()
+  response
 }
 
 fn read_change(request: Request) -> Change fails Problem {
@@ -207,7 +233,7 @@ fn fetch_plan(request: Request) -> Response fails Problem {
   wish = read_json<Wish>(request)
   if wish.mistake() is some(reason) { fail Problem { status: :bad_request, reason } }
 
-  state = database.state()
+  state = settled_state()
   if wish.revision != state.revision { return json_response(:conflict, settings_in(state)) }
   if wish.undeclared_name(state.declaration) is some(name) { fail no_such_setting(name) }
 
