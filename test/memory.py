@@ -8,6 +8,7 @@ import sys
 
 sys.dont_write_bytecode = True
 from harness import PORT, ask, connect, plan, server
+from client import read_response
 
 START, STOP = {"revision": 1, "running": True}, {"revision": 2, "running": False}
 
@@ -53,6 +54,30 @@ def a_stop_gets_in_after_many_readers():
         for number in range(20_000):
             assert connect_as(number).request("constraints")[0] == "2.05"
         assert ask(connect(), STOP) == ("2.04", {"revision": 3})
+
+
+def post_stops(tool, revision, count):
+    """Posts 50 at a time, each with the latest revision that has been confirmed."""
+    tool.socket.settimeout(30)
+    for _ in range(count // 50):
+        stop = json.dumps({"revision": revision, "running": False})
+        for _ in range(50):
+            tool.socket.send(tool.datagram("settings", stop))
+        for _ in range(50):
+            code, _, body = read_response(tool.socket.recv(2048))
+            assert code == "2.04"
+            revision = max(revision, json.loads(body)["revision"])
+    return revision
+
+
+def a_stop_gets_in_after_many_stops():
+    with limited("stops", "32M"):
+        tool = connect()
+        for first, last in ((1, 200_004), (200_004, 400_007)):
+            revision = post_stops(tool, first, 200_000)
+            assert ask(tool, {"revision": revision, "running": True})[0] == "2.04"
+            assert ask(tool, {"revision": revision + 1, "values": {"belt_speed": 550}})[0] == "2.04"
+            assert ask(tool, {"revision": revision + 2, "running": False}) == ("2.04", {"revision": last})
 
 
 # Each kind of request, as its path, its body for a revision and a size, and the code that it gets.
@@ -106,4 +131,5 @@ def no_mix_of_traffic_keeps_a_request_from_being_served(limit, seed):
 a_stop_gets_in_after_many_refusals()
 a_stop_gets_in_after_many_long_errors()
 a_stop_gets_in_after_many_readers()
+a_stop_gets_in_after_many_stops()
 no_mix_of_traffic_keeps_a_request_from_being_served("32M", seed=1)

@@ -43,6 +43,24 @@ def a_confirmed_change_survives_a_kill():
         assert stored["revision"] == 2 and stored["values"]["clearance"] == 300
 
 
+def only_the_last_10000_stops_are_confirmed_again():
+    tool = connect()
+    stops = [tool.datagram("settings", '{"revision":1,"running":false}') for _ in range(10_002)]
+    with server("stops") as process:
+        for made, stop in enumerate(stops[:-1], 2):
+            code, _, body = tool.exchange(stop)
+            assert (code, json.loads(body)) == ("2.04", {"revision": made})
+        assert tool.exchange(stops[-1])[0] == "4.09"
+        process.kill()
+        process.wait()
+
+    with server("stops"):
+        assert tool.exchange(stops[0])[0] == "4.09"
+        code, _, body = tool.exchange(stops[1])
+        assert (code, body) == ("2.04", b'{"revision":3}')
+        assert ask(tool, {"revision": 2, "running": False}) == ("2.04", {"revision": 10_003})
+
+
 def damaged_data_is_never_served():
     with server("rotten"):
         tool = connect()
@@ -294,6 +312,7 @@ def the_sample_client_asks_for_a_plan():
 
 
 a_confirmed_change_survives_a_kill()
+only_the_last_10000_stops_are_confirmed_again()
 damaged_data_is_never_served()
 missing_data_is_refused_once_it_should_be_there()
 no_update_is_lost_among_many_tools()
