@@ -1,4 +1,5 @@
 // These tests run the real main on a simulated network, disk and clock.
+import runtime
 import tasks
 import server/scenarios {
   checkpoint, kill, start_command, udp_listen_at, wait, power_loss, set_disk_fault, run_command,
@@ -1371,6 +1372,20 @@ test "whatever fails, an old stop that's sent again after a restart makes just o
     expect ask("panel", stop(2)) == `2.04 {"revision":4}`
     now = stored()
     expect now.revision == 4 and not now.running and now.values["clearance"] == 300
+  })
+}
+
+type Tries = List<(Bool, Bool)> where it.size <= 6
+
+test "however short memory is, a conveyor that was started can be stopped" (tries: Tries) {
+  with_server(() => {
+    for at, (running, is_short) in tries {
+      runtime.simulate_memory_shortage(is_short)
+      revision = stored().revision
+      reply =
+        ask("tool", post(`{"revision":` + "{revision}" + `,"running":` + "{running}}", u16(at)))
+      if not running or not is_short { expect reply == `2.04 {"revision":` + "{revision + 1}}" }
+    }
   })
 }
 

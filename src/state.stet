@@ -99,6 +99,7 @@ pub State is saved_state.Stored {
       }
 
       proved require stops_are_true and records_start
+      proved require after.stops.size() <= max(before.stops.size(), 10_000)
       proved require is_same or after.revision == before.revision + 1
       proved require swaps_no_unit and keeps_units(before.declaration, after.declaration)
       proved require drops_nothing
