@@ -1,8 +1,7 @@
 # Notes
 
 ## Open questions about the spec
-- **Should an old stop undo a newer start?** The ticket on stops lets one past new values, declarations and stops, and doesn't mention starts. Undoing one would break rule 3, so it gets 4.09.
-- **May the receipts of old stops be dropped?** A stop may be of any age, so only its receipt keeps a duplicate from being applied (rule 4). They're all kept, and the data grows with each stop. A cap would mean 4.09 for very old stops on a conveyor that's already stopped.
+None.
 
 ## Rules that must always hold
 1. The stored settings satisfy every declared constraint, and no change moves a value further than one allows.
@@ -28,7 +27,7 @@
 
 ## Other rules
 - The first revision is 1. A change that alters no value still makes a new one.
-- A duplicate is the same datagram from the same address and port. If it made one of the last 10,000 revisions, or was an accepted stop of any age, it's confirmed again, even after a restart. A change that's sent again under a new message id gets 4.09, but a stop counts as a new stop.
+- A duplicate is the same datagram from the same address and port. If it made one of the last 10,000 revisions, or was one of the last 10,000 stops, it's confirmed again, even after a restart. An earlier stop's gets 4.09, once its answer is no longer repeated as below. A change that's sent again under a new message id gets 4.09, but a stop counts as a new stop.
 - A stop gets 4.09 if the conveyor is running, and was started after the stop's revision. If it has been stopped again, the stop is accepted. `"running":true` on a running conveyor isn't a start.
 - Data from a release that refused all old stops has no record of starts or stops. So a stop that's based on a revision before that release's last gets 4.09 if the conveyor is running (rule 3), or if that revision is over 10,000 old (rule 4).
 - An IPv6 link-local address includes the number of the network interface that it arrived on. If a reboot renumbers that, an earlier change's duplicate gets 4.09.

@@ -19,7 +19,7 @@ Any CoAP client should do, and client.py is a small one:
 - **A stop is no emergency stop.** Like any change, it needs a working disk, and waits its turn. At the largest declaration, a burst of 250 refused changes delays it by about 5 seconds.
 - **With conveyor.json, the least memory limit that's safe is 32M,** whether it's `STET_MEMORY` or a container's. No earlier traffic then keeps a request from being answered, or a change from being saved. During a flood a request may be lost, and is served when it's sent again.
 - The server remembers up to 100,000 recent answers in 32 MB, and as much again for long responses. Under a limit of less than 512M it remembers less, and so forgets sooner: at 32M, about 6,500 answers in 2 MB, and 4 MB of long responses.
-- Each accepted stop leaves a receipt for good, which takes about 100 bytes of memory and 60 of disk. So don't send stops on a timer: a million take 100 MB, and a full store refuses changes, including stops.
+- Receipts are kept for the last 10,000 revisions and the last 10,000 stops, so the data doesn't grow for good. The journal on disk is rewritten when it reaches about 70 MB.
 - Data from a release that refused all old stops still opens, but that release won't start on it once this one has made a revision.
 - A search for a plan stops after a fixed amount of work, which takes about a second, or sooner if it needs more than about 50 MB. The sample needs under a thousandth of that. Exact sums over wide ranges can reach it, and so can two sums that pull the same four or more settings in opposite ways.
 - Plans are searched for one at a time, on a thread of their own, so a flood of them delays a stop by only the time that it takes to read them. Up to 32 may be under way. Any more get 5.03, and so does one that has waited 5 seconds for its turn.
@@ -50,11 +50,12 @@ A refusal has these:
 - `partial` is for those nulls. Its ranges satisfy the constraints on that setting, but something else has to be mended too.
 
 ## Stops
-A *stop* is a change that has `"running":false`, and whose `values` is left out or empty. It's accepted even if values or the declaration have been changed since its `revision`, however many times, or another stop got in first. It leaves every value as it is now and makes the next revision, even if the conveyor is already stopped. Its duplicate gets that same revision, and isn't applied again.
+A *stop* is a change that has `"running":false`, and whose `values` is left out or empty. It's accepted even if values or the declaration have been changed since its `revision`, however many times, or another stop got in first. It leaves every value as it is now and makes the next revision, even if the conveyor is already stopped. Its duplicate is never applied again, and gets that same revision if it's one of the last 10,000 stops.
 
 A stop gets 4.09 only in these cases:
 - Its revision is under 1, or over the current one.
 - **The conveyor is running, and was started after that revision.** An old change never overwrites a newer one, so to stop this run, send the stop again with the revision in the 4.09.
+- More than 10,000 stops have been accepted since its revision, so it might be the duplicate of one that's been forgotten. Other changes don't count toward that.
 - Its revision is from before an upgrade, and it might undo a start or be a duplicate that the earlier release didn't record. NOTES.md says when.
 
 `"running":false` with any value isn't a stop, even if it wouldn't alter that value, so it needs the current revision.
@@ -125,7 +126,7 @@ src/meaning.stet says what the constraints mean. The proofs take the store and t
 - No setting is dropped while the conveyor is running.
 - Any change to the values, `running` or the declaration adds 1 to the revision, which never goes back.
 - A new declaration is a valid one. It keeps `running` and the value of each setting that's still declared, and gives a new setting its initial value. It swaps no setting's unit for another.
-- A receipt, which is what a duplicate is confirmed from, is saved only along with its revision. It's never altered, and is kept for 10,000 revisions, or for good if it's a stop's.
+- A receipt, which is what a duplicate is confirmed from, is saved only along with its revision. It's never altered, and is kept for 10,000 revisions. A stop's is dropped only once every revision that the stop could have been based on is too old for a stop, and no save takes the latest stops' receipts past 10,000.
 - When the conveyor is started, that revision is recorded as the latest start.
 
 Those are also checked before each save, with two exceptions: the declaration is validated at startup, and that a new setting got its initial value isn't checked again.
@@ -133,8 +134,8 @@ Those are also checked before each save, with two exceptions: the declaration is
 **Of a change:**
 - Unless it's a stop, it's accepted just when it has the current revision, names only declared settings and breaks no constraint. So neither an old change nor a duplicate can be applied.
 - If it's accepted, it stores exactly what was asked for, and otherwise nothing changes. A stop alters no value.
-- A stop is accepted just when none of the three cases under Stops applies. Which revisions count as before an upgrade is only tested.
-- A stop that has a receipt isn't applied again.
+- A stop is accepted just when none of the four cases under Stops applies. Which revisions count as before an upgrade is only tested, and so is the exact revision at which the 10,000 begin.
+- A stop that has a receipt isn't applied again. A new stop pushes out a receipt only if there are 10,000.
 - A refusal names just the broken constraints, and covers just the offending settings. A retry with another value for one of them is accepted if that value was permitted, and only then. A `partial` range has just the values that satisfy the constraints on its setting.
 - An accepted change gets a receipt for its own request, and no other change gets one.
 - The reply is 2.04 just when the store has saved a receipt for that request, now or earlier, and it gives the revision that the request made. A request with a saved receipt never gets 5.03 or 5.00, even if the disk is failing.

@@ -1377,14 +1377,15 @@ test "whatever fails, an old stop that's sent again after a restart makes just o
 
 type Tries = List<(Bool, Bool)> where it.size <= 6
 
-test "however short memory is, a conveyor that was started can be stopped" (tries: Tries) {
+test "starts and stops are refused only while memory is short" (tries: Tries) {
   with_server(() => {
     for at, (running, is_short) in tries {
       runtime.simulate_memory_shortage(is_short)
       revision = stored().revision
       reply =
         ask("tool", post(`{"revision":` + "{revision}" + `,"running":` + "{running}}", u16(at)))
-      if not running or not is_short { expect reply == `2.04 {"revision":` + "{revision + 1}}" }
+      saved = `2.04 {"revision":` + "{revision + 1}}"
+      expect reply == if is_short { "5.03 the change wasn't saved" } else { saved }
     }
   })
 }

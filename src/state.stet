@@ -10,11 +10,18 @@ import ./meaning {
 }
 
 const max_receipts = 10_000
+const max_stops = 10_000
 
 // A hash of a request and its sender's address, which a duplicate shares.
 pub type Fingerprint = [u8; 32]
 
 data Receipt { request: Fingerprint }
+
+data StopIndexes { made: store.Index<Int> }
+
+StopIndexes is store.Indexes<Fingerprint, Int> {
+  fn add_keys(edit self, _request: Fingerprint, made: Int) { @made.add(made) }
+}
 
 // The declaration is stored too, so that the store's rules can check every change against it.
 pub type State {
@@ -25,18 +32,26 @@ pub type State {
   // The requests that made the latest changes, by the revision that each was applied to.
   receipts: store.Table<Int, Receipt> = store.Table(),
 
-  // The revision that each stop made. A stop never gets too old, so neither do these receipts.
-  stops: store.Table<Fingerprint, Int> = store.Table(),
+  // The revision that each of the latest stops made, however many other changes have come since.
+  latest_stops: store.Table<Fingerprint, Int, store.InMemory, StopIndexes> = store.Table(),
+
+  // The same for every stop of a release that kept them all. It has no index, since that would
+  // double the memory that it takes to open.
+  old_stops: store.Table<Fingerprint, Int> = store.Table(),
+
+  // The revision that was made by the latest stop whose receipt has gone, or 0 if none has.
+  forgotten_stop: Int = 0,
 
   // The revision that the latest recorded start made, or 0 if there has been none.
   started_at: Int = 0,
 
-  // Earlier releases recorded neither of those. This is the last revision that one of them made, or
-  // 0 if none did. It's set along with the next revision, so read it through `recorded_since`.
+  // The first releases recorded no stops or starts. This is the last revision that one of them
+  // made, or 0 if none did. It's set along with the next revision, so read it through
+  // `recorded_since`.
   upgraded_at: Int? = none,
 }
 
-pub State is store.Tables
+pub State is store.Tables { old_stops as "stops" }
 
 pub const database = saved_state.Database<State>.new()
 
@@ -82,11 +97,18 @@ pub State is saved_state.Stored {
 
     tx.guard_rule("a receipt comes with its change, and is kept as it is", receipts_are_true)
 
-    stops_are_true = after.stops.all_changes(before.stops, (_, was, now) => {
-      was is none and now == after.revision and is_change
-    })
+    stops_are_true = after.forgotten_stop >= before.forgotten_stop
+      and after.latest_stops.all_changes(before.latest_stops, (request, _, _) => {
+        accounts_for_stop(before, after, request, is_change)
+      })
+      and after.old_stops.all_changes(before.old_stops, (request, _, now) => {
+        now is none and accounts_for_stop(before, after, request, is_change)
+      })
 
-    tx.guard_rule("a stop's receipt comes with its revision, and is kept for good", stops_are_true)
+    tx.guard_rule(
+      "a stop's receipt comes with its revision, and is kept until that's too old",
+      stops_are_true,
+    )
 
     is_start = after.setup.running and not before.setup.running
     records_start = after.recorded_since() == before.recorded_since()
@@ -95,11 +117,11 @@ pub State is saved_state.Stored {
 
     if not tx.skips_proof {
       proved require if before.is_valid() {
-        after.is_valid() and agree and keeps_values and receipts_are_true
+        after.is_valid() and agree and keeps_values and receipts_are_true and stops_are_true
       }
 
-      proved require stops_are_true and records_start
-      proved require after.stops.size() <= max(before.stops.size(), 10_000)
+      proved require records_start
+      proved require after.latest_stops.size() <= max(before.latest_stops.size(), 10_000)
       proved require is_same or after.revision == before.revision + 1
       proved require swaps_no_unit and keeps_units(before.declaration, after.declaration)
       proved require drops_nothing
@@ -114,6 +136,14 @@ pub State is saved_state.Stored {
   }
 }
 
+fn accounts_for_stop(before: State, after: State, request: Fingerprint, is_change: Bool) -> Bool {
+  match (before.made_by_stop(request), after.made_by_stop(request)) {
+    (none, some(made)) => is_change and made == after.revision
+    (some(made), none) => made <= after.forgotten_stop
+    (was, now) => was == now
+  }
+}
+
 fn alters_nothing(before: Setup, after: Setup) -> Bool {
   after.running == before.running
     and after.values.all((name, value) => value == (before.values.get(name) else value))
@@ -123,6 +153,9 @@ spec fn State.is_valid(self) -> Bool {
   satisfies(@declaration, @setup)
     and is_computable(@declaration, @setup)
     and @revision >= 0
+    and (every request: Fingerprint {
+      @latest_stops.row(request) is none or @old_stops.row(request) is none
+    })
     and every revision: Int { @applied_to(revision) is none or 0 <= revision < @revision }
 }
 
@@ -133,7 +166,23 @@ pub spec fn State.applied_to(self, revision: Int) -> Fingerprint? {
 
 // The revision that this request made, according to its receipt.
 pub spec fn State.receipt_for(self, change: Change, request: Fingerprint) -> Int? {
-  if @applied_to(change.revision) == request { change.revision + 1 } else { @stops.row(request) }
+  if @applied_to(change.revision) == request { change.revision + 1 } else { @stop_receipt(request) }
+}
+
+spec fn State.stop_receipt(self, request: Fingerprint) -> Int? {
+  @latest_stops.row(request) else @old_stops.row(request)
+}
+
+// Whether a latest stop's receipt is as it was, or has gone and its duplicate is now too old.
+spec fn State.keeps_or_bars(self, before: State, request: Fingerprint) -> Bool {
+  match @latest_stops.row(request) {
+    some(made) => before.latest_stops.row(request) == made
+    none => if before.latest_stops.row(request) is some(made) {
+      made <= @forgotten_stop
+    } else {
+      true
+    }
+  }
 }
 
 pub proof fn new_state_is_valid() { claim State {}.is_valid() }
@@ -159,7 +208,8 @@ pub fn State.revisions(self) -> Revisions {
     min(@revision - max_receipts, @recorded_since())
   }
 
-  Revisions { current: @revision, oldest_for_stop: max(oldest, 1) }
+  // One from before the forgotten stop might be that stop's duplicate, or an earlier one's.
+  Revisions { current: @revision, oldest_for_stop: max(max(oldest, @forgotten_stop), 1) }
 }
 
 // The revision that this very request made, if it has been accepted before.
@@ -167,14 +217,24 @@ pub fn State.revision_made_by(self, change: Change, request: Fingerprint) -> Int
   claim result == @receipt_for(change, request)
 
   if @receipts.get(change.revision)?.request == request { return change.revision + 1 }
-  @stops.get(request)
+  @made_by_stop(request)
+}
+
+fn State.made_by_stop(self, request: Fingerprint) -> Int? {
+  @latest_stops.get(request) else @old_stops.get(request)
 }
 
 pub fn State.submit(edit self, change: Change, request: Fingerprint) -> Verdict {
   // A proof starts from any stored data at all, so this is tested. See `valid_state_is_ready`.
   require @is_ready()
   proved require @receipt_for(change, request) is none  // Or else a stop could be applied twice.
-  claim never panics except [store.panic_too_many_rows, store.panic_key_has_wrong_type]
+  claim never panics except [
+    store.panic_too_many_rows,
+    store.panic_key_has_wrong_type,
+    store.panic_index_is_not_built,
+    store.panic_row_is_left_out,
+    store.panic_missing_row,
+  ]
   claim identical(
     result,
     changes.judge(old @declaration, (old self).revisions(), old @setup, change),
@@ -202,12 +262,22 @@ pub fn State.submit(edit self, change: Change, request: Fingerprint) -> Verdict 
     }
   }
 
-  // So does an accepted stop, among the receipts that are kept for good.
+  // So does an accepted stop, among the receipts of the last 10,000 stops.
+  claim identical(@old_stops, old @old_stops)
+  claim if result is :accepted(_) and is_stop(change) {
+    @latest_stops.size() == min((old @latest_stops).size() + 1, 10_000)
+      and @latest_stops.row(request) == @revision
+      and @forgotten_stop >= old @forgotten_stop
+      and every other: Fingerprint { other == request or @keeps_or_bars(old self, other) }
+  } else {
+    identical(@latest_stops, old @latest_stops) and @forgotten_stop == old @forgotten_stop
+  }
+
+  // A stop's revision gets too old only when a receipt has to go, and no sooner than that's needed.
+  claim if (old @latest_stops).size() < 10_000 { @forgotten_stop == old @forgotten_stop }
   claim every other: Fingerprint {
-    if result is :accepted(_) and is_stop(change) and other == request {
-      @stops.row(other) == @revision
-    } else {
-      @stops.row(other) == (old @stops).row(other)
+    if other != request and @latest_stops.row(other) is some(made) {
+      @forgotten_stop <= max(old @forgotten_stop, made)
     }
   }
 
@@ -215,8 +285,9 @@ pub fn State.submit(edit self, change: Change, request: Fingerprint) -> Verdict 
 
   // An old stop gets in just when it can't undo a start, or have had a receipt that's now gone.
   spec undoes_start = (old @setup).running and change.revision < old @started_at
-  spec is_in_doubt = change.revision < (old self).recorded_since()
-    and ((old @setup).running or old @revision - change.revision > 10_000)
+  spec is_in_doubt = change.revision < old @forgotten_stop
+    or (change.revision < (old self).recorded_since()
+      and ((old @setup).running or old @revision - change.revision > 10_000))
   spec is_safe = 1 <= change.revision <= old @revision and not undoes_start and not is_in_doubt
   claim if is_stop(change) and is_safe and (old self).is_valid() { result is :accepted(_) }
   claim if result is :accepted(_) and change.revision != old @revision { is_safe }
@@ -225,7 +296,11 @@ pub fn State.submit(edit self, change: Change, request: Fingerprint) -> Verdict 
   if verdict is :accepted(setup) {
     @receipts.put(@revision, Receipt { request })
     @make_revision(setup)
-    if change.only_stops() { @stops.put(request, @revision) }
+    if change.only_stops() {
+      @forget_oldest_stops(keep: max_stops - 1)
+      @latest_stops.put(request, @revision)
+    }
+
     forget_before(edit @receipts, @revision - max_receipts)
   }
 
@@ -237,6 +312,56 @@ fn State.make_revision(edit self, take setup: Setup) {
   @revision += 1
   if setup.running and not @setup.running { @started_at = @revision }
   @setup = setup
+}
+
+fn State.forget_oldest_stops(edit self, keep: Size) {
+  claim identical(self, State {
+    ..old self,
+    latest_stops: @latest_stops,
+    forgotten_stop: @forgotten_stop,
+  })
+
+  claim @latest_stops.size() == min((old @latest_stops).size(), keep)
+  claim @forgotten_stop >= old @forgotten_stop
+  claim every request: Fingerprint { @keeps_or_bars(old self, request) }
+  claim if (old @latest_stops).size() <= keep { @forgotten_stop == old @forgotten_stop }
+  claim every request: Fingerprint {
+    if @latest_stops.row(request) is some(made) {
+      @forgotten_stop <= max(old @forgotten_stop, made)
+    }
+  }
+
+  while @latest_stops.size() > keep {
+    invariant identical(self, State {
+      ..old self,
+      latest_stops: @latest_stops,
+      forgotten_stop: @forgotten_stop,
+    })
+
+    invariant min((old @latest_stops).size(), keep)
+      <= @latest_stops.size()
+      <= (old @latest_stops).size()
+    invariant @forgotten_stop >= old @forgotten_stop
+    invariant every each: Fingerprint { @keeps_or_bars(old self, each) }
+    invariant if (old @latest_stops).size() <= keep { @forgotten_stop == old @forgotten_stop }
+    invariant every each: Fingerprint {
+      if @latest_stops.row(each) is some(made) { @forgotten_stop <= max(old @forgotten_stop, made) }
+    }
+
+    (request, made) = @oldest_stop()
+    @latest_stops.remove(request)
+    @forgotten_stop = max(@forgotten_stop, made)
+  }
+}
+
+fn State.oldest_stop(self) -> (Fingerprint, Int) {
+  proved require @latest_stops.size() > 0
+  claim @latest_stops.row(result.0) == result.1
+  claim every other: Fingerprint {
+    if @latest_stops.row(other) is some(made) { result.1 <= made }
+  }
+
+  @latest_stops.all_by(it => it.made).limit(1).to_list()[0]
 }
 
 fn forget_before(edit receipts: store.Table<Int, Receipt>, first: Int) {

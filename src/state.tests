@@ -1,3 +1,4 @@
+import sha256
 import ./samples { conveyor, conveyor_in, conveyor_with }
 
 fn started() -> State {
@@ -36,7 +37,7 @@ test "a stop's receipt outlasts the others" {
   state.change_values(max_receipts + 1)
   expect state.revision_made_by(stop(1), [1; 32]) == 2
   expect state.revision_made_by(stop(1), [2; 32]) is none
-  expect state.stops.size() == 1
+  expect state.latest_stops.size() == 1
 }
 
 test "a start is recorded just when a stopped conveyor begins to run" {
@@ -56,6 +57,36 @@ test "a stop is accepted after more changes than there are receipts" {
   expect state.submit(stop(0), [3; 32]) is :stale
   expect state.submit(stop(2), [4; 32]) is :accepted(_)
   expect state.setup == conveyor_with([("clearance", 300)])
+}
+
+fn request_number(number: Int) -> Fingerprint { sha256.sha256("{number}") }
+
+// `made` has the revision that each stop so far made, and its index is that request's number.
+fn State.check_stops(self, made: [Int]) {
+  expect @latest_stops.size() + @old_stops.size() == min(made.size, 10_000)
+  for number, revision in made {
+    is_recent = made.size - number <= 10_000
+    expect @revision_made_by(stop(revision - 1), request_number(number))
+      == if is_recent { some(revision) } else { none }
+  }
+
+  var stops_since = made.size
+  for revision in 1..=@revision {
+    if stops_since > 0 and made[made.size - stops_since] == revision { stops_since -= 1 }
+    verdict = changes.judge(@declaration, @revisions(), @setup, stop(revision))
+    expect (verdict is :stale) == (stops_since > 10_000)
+  }
+}
+
+test "a stop is stale just when over 10,000 stops have come since, and other changes don't count" {
+  var state = started(), made = List<Int>()
+  for number in 0..each(10_000, 10_001, 10_050) {
+    state.change_values(number % 3)
+    expect state.submit(stop(state.revision), request_number(number)) is :accepted(_)
+    made.push(state.revision)
+  }
+
+  state.check_stops(made)
 }
 
 // ## Data from a release that recorded no starts or stops
@@ -194,15 +225,20 @@ test "the store itself refuses a receipt that's made up, altered or dropped earl
   expect broken_by_receipt(each(2, 10_000), none) == rule
 }
 
-test "the store itself refuses a stop's receipt that's made up, altered or dropped" {
-  rule = "a stop's receipt comes with its revision, and is kept for good"
+const stops_rule = "a stop's receipt comes with its revision, and is kept until that's too old"
+
+test "the store itself refuses a stop's receipt that's made up, altered or dropped early" {
   var stopped = conveyor_at(2), later = conveyor_at(3)
-  stopped.stops.put([1; 32], 2)
-  later.stops.put([1; 32], 3)
+  stopped.latest_stops.put([1; 32], 2)
+  later.latest_stops.put([1; 32], 3)
   expect broken_rule(conveyor_at(1), stopped) == "none"
-  expect broken_rule(conveyor_at(2), stopped) == rule
-  expect broken_rule(stopped, later) == rule
-  expect broken_rule(stopped, conveyor_at(3)) == rule
+  expect broken_rule(conveyor_at(2), stopped) == stops_rule
+  expect broken_rule(stopped, later) == stops_rule
+  expect broken_rule(stopped, State { ..conveyor_at(3), forgotten_stop: each(0, 1) }) == stops_rule
+
+  forgetful = State { ..conveyor_at(3), forgotten_stop: 2 }
+  expect broken_rule(stopped, forgetful) == "none"
+  expect broken_rule(forgetful, conveyor_at(4)) == stops_rule
 }
 
 test "the store itself refuses a start that's left out of the record, or made up" {
