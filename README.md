@@ -20,7 +20,7 @@ Any CoAP client should do, and client.py is a small one:
 - **With conveyor.json, the least memory limit that's safe is 32M,** whether it's `STET_MEMORY` or a container's. No earlier traffic then keeps a request from being answered, or a change from being saved. During a flood a request may be lost, and is served when it's sent again.
 - The server remembers up to 100,000 recent answers in 32 MB, and as much again for long responses. Under a limit of less than 512M it remembers less, and so forgets sooner: at 32M, about 6,500 answers in 2 MB, and 4 MB of long responses.
 - Receipts are kept for the last 10,000 revisions and the last 10,000 stops, so the data doesn't grow for good. The journal on disk is rewritten when it reaches about 70 MB.
-- Data from a release that refused all old stops still opens, but that release won't start on it once this one has made a revision.
+- An earlier release's data still opens, but that release may not start on it afterward. If it kept every stop, the first start drops all but the last 10,000. That takes about 3 seconds for each million, and as much memory as that release needed to open it.
 - A search for a plan stops after a fixed amount of work, which takes about a second, or sooner if it needs more than about 50 MB. The sample needs under a thousandth of that. Exact sums over wide ranges can reach it, and so can two sums that pull the same four or more settings in opposite ways.
 - Plans are searched for one at a time, on a thread of their own, so a flood of them delays a stop by only the time that it takes to read them. Up to 32 may be under way. Any more get 5.03, and so does one that has waited 5 seconds for its turn.
 - The longest plan is about 2 MB. Long responses share their room, so a flood of them can push one out before it's read, and its later blocks then get 4.08.
@@ -170,11 +170,11 @@ A server that always said `too_hard` would satisfy those. That it does find plan
 - That a confirmed change survives a crash, a power failure or a bad disk, and that 5.03 is sent only for one that wasn't saved.
 - That a restart finds the settings that were read, and that they can be read again once the disk recovers. A read or a plan is proved to check first that no change is in doubt, but which changes are is only tested.
 - That a good request goes on to be judged, and that its reply is sent, however slow the disk is.
-- That an earlier release's data opens. The compiler compares the saved types, and a real folder was tried by hand.
+- That an earlier release's data opens. The compiler compares the saved types, a test checks which stops are kept, and real folders with up to 2.5 million stops were tried by hand at 32M.
 - That the file's declaration is taken up at startup, the message if it's refused, the log of what's dropped, what `DATA_THERE=1` does, and the exit codes 2, 3 and 4.
 - That the rest of the code doesn't panic, up to the largest declaration.
 
 The only clients that it has met are client.py and the tests' own.
 
 ## How it's built
-A datagram goes from src/main.stet through exchanges.stet, which handles duplicates and blocks, to resources.stet. state.stet has what's stored. changes.stet judges a change, using constraints.stet and ranges.stet, and none of those three waits or saves. Nor does plans.stet, which finds an end and each change by asking moves.stet for the nearest acceptable setup. That turns the constraints into the linear bounds that search.stet solves. turns.stet decides when a search may run, and doubts.stet when the settings may be read.
+A datagram goes from src/main.stet through exchanges.stet, which handles duplicates and blocks, to resources.stet. state.stet has what's stored, and upgrade.stet trims an earlier release's. changes.stet judges a change, using constraints.stet and ranges.stet, and none of those three waits or saves. Nor does plans.stet, which finds an end and each change by asking moves.stet for the nearest acceptable setup. That turns the constraints into the linear bounds that search.stet solves. turns.stet decides when a search may run, and doubts.stet when the settings may be read.

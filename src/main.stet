@@ -21,6 +21,7 @@ import ./exchanges { Sender }
 import ./memory { Memory, Recent }
 import ./state { database, Misfit }
 import ./turns { Room, Turn }
+import ./upgrade
 
 // No message that the server writes permits a cache to reuse it.
 claim before coap.encode(message) { coap.is_empty_reset(message) or coap.forbids_reuse(message) }
@@ -76,11 +77,8 @@ fn handle_datagrams(socket: net.Socket) -> Bool {
   tasks.is_canceled()
 }
 
-fn serve(address: net.Address, declaration: Declaration) {
+fn serve(address: net.Address, socket: net.Socket) {
   _serving = serving.begin()
-  socket = net.listen_udp(address.host, address.port)
-  declare(declaration)
-
   port = LocalPort.of_socket(socket) else panic("an open UDP socket has a port")
   Console.line("listening on {address.line_with_port(port)}")
 
@@ -176,9 +174,15 @@ fn main() {
   options = cli.read<Options>("settings")
   declaration = read_declaration(options.constraints.path())
   data: Path = options.data?.path() else "data"
-  with saved_state.Store = database.open_in(data) {
+  var opened = database.open_in(data)
+  with saved_state.Store = edit opened {
     check_data_is_there()
     check_fit(declaration)
-    database.upkeep().run(() => serve(options.listen, declaration))
+  }
+
+  socket = net.listen_udp(options.listen.host, options.listen.port)
+  with saved_state.Store = upgrade.without_old_stops(opened, data) {
+    declare(declaration)
+    database.upkeep().run(() => serve(options.listen, socket))
   }
 }

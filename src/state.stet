@@ -11,6 +11,7 @@ import ./meaning {
 
 const max_receipts = 10_000
 const max_stops = 10_000
+const old_stops_per_change = 2_000
 
 // A hash of a request and its sender's address, which a duplicate shares.
 pub type Fingerprint = [u8; 32]
@@ -36,7 +37,7 @@ pub type State {
   latest_stops: store.Table<Fingerprint, Int, store.InMemory, StopIndexes> = store.Table(),
 
   // The same for every stop of a release that kept them all. It has no index, since that would
-  // double the memory that it takes to open.
+  // double the memory that it takes to open. It's emptied at startup.
   old_stops: store.Table<Fingerprint, Int> = store.Table(),
 
   // The revision that was made by the latest stop whose receipt has gone, or 0 if none has.
@@ -185,6 +186,18 @@ spec fn State.keeps_or_bars(self, before: State, request: Fingerprint) -> Bool {
   }
 }
 
+// The same for an old stop's receipt, which may also move among the latest.
+spec fn State.has_moved_or_barred(self, before: State, request: Fingerprint) -> Bool {
+  if @old_stops.row(request) is some(made) {
+    before.old_stops.row(request) == made and @latest_stops.row(request) is none
+  } else {
+    @latest_stops.row(request) == before.stop_receipt(request)
+      or (@latest_stops.row(request) is none
+        and before.stop_receipt(request) is some(made)
+        and made <= @forgotten_stop)
+  }
+}
+
 pub proof fn new_state_is_valid() { claim State {}.is_valid() }
 
 fn State.is_ready(self) -> Bool {
@@ -312,6 +325,51 @@ fn State.make_revision(edit self, take setup: Setup) {
   @revision += 1
   if setup.running and not @setup.running { @started_at = @revision }
   @setup = setup
+}
+
+pub fn State.has_old_stops(self) -> Bool { @old_stops.size() > 0 }
+
+// The revision that was made by the latest old stop that there's no room for, or else 0.
+pub fn State.old_stop_to_forget(self) -> Int {
+  var latest = Heap<Int>(), forgotten = 0
+  for row in @old_stops.all() {
+    latest.push(row.value(), (a, b) => a < b)
+    if latest.size > max_stops and latest.pop((a, b) => a < b) is some(made) {
+      forgotten = max(forgotten, made)
+    }
+  }
+
+  forgotten
+}
+
+// Moves or drops a batch of them. A full store takes only a change that frees memory, so even the
+// first batch has to know which to drop, and none may be so small that it happens to drop none.
+pub fn State.move_old_stops(edit self, forgotten: Int) {
+  claim identical(self, State {
+    ..old self,
+    latest_stops: @latest_stops,
+    old_stops: @old_stops,
+    forgotten_stop: @forgotten_stop,
+  })
+
+  claim @forgotten_stop >= old @forgotten_stop
+  claim @latest_stops.size() <= 10_000
+  claim if (old self).is_valid() {
+    every request: Fingerprint { @has_moved_or_barred(old self, request) }
+  }
+
+  @forgotten_stop = max(@forgotten_stop, forgotten)
+  count = old_stops_per_change + @old_stops.size() % old_stops_per_change
+  for (request, made) in @old_stops.all().limit(count).to_list() {
+    invariant if (old self).is_valid() {
+      every each: Fingerprint { @has_moved_or_barred(old self, each) }
+    }
+
+    @old_stops.remove(request)
+    if made > @forgotten_stop { @latest_stops.put(request, made) }
+  }
+
+  @forget_oldest_stops(keep: max_stops)
 }
 
 fn State.forget_oldest_stops(edit self, keep: Size) {

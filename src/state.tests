@@ -89,6 +89,21 @@ test "a stop is stale just when over 10,000 stops have come since, and other cha
   state.check_stops(made)
 }
 
+test "an earlier release's stops are trimmed in the same way, even if that's cut short" {
+  made = List.filled_by(each(1, 10_000, 10_001, 15_001), number => 2 * number + 2)
+  var state = conveyor_at(2 * made.size + 1)
+  for number, revision in made { state.old_stops.put(request_number(number), revision) }
+
+  is_cut_short = each(false, true)
+  var forgotten = state.old_stop_to_forget()
+  while state.has_old_stops() {
+    state.move_old_stops(forgotten)
+    if is_cut_short { forgotten = state.old_stop_to_forget() }
+  }
+
+  state.check_stops(made)
+}
+
 // ## Data from a release that recorded no starts or stops
 
 fn stored_earlier(revision: Int, running: Bool) -> State {
@@ -239,6 +254,18 @@ test "the store itself refuses a stop's receipt that's made up, altered or dropp
   forgetful = State { ..conveyor_at(3), forgotten_stop: 2 }
   expect broken_rule(stopped, forgetful) == "none"
   expect broken_rule(forgetful, conveyor_at(4)) == stops_rule
+}
+
+test "the store itself lets an earlier release's receipt be moved, but not altered or lost" {
+  var before = conveyor_at(3)
+  before.old_stops.put([1; 32], 2)
+  var after = copy before
+  after.old_stops.remove([1; 32])
+  expect broken_rule(before, after) == stops_rule
+
+  made = each(2, 3)
+  after.latest_stops.put([1; 32], made)
+  expect broken_rule(before, after) == if made == 2 { "none" } else { stops_rule }
 }
 
 test "the store itself refuses a start that's left out of the record, or made up" {
