@@ -19,7 +19,7 @@ Any CoAP client should do, and client.py is a small one:
 - **A stop is no emergency stop.** Like any change, it needs a working disk, and waits its turn. At the largest declaration, a burst of 250 refused changes delays it by about 5 seconds.
 - **With conveyor.json, the least memory limit that's safe is 32M,** whether it's `STET_MEMORY` or a container's. No earlier traffic then keeps a request from being answered, or a change from being saved. During a flood a request may be lost, and is served when it's sent again.
 - The server remembers up to 100,000 recent answers in 32 MB, and as much again for long responses. Under a limit of less than 512M it remembers less, and so forgets sooner: at 32M, about 6,500 answers in 2 MB, and 4 MB of long responses.
-- Receipts are kept for the last 10,000 revisions and the last 10,000 stops, so the data doesn't grow for good. The journal on disk is rewritten when it reaches about 70 MB.
+- Receipts are kept for the last 10,000 revisions and the last 10,000 stops, so the data doesn't grow for good. With conveyor.json it takes under 10 MB of disk.
 - An earlier release's data still opens, but that release may not start on it afterward. If it kept every stop, the first start drops all but the last 10,000. That takes about 3 seconds for each million, and as much memory as that release needed to open it.
 - A search for a plan stops after a fixed amount of work, which takes about a second, or sooner if it needs more than about 50 MB. The sample needs under a thousandth of that. Exact sums over wide ranges can reach it, and so can two sums that pull the same four or more settings in opposite ways.
 - Plans are searched for one at a time, on a thread of their own, so a flood of them delays a stop by only the time that it takes to read them. Up to 32 may be under way. Any more get 5.03, and so does one that has waited 5 seconds for its turn.
