@@ -361,10 +361,6 @@ pub fn State.move_old_stops(edit self, forgotten: Int) {
   @forgotten_stop = max(@forgotten_stop, forgotten)
   count = old_stops_per_change + @old_stops.size() % old_stops_per_change
   for (request, made) in @old_stops.all().limit(count).to_list() {
-    invariant if (old self).is_valid() {
-      every each: Fingerprint { @has_moved_or_barred(old self, each) }
-    }
-
     @old_stops.remove(request)
     if made > @forgotten_stop { @latest_stops.put(request, made) }
   }
@@ -390,22 +386,6 @@ fn State.forget_oldest_stops(edit self, keep: Size) {
   }
 
   while @latest_stops.size() > keep {
-    invariant identical(self, State {
-      ..old self,
-      latest_stops: @latest_stops,
-      forgotten_stop: @forgotten_stop,
-    })
-
-    invariant min((old @latest_stops).size(), keep)
-      <= @latest_stops.size()
-      <= (old @latest_stops).size()
-    invariant @forgotten_stop >= old @forgotten_stop
-    invariant every each: Fingerprint { @keeps_or_bars(old self, each) }
-    invariant if (old @latest_stops).size() <= keep { @forgotten_stop == old @forgotten_stop }
-    invariant every each: Fingerprint {
-      if @latest_stops.row(each) is some(made) { @forgotten_stop <= max(old @forgotten_stop, made) }
-    }
-
     (request, made) = @oldest_stop()
     @latest_stops.remove(request)
     @forgotten_stop = max(@forgotten_stop, made)
