@@ -41,9 +41,9 @@ None.
 - A plan is for the settings as they were when its request arrived, even if it then waits its turn.
 - The search's limit counts work and not time, and covers the whole request. So it's `too_hard` even if only `nearest` or the route is left to find.
 - The declaration is read at startup, and a changed one makes a new revision. Putting its settings in another order doesn't count. Stored values are kept, and a new setting gets its initial value.
-- A dropped value is logged just before it's dropped, so the line is there even if that start is then killed or can't save.
 - If those values break the declaration, the server exits with 2 and names the constraints. It never adjusts a value to fit, so change them under the old declaration first.
 - A refused declaration gets one kind of reason: swapped units, or else settings that are dropped while running, or else broken constraints. An empty text counts as a unit, and the message cuts a unit at 1,000 bytes.
+- A dropped value is logged just before it's dropped, so the line is there even if that start is then killed or can't save.
 - A declaration has at most 256 settings and 512 constraints, and a sum at most 32 terms. A name is 1 to 64 letters, digits, hyphens or underscores, and no two are the same.
 - A rule names only declared settings, a ratio's two differ, and no `min` is over its `max`.
 - A term's `times` is a whole number within ±1,000,000, and isn't 0. A sum's bounds are within ±10^18. A ratio's are within ±100,000, with up to four decimal places, and its `to` setting can't have a negative `min`.

@@ -129,7 +129,7 @@ src/meaning.stet says what the constraints mean. The proofs take the store and t
 - A receipt, which is what a duplicate is confirmed from, is saved only along with its revision. It's never altered, and is kept for 10,000 revisions. A stop's is dropped only once every revision that the stop could have been based on is too old for a stop, and no save takes the latest stops' receipts past 10,000.
 - When the conveyor is started, that revision is recorded as the latest start.
 
-Those are also checked before each save, with two exceptions: the declaration is validated at startup, and that a new setting got its initial value isn't checked again.
+Those are also checked before each save, with three exceptions: the declaration is validated at startup, and a new setting's initial value and the number of stops' receipts aren't checked again.
 
 **Of a change:**
 - Unless it's a stop, it's accepted just when it has the current revision, names only declared settings and breaks no constraint. So neither an old change nor a duplicate can be applied.
@@ -169,12 +169,13 @@ A server that always said `too_hard` would satisfy those. That it does find plan
 - What's remembered for 247 seconds: that a duplicate gets its own first answer, Max-Age included, and that a later block is the one that was asked for, cut from its own response.
 - That a confirmed change survives a crash, a power failure or a bad disk, and that 5.03 is sent only for one that wasn't saved.
 - That a restart finds the settings that were read, and that they can be read again once the disk recovers. A read or a plan is proved to check first that no change is in doubt, but which changes are is only tested.
+- That no earlier traffic keeps a request from being served at 32M, with floods of each kind of request.
 - That a good request goes on to be judged, and that its reply is sent, however slow the disk is.
 - That an earlier release's data opens. The compiler compares the saved types, a test checks which stops are kept, and real folders with up to 2.5 million stops were tried by hand at 32M.
 - That the file's declaration is taken up at startup, the message if it's refused, the log of what's dropped, what `DATA_THERE=1` does, and the exit codes 2, 3 and 4.
 - That the rest of the code doesn't panic, up to the largest declaration.
 
-The only clients that it has met are client.py and the tests' own.
+test/disk.py needs strace, and is skipped without it. The only clients that it has met are client.py and the tests' own.
 
 ## How it's built
 A datagram goes from src/main.stet through exchanges.stet, which handles duplicates and blocks, to resources.stet. state.stet has what's stored, and upgrade.stet trims an earlier release's. changes.stet judges a change, using constraints.stet and ranges.stet, and none of those three waits or saves. Nor does plans.stet, which finds an end and each change by asking moves.stet for the nearest acceptable setup. That turns the constraints into the linear bounds that search.stet solves. turns.stet decides when a search may run, and doubts.stet when the settings may be read.

@@ -176,13 +176,9 @@ spec fn State.stop_receipt(self, request: Fingerprint) -> Int? {
 
 // Whether a latest stop's receipt is as it was, or has gone and its duplicate is now too old.
 spec fn State.keeps_or_bars(self, before: State, request: Fingerprint) -> Bool {
-  match @latest_stops.row(request) {
-    some(made) => before.latest_stops.row(request) == made
-    none => if before.latest_stops.row(request) is some(made) {
-      made <= @forgotten_stop
-    } else {
-      true
-    }
+  match (before.latest_stops.row(request), @latest_stops.row(request)) {
+    (some(made), none) => made <= @forgotten_stop
+    (was, now) => was == now
   }
 }
 
@@ -342,8 +338,8 @@ pub fn State.old_stop_to_forget(self) -> Int {
   forgotten
 }
 
-// Moves or drops a batch of them. A full store takes only a change that frees memory, so even the
-// first batch has to know which to drop, and none may be so small that it happens to drop none.
+// Moves or drops a batch of old stops. A full store takes only a change that frees memory, so even
+// the first batch has to know which to drop, and none may be so small that it happens to drop none.
 pub fn State.move_old_stops(edit self, forgotten: Int) {
   claim identical(self, State {
     ..old self,
@@ -483,6 +479,9 @@ pub fn State.declare(edit self, declaration: Declaration) fails Misfit {
   for name, setting in declaration.settings {
     setup.values[name] = @setup.values.get(name) else setting.initial
   }
+
+  // It's this setup that a refusal's names are about.
+  prove is_carried_over(declaration, @setup, setup)
 
   broken = constraints.broken_at_rest(declaration, setup)
   if not broken.is_empty() { fail Misfit.breaks(broken) }
