@@ -20,7 +20,7 @@ Any CoAP client should do, and client.py is a small one:
 - **With conveyor.json, the least memory limit that's safe is 32M,** whether it's `STET_MEMORY` or a container's. No earlier traffic then keeps a request from being answered, or a change from being saved. During a flood a request may be lost, and is served when it's sent again.
 - The server remembers up to 100,000 recent answers in 32 MB, and as much again for long responses. Under a limit of less than 512M it remembers less, and so forgets sooner: at 32M, about 6,500 answers in 2 MB, and 4 MB of long responses.
 - Receipts are kept for the last 10,000 revisions and the last 10,000 stops, so the data doesn't grow for good. With conveyor.json it takes under 10 MB of disk.
-- An earlier release's data still opens, but that release may not start on it afterward. If it kept every stop, the first start drops all but the last 10,000. That takes about 3 seconds for each million, and as much memory as that release needed to open it.
+- The data has had three layouts. Layout 1 recorded no starts or stops, layout 2 kept every stop's receipt, and layout 3 is today's. Data in an earlier layout still opens, but the release that wrote it may not start on it afterward. The first start on layout 2 drops all but the last 10,000 stops. That takes about 3 seconds for each million, and as much memory as that release needed to open it.
 - A search for a plan stops after a fixed amount of work, which takes about a second, or sooner if it needs more than about 50 MB. The sample needs under a thousandth of that. Exact sums over wide ranges can reach it, and so can two sums that pull the same four or more settings in opposite ways.
 - Plans are searched for one at a time, on a thread of their own, so a flood of them delays a stop by only the time that it takes to read them. Up to 32 may be under way. Any more get 5.03, and so does one that has waited 5 seconds for its turn.
 - The longest plan is about 2 MB. Long responses share their room, so a flood of them can push one out before it's read, and its later blocks then get 4.08.
@@ -56,7 +56,7 @@ A stop gets 4.09 only in these cases:
 - Its revision is under 1, or over the current one.
 - **The conveyor is running, and was started after that revision.** An old change never overwrites a newer one, so to stop this run, send the stop again with the revision in the 4.09.
 - More than 10,000 stops have been accepted since its revision, so it might be the duplicate of one that's been forgotten. Other changes don't count toward that.
-- Its revision is from before an upgrade, and it might undo a start or be a duplicate that the earlier release didn't record. NOTES.md says when.
+- Its revision is from before an upgrade from layout 1, and it might undo a start or be a duplicate that wasn't recorded. NOTES.md says when.
 
 `"running":false` with any value isn't a stop, even if it wouldn't alter that value, so it needs the current revision.
 
