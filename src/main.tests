@@ -181,6 +181,16 @@ test "a change that's sent in blocks gets 4.02, and changes nothing" {
   })
 }
 
+test "a change with a query gets 4.02, or no reply if it's non-confirmable, and changes nothing" {
+  change =
+    post(`{"revision":1,"running":true}`).plus(Option { number: 15, value: copy "x=1".bytes })
+  with_server(() => {
+    expect ask("tool", change) == "4.02 option 15 isn't supported"
+    expect ask("tool", Message { ..change, kind: :non_confirmable }) == "no reply"
+    expect ask("tool", get("settings")) == initial_settings
+  })
+}
+
 test "a shutdown is prompt" {
   with_server(() => {
     since = checkpoint()
@@ -208,6 +218,19 @@ test "the settings begin at their initial values, and a restart leaves the revis
     expect ask("tool", get("settings")) == initial_settings
     start([])
     expect ask("tool", get("settings")) == initial_settings
+  })
+}
+
+test "reordering the settings makes no new declaration, but reordering the constraints does" {
+  sample = conveyor()
+  names = sample.settings.keys().reversed()
+  with_server(() => {
+    settings = Map.of(names, name => (name, sample.settings[name]))
+    restart_with(Declaration { ..sample, settings })
+    expect ask("tool", get("settings")) == initial_settings
+
+    restart_with(Declaration { ..sample, constraints: sample.constraints.reversed() })
+    expect ask("tool", get("settings")) == initial_settings.replace(`:1,`, `:2,`)
   })
 }
 
@@ -512,6 +535,13 @@ test "a change based on any other revision gets the current settings, and change
   })
 }
 
+test "a change on another revision gets 4.09, even if it names an unknown setting" {
+  with_server(() => {
+    expect ask("tool", post(`{"revision":9,"values":{"tilt":1}}`))
+      == initial_settings.replace("2.05", "4.09")
+  })
+}
+
 test "starting is a change, and brings in the restrictions for running" {
   with_server(() => {
     expect ask("tool", set_clearance(1, 100)) == `2.04 {"revision":2}`
@@ -603,6 +633,26 @@ test "after a 5.00, the settings and plans get 5.03 until the disk has recovered
     if each(false, true) { kill() } else { power_loss() }
     start([])
     expect stored() == seen
+  })
+}
+
+test "a plan from before a 5.00 is still repeated, and its later blocks are still served" {
+  request = plan_request(`{"revision":1,"values":{"clearance":300}}`)
+  with_server(() => {
+    first = send("tool", request.for_block(0, 0)) else panic("no reply")
+    expect first.code == 0x45 and first.payload.size == 16
+    set_disk_fault(:error)
+    expect ask("other", post(`{"revision":1,"running":true}`)).starts_with("5.00")
+
+    expect send("tool", request.for_block(0, 0)) == first
+    var whole = first.payload.utf8_lossy()
+    for block in 1..=2 {
+      whole.add(ask("tool", request.for_block(block, 0)).trim_prefix("2.05 "))
+    }
+
+    expect whole == `{"revision":1,"changes":[{"clearance":300}]}`
+    expect ask("tool", request) == in_doubt
+    expect ask("tool", Message { ..request.for_block(0, 0), id: 2 }).starts_with("5.03")
   })
 }
 
@@ -780,6 +830,16 @@ test "a duplicate of a non-confirmable change is ignored" {
     expect ask("tool", change) == `2.04 {"revision":2}`
     expect ask("tool", change) == "no reply"
     expect stored().revision == 2
+  })
+}
+
+test "a non-confirmable request for a plan gets a non-confirmable reply, and its duplicate none" {
+  request = plan_request(`{"revision":1,"values":{"clearance":300}}`)
+  with_server(() => {
+    reply = send("tool", Message { ..request, kind: :non_confirmable }) else panic("no reply")
+    expect reply.kind == :non_confirmable and reply.code == 0x45
+    expect reply.payload.utf8_lossy() == `{"revision":1,"changes":[{"clearance":300}]}`
+    expect ask("tool", Message { ..request, kind: :non_confirmable }) == "no reply"
   })
 }
 
@@ -1120,6 +1180,14 @@ test "a request for a plan that can't be understood gets 4.00" {
   })
 }
 
+test "a name that's repeated, or both wanted and adjusted, gets 4.00 on any revision" {
+  with_server(() => {
+    expect ask("tool", wish(9, `{}`, `["ramp_up","ramp_up"]`)) == `4.00 "ramp_up" is adjusted twice`
+    expect ask("tool", wish(9, `{"ramp_up":1000}`, `["ramp_up"]`))
+      == `4.00 "ramp_up" is both wanted and adjusted`
+  })
+}
+
 test "adjust may be left out, or have up to 8 names" {
   names = List.filled_by(9, at => "s{at}")
   settings = Map.of(names, name => (name, Setting { min: 0, max: 1, initial: 0 }))
@@ -1245,6 +1313,18 @@ test "what isn't a stop still needs the current revision" {
     }
 
     expect stored().revision == 3 and stored().running
+  })
+}
+
+test "a change that stops the conveyor keeps to the locks, but not to the limits for running" {
+  with_server(() => {
+    start_conveyor()
+    expect ask("tool", post(`{"revision":2,"running":false,"values":{"ramp_down":900}}`))
+      == `4.22 {"revision":2,"broken":["braking_is_locked"],`
+        + `"permitted":{"ramp_down":{"min":1000,"max":1000,"step":50}},"partial":{}}`
+    expect stored().running
+    expect ask("tool", post(`{"revision":2,"running":false,"values":{"clearance":100}}`))
+      == `2.04 {"revision":3}`
   })
 }
 
