@@ -82,7 +82,7 @@ test "two machines with one link-local address, on different links, are told apa
   expect post(Sender { ..first, zone: 3 }, `{"revision":1}`).code == conflict
 }
 
-test "a fingerprint is what earlier releases stored in their receipts" {
+test "a fingerprint is what every layout has in its receipts" {
   expect fingerprint_of(Sender { address: :v4(0x0a00_0001), port: 5683 }, "x")
     == sha256.sha256("10.0.0.1:5683 x")
   expect fingerprint_of(Sender { address: :v6(0, 1), port: 5683 }, "x")

@@ -181,7 +181,7 @@ fn main() {
   }
 
   socket = net.listen_udp(options.listen.host, options.listen.port)
-  with saved_state.Store = upgrade.without_old_stops(opened, data) {
+  with saved_state.Store = upgrade.trimmed(opened, data) {
     declare(declaration)
     database.upkeep().run(() => serve(options.listen, socket))
   }

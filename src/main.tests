@@ -1400,7 +1400,7 @@ test "a tool that repeats `running` along with its values doesn't hold up a stop
   })
 }
 
-test "an old stop's duplicate gets the revision that it made, and isn't applied again" {
+test "a late stop's duplicate gets the revision that it made, and isn't applied again" {
   running = each(false, true)
   with_server(() => {
     start_conveyor()
@@ -1441,7 +1441,7 @@ test "stops that race with changes are each accepted once, and undo none of them
   })
 }
 
-test "whatever fails, an old stop that's sent again after a restart makes just one revision" {
+test "whatever fails, a late stop that's sent again after a restart makes just one revision" {
   with_server(() => {
     start_conveyor()
     expect ask("tool", set_clearance(2, 300)) == `2.04 {"revision":3}`

@@ -1,8 +1,6 @@
 import runtime
-import sha256
 import ./requests { Response }
-
-fn key(number: Int) -> Fingerprint { sha256.sha256("{number}") }
+import ./samples { request_number }
 
 // Gives each of these many requests an answer, and a long response, of this size.
 fn Memory.fill(edit self, count: Int, size: Int) {
@@ -10,8 +8,8 @@ fn Memory.fill(edit self, count: Int, size: Int) {
   whole = Frozen.of(Whole(Response { status: :content, body }))
   now = Clock.monotonic()
   for number in 0..count {
-    @finish(key(number), body, now)
-    @hold(key(number), whole, now)
+    @finish(request_number(number), body, now)
+    @hold(request_number(number), whole, now)
   }
 }
 
@@ -25,7 +23,7 @@ test "at 32 MB, the longest plan can be held under both of its keys" {
   var memory = Memory.new(32 << 20)
   memory.fill(2, 2_000_000)
   expect every number in 0..2 {
-    memory.transfers.peek_index(key(number), Clock.monotonic()) is not none
+    memory.transfers.peek_index(request_number(number), Clock.monotonic()) is not none
   }
 }
 
@@ -34,10 +32,10 @@ test "when memory is short all the same, the next request frees what's remembere
   memory.fill(10, 100)
   runtime.simulate_memory_shortage(true)
   if each(true, false) {
-    with Recent = Memory.new() { _ = memory.begin(key(10), Clock.monotonic()) }
+    with Recent = Memory.new() { _ = memory.begin(request_number(10), Clock.monotonic()) }
   } else {
     memory.hold(
-      key(10),
+      request_number(10),
       Frozen.of(Whole(Response { status: :content, body: [] })),
       Clock.monotonic(),
     )

@@ -1,7 +1,9 @@
-// The sample conveyor, for the other tests.
+// The sample conveyor and made-up requests, for the other tests.
 import json
+import sha256
 import ./constraints { Setup }
 import ./declaration { Declaration, Value }
+import ./state { Fingerprint }
 
 pub const conveyor_json: [u8] = embed "../conveyor.json"
 
@@ -23,3 +25,6 @@ pub fn conveyor_with(values: [(Str, Int)], running: Bool = false) -> Setup {
   for (name, value) in values { setup.values[name] = Value(value) }
   setup
 }
+
+// Each number gives another request.
+pub fn request_number(number: Int) -> Fingerprint { sha256.sha256("{number}") }

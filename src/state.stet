@@ -1,4 +1,8 @@
 // What's stored, and the rules that every change to it has to follow.
+//
+// The data has had three layouts. Layout 1 recorded no starts or stops, layout 2 kept every stop's
+// receipt, and layout 3 is today's. A *late* stop is one that's based on a revision before the
+// current one.
 import server/saved_state
 import server/store
 import ./changes { Change, Revisions, Verdict }
@@ -11,7 +15,7 @@ import ./meaning {
 
 const max_receipts = 10_000
 const max_stops = 10_000
-const old_stops_per_change = 2_000
+const stops_per_batch = 2_000
 
 // A hash of a request and its sender's address, which a duplicate shares.
 pub type Fingerprint = [u8; 32]
@@ -36,9 +40,9 @@ pub type State {
   // The revision that each of the latest stops made, however many other changes have come since.
   latest_stops: store.Table<Fingerprint, Int, store.InMemory, StopIndexes> = store.Table(),
 
-  // The same for every stop of a release that kept them all. It has no index, since that would
-  // double the memory that it takes to open. It's emptied at startup.
-  old_stops: store.Table<Fingerprint, Int> = store.Table(),
+  // The same for every stop that was saved in layout 2. It has no index, since that would double
+  // the memory that it takes to open. It's emptied at startup.
+  untrimmed_stops: store.Table<Fingerprint, Int> = store.Table(),
 
   // The revision that was made by the latest stop whose receipt has gone, or 0 if none has.
   forgotten_stop: Int = 0,
@@ -46,13 +50,12 @@ pub type State {
   // The revision that the latest recorded start made, or 0 if there has been none.
   started_at: Int = 0,
 
-  // The first releases recorded no stops or starts. This is the last revision that one of them
-  // made, or 0 if none did. It's set along with the next revision, so read it through
-  // `recorded_since`.
+  // The last revision that was saved in layout 1, or 0 if none was. It's set along with the next
+  // revision, so read it through `recorded_since`.
   upgraded_at: Int? = none,
 }
 
-pub State is store.Tables { old_stops as "stops" }
+pub State is store.Tables { untrimmed_stops as "stops" }
 
 pub const database = saved_state.Database<State>.new()
 
@@ -102,7 +105,7 @@ pub State is saved_state.Stored {
       and after.latest_stops.all_changes(before.latest_stops, (request, _, _) => {
         accounts_for_stop(before, after, request, is_change)
       })
-      and after.old_stops.all_changes(before.old_stops, (request, _, now) => {
+      and after.untrimmed_stops.all_changes(before.untrimmed_stops, (request, _, now) => {
         now is none and accounts_for_stop(before, after, request, is_change)
       })
 
@@ -155,7 +158,7 @@ spec fn State.is_valid(self) -> Bool {
     and is_computable(@declaration, @setup)
     and @revision >= 0
     and (every request: Fingerprint {
-      @latest_stops.row(request) is none or @old_stops.row(request) is none
+      @latest_stops.row(request) is none or @untrimmed_stops.row(request) is none
     })
     and every revision: Int { @applied_to(revision) is none or 0 <= revision < @revision }
 }
@@ -171,21 +174,22 @@ pub spec fn State.receipt_for(self, change: Change, request: Fingerprint) -> Int
 }
 
 spec fn State.stop_receipt(self, request: Fingerprint) -> Int? {
-  @latest_stops.row(request) else @old_stops.row(request)
+  @latest_stops.row(request) else @untrimmed_stops.row(request)
 }
 
-// Whether a latest stop's receipt is as it was, or has gone and its duplicate is now too old.
-spec fn State.keeps_or_bars(self, before: State, request: Fingerprint) -> Bool {
+// Whether this stop's receipt is as it was, or has gone and its duplicate would now be stale.
+spec fn State.keeps_stop_unless_stale(self, before: State, request: Fingerprint) -> Bool {
   match (before.latest_stops.row(request), @latest_stops.row(request)) {
     (some(made), none) => made <= @forgotten_stop
     (was, now) => was == now
   }
 }
 
-// The same for an old stop's receipt, which may also move among the latest.
-spec fn State.has_moved_or_barred(self, before: State, request: Fingerprint) -> Bool {
-  if @old_stops.row(request) is some(made) {
-    before.old_stops.row(request) == made and @latest_stops.row(request) is none
+// Whether this stop's receipt is still waiting, has moved among the latest as it was, or has gone
+// and its duplicate would now be stale.
+spec fn State.moves_stop_unless_stale(self, before: State, request: Fingerprint) -> Bool {
+  if @untrimmed_stops.row(request) is some(made) {
+    before.untrimmed_stops.row(request) == made and @latest_stops.row(request) is none
   } else {
     @latest_stops.row(request) == before.stop_receipt(request)
       or (@latest_stops.row(request) is none
@@ -230,7 +234,7 @@ pub fn State.revision_made_by(self, change: Change, request: Fingerprint) -> Int
 }
 
 fn State.made_by_stop(self, request: Fingerprint) -> Int? {
-  @latest_stops.get(request) else @old_stops.get(request)
+  @latest_stops.get(request) else @untrimmed_stops.get(request)
 }
 
 pub fn State.submit(edit self, change: Change, request: Fingerprint) -> Verdict {
@@ -272,12 +276,14 @@ pub fn State.submit(edit self, change: Change, request: Fingerprint) -> Verdict 
   }
 
   // So does an accepted stop, among the receipts of the last 10,000 stops.
-  claim identical(@old_stops, old @old_stops)
+  claim identical(@untrimmed_stops, old @untrimmed_stops)
   claim if result is :accepted(_) and is_stop(change) {
     @latest_stops.size() == min((old @latest_stops).size() + 1, 10_000)
       and @latest_stops.row(request) == @revision
       and @forgotten_stop >= old @forgotten_stop
-      and every other: Fingerprint { other == request or @keeps_or_bars(old self, other) }
+      and every other: Fingerprint {
+        other == request or @keeps_stop_unless_stale(old self, other)
+      }
   } else {
     identical(@latest_stops, old @latest_stops) and @forgotten_stop == old @forgotten_stop
   }
@@ -292,12 +298,12 @@ pub fn State.submit(edit self, change: Change, request: Fingerprint) -> Verdict 
 
   claim if is_stop(change) { @setup.values == (old @setup).values }
 
-  // An old stop gets in just when it can't undo a start, or have had a receipt that's now gone.
+  // A late stop gets in just when it can't undo a start, or have had a receipt that's now gone.
   spec undoes_start = (old @setup).running and change.revision < old @started_at
-  spec is_in_doubt = change.revision < old @forgotten_stop
+  spec lacks_records = change.revision < old @forgotten_stop
     or (change.revision < (old self).recorded_since()
       and ((old @setup).running or old @revision - change.revision > 10_000))
-  spec is_safe = 1 <= change.revision <= old @revision and not undoes_start and not is_in_doubt
+  spec is_safe = 1 <= change.revision <= old @revision and not undoes_start and not lacks_records
   claim if is_stop(change) and is_safe and (old self).is_valid() { result is :accepted(_) }
   claim if result is :accepted(_) and change.revision != old @revision { is_safe }
 
@@ -323,12 +329,12 @@ fn State.make_revision(edit self, take setup: Setup) {
   @setup = setup
 }
 
-pub fn State.has_old_stops(self) -> Bool { @old_stops.size() > 0 }
+pub fn State.needs_trimming(self) -> Bool { @untrimmed_stops.size() > 0 }
 
-// The revision that was made by the latest old stop that there's no room for, or else 0.
-pub fn State.old_stop_to_forget(self) -> Int {
+// The revision that was made by the latest untrimmed stop that there's no room for, or else 0.
+pub fn State.last_stop_to_forget(self) -> Int {
   var latest = Heap<Int>(), forgotten = 0
-  for row in @old_stops.all() {
+  for row in @untrimmed_stops.all() {
     latest.push(row.value(), (a, b) => a < b)
     if latest.size > max_stops and latest.pop((a, b) => a < b) is some(made) {
       forgotten = max(forgotten, made)
@@ -338,26 +344,26 @@ pub fn State.old_stop_to_forget(self) -> Int {
   forgotten
 }
 
-// Moves or drops a batch of old stops. A full store takes only a change that frees memory, so even
+// Moves or drops a batch of the stops. A full store takes only a change that frees memory, so even
 // the first batch has to know which to drop, and none may be so small that it happens to drop none.
-pub fn State.move_old_stops(edit self, forgotten: Int) {
+pub fn State.trim_batch(edit self, forgotten: Int) {
   claim identical(self, State {
     ..old self,
     latest_stops: @latest_stops,
-    old_stops: @old_stops,
+    untrimmed_stops: @untrimmed_stops,
     forgotten_stop: @forgotten_stop,
   })
 
   claim @forgotten_stop >= old @forgotten_stop
   claim @latest_stops.size() <= 10_000
   claim if (old self).is_valid() {
-    every request: Fingerprint { @has_moved_or_barred(old self, request) }
+    every request: Fingerprint { @moves_stop_unless_stale(old self, request) }
   }
 
   @forgotten_stop = max(@forgotten_stop, forgotten)
-  count = old_stops_per_change + @old_stops.size() % old_stops_per_change
-  for (request, made) in @old_stops.all().limit(count).to_list() {
-    @old_stops.remove(request)
+  count = stops_per_batch + @untrimmed_stops.size() % stops_per_batch
+  for (request, made) in @untrimmed_stops.all().limit(count).to_list() {
+    @untrimmed_stops.remove(request)
     if made > @forgotten_stop { @latest_stops.put(request, made) }
   }
 
@@ -373,7 +379,7 @@ fn State.forget_oldest_stops(edit self, keep: Size) {
 
   claim @latest_stops.size() == min((old @latest_stops).size(), keep)
   claim @forgotten_stop >= old @forgotten_stop
-  claim every request: Fingerprint { @keeps_or_bars(old self, request) }
+  claim every request: Fingerprint { @keeps_stop_unless_stale(old self, request) }
   claim if (old @latest_stops).size() <= keep { @forgotten_stop == old @forgotten_stop }
   claim every request: Fingerprint {
     if @latest_stops.row(request) is some(made) {

@@ -1,14 +1,21 @@
-import sha256
-import ./samples { conveyor, conveyor_in, conveyor_with }
+import ./samples { conveyor, conveyor_in, conveyor_with, request_number }
 
-fn started() -> State {
+// A stopped conveyor at revision 1, as a new server has it.
+fn newly_declared() -> State {
   var state = State {}
   state.declare(conveyor())
   state
 }
 
+fn conveyor_at(revision: Int, values: [(Str, Int)] = [], running: Bool = false) -> State {
+  setup = conveyor_with(values, running)
+  State { declaration: Frozen.of(conveyor()), revision, setup, upgraded_at: 0 }
+}
+
+fn stop(revision: Int) -> Change { Change { revision, running: false } }
+
 test "receipts are kept for the latest changes, and an older duplicate is stale" {
-  var state = started()
+  var state = newly_declared()
   request = [u8(7); 32]
   for revision in 1..=max_receipts + 1 {
     expect state.submit(Change { revision }, request) is :accepted(_)
@@ -20,8 +27,6 @@ test "receipts are kept for the latest changes, and an older duplicate is stale"
   expect state.submit(Change { revision: 1 }, request) is :stale
 }
 
-fn stop(revision: Int) -> Change { Change { revision, running: false } }
-
 // Makes this many revisions, which set clearance to 300 and 200 in turn.
 fn State.change_values(edit self, count: Int) {
   for at in 0..count {
@@ -32,7 +37,7 @@ fn State.change_values(edit self, count: Int) {
 }
 
 test "a stop's receipt outlasts the others" {
-  var state = started()
+  var state = newly_declared()
   expect state.submit(stop(1), [1; 32]) is :accepted(_)
   state.change_values(max_receipts + 1)
   expect state.revision_made_by(stop(1), [1; 32]) == 2
@@ -41,7 +46,7 @@ test "a stop's receipt outlasts the others" {
 }
 
 test "a start is recorded just when a stopped conveyor begins to run" {
-  var state = started()
+  var state = newly_declared()
   for (running, started_at) in [(false, 0), (true, 3), (true, 3), (false, 3), (true, 6)] {
     expect state.submit(Change { revision: state.revision, running }, [7; 32]) is :accepted(_)
     expect state.started_at == started_at and state.recorded_since() == 0
@@ -49,7 +54,7 @@ test "a start is recorded just when a stopped conveyor begins to run" {
 }
 
 test "a stop is accepted after more changes than there are receipts" {
-  var state = started()
+  var state = newly_declared()
   expect state.submit(Change { revision: 1, running: each(false, true) }, [1; 32]) is :accepted(_)
   if each(false, true) { expect state.submit(stop(2), [2; 32]) is :accepted(_) }
 
@@ -59,11 +64,9 @@ test "a stop is accepted after more changes than there are receipts" {
   expect state.setup == conveyor_with([("clearance", 300)])
 }
 
-fn request_number(number: Int) -> Fingerprint { sha256.sha256("{number}") }
-
 // `made` has the revision that each stop so far made, and its index is that request's number.
 fn State.check_stops(self, made: [Int]) {
-  expect @latest_stops.size() + @old_stops.size() == min(made.size, 10_000)
+  expect @latest_stops.size() + @untrimmed_stops.size() == min(made.size, 10_000)
   for number, revision in made {
     is_recent = made.size - number <= 10_000
     expect @revision_made_by(stop(revision - 1), request_number(number))
@@ -79,7 +82,7 @@ fn State.check_stops(self, made: [Int]) {
 }
 
 test "a stop is stale just when over 10,000 stops have come since, and other changes don't count" {
-  var state = started(), made = List<Int>()
+  var state = newly_declared(), made = List<Int>()
   for number in 0..each(10_000, 10_001, 10_050) {
     state.change_values(number % 3)
     expect state.submit(stop(state.revision), request_number(number)) is :accepted(_)
@@ -89,29 +92,29 @@ test "a stop is stale just when over 10,000 stops have come since, and other cha
   state.check_stops(made)
 }
 
-test "an earlier release's stops are trimmed in the same way, even if that's cut short" {
+test "layout 2's stops are trimmed in the same way, even if that's cut short" {
   made = List.filled_by(each(1, 10_000, 10_001, 15_001), number => 2 * number + 2)
   var state = conveyor_at(2 * made.size + 1)
-  for number, revision in made { state.old_stops.put(request_number(number), revision) }
+  for number, revision in made { state.untrimmed_stops.put(request_number(number), revision) }
 
   is_cut_short = each(false, true)
-  var forgotten = state.old_stop_to_forget()
-  while state.has_old_stops() {
-    state.move_old_stops(forgotten)
-    if is_cut_short { forgotten = state.old_stop_to_forget() }
+  var forgotten = state.last_stop_to_forget()
+  while state.needs_trimming() {
+    state.trim_batch(forgotten)
+    if is_cut_short { forgotten = state.last_stop_to_forget() }
   }
 
   state.check_stops(made)
 }
 
-// ## Data from a release that recorded no starts or stops
+// ## Data in layout 1, which recorded no starts or stops
 
-fn stored_earlier(revision: Int, running: Bool) -> State {
-  State { declaration: Frozen.of(conveyor()), revision, setup: conveyor_with([], running) }
+fn in_layout_1(revision: Int, running: Bool) -> State {
+  State { ..conveyor_at(revision, running: running), upgraded_at: none }
 }
 
 test "a conveyor that's running at the upgrade may have been started by the last revision" {
-  var state = stored_earlier(5, running: true)
+  var state = in_layout_1(5, running: true)
   if each(false, true) { state.declare(conveyor_in([("clearance", none)])) }
 
   state.change_values(each(0, 2))
@@ -121,7 +124,7 @@ test "a conveyor that's running at the upgrade may have been started by the last
 }
 
 test "a stop from before the upgrade is known by its receipt, and is stale once that has gone" {
-  var state = stored_earlier(5, running: false)
+  var state = in_layout_1(5, running: false)
   state.receipts.put(4, Receipt { request: [1; 32] })
   state.change_values(max_receipts - 1)
   expect state.revision_made_by(stop(4), [1; 32]) == 5
@@ -139,11 +142,6 @@ fn broken_rule(before: State, after: State) -> Text {
   saved_state.run_rules(before, after, edit tx)
   rule = tx.broken_rule else return "none"
   "{rule}"
-}
-
-fn conveyor_at(revision: Int, values: [(Str, Int)] = [], running: Bool = false) -> State {
-  setup = conveyor_with(values, running)
-  State { declaration: Frozen.of(conveyor()), revision, setup, upgraded_at: 0 }
 }
 
 test "the store itself refuses values that break a constraint, or the wrong revision" {
@@ -256,11 +254,11 @@ test "the store itself refuses a stop's receipt that's made up, altered or dropp
   expect broken_rule(forgetful, conveyor_at(4)) == stops_rule
 }
 
-test "the store itself lets an earlier release's receipt be moved, but not altered or lost" {
+test "the store itself lets an untrimmed stop's receipt be moved, but not altered or lost" {
   var before = conveyor_at(3)
-  before.old_stops.put([1; 32], 2)
+  before.untrimmed_stops.put([1; 32], 2)
   var after = copy before
-  after.old_stops.remove([1; 32])
+  after.untrimmed_stops.remove([1; 32])
   expect broken_rule(before, after) == stops_rule
 
   made = each(2, 3)

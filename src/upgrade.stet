@@ -1,19 +1,20 @@
-// Trims the data of a release that kept every stop's receipt, which may fill memory and more.
+// Trims data in layout 2, whose receipts for every stop may fill memory and more.
 import serving
 import tasks
 import server/rules
 import server/saved_state { OpenStore }
 import ./state { database, State }
 
-// Returns the store, with no old stops left in it. If it's cut short, the next start carries on.
-pub fn without_old_stops(take opened: OpenStore<State>, data: Path) -> OpenStore<State> {
-  has_old_stops = with saved_state.Store = edit opened { database.state().has_old_stops() }
-  if not has_old_stops { return opened }
+// Returns the store, with no untrimmed stops left in it. If it's cut short, the next start carries
+// on.
+pub fn trimmed(take opened: OpenStore<State>, data: Path) -> OpenStore<State> {
+  needs_trimming = with saved_state.Store = edit opened { database.state().needs_trimming() }
+  if not needs_trimming { return opened }
 
   with saved_state.Store = take opened {
-    forgotten = database.state().old_stop_to_forget()
-    while database.state().has_old_stops() {
-      database.change(rules.no_caller(), (state, _) => state.move_old_stops(forgotten))
+    forgotten = database.state().last_stop_to_forget()
+    while database.state().needs_trimming() {
+      database.change(rules.no_caller(), (state, _) => state.trim_batch(forgotten))
     }
 
     database.erase_removed_data()

@@ -1,17 +1,16 @@
 import runtime
-import sha256
 import system { FakeDisk, FakeEnv }
 import server/store
 import ./changes { Change }
 import ./constraints { Setup }
 import ./declaration { Declaration }
-import ./samples { conveyor, conveyor_with }
+import ./samples { conveyor, conveyor_with, request_number }
 import ./state { Fingerprint }
 
 with Fs, Disk, FileInfo, FileControl = FakeDisk.new(), Env = FakeEnv.new()
 
-// What the release that kept every stop saved, apart from its other receipts and its starts.
-type EarlierState {
+// Layout 2, apart from its other receipts and its starts.
+type Layout2 {
   declaration: Frozen<Declaration> = Frozen.of(Declaration {}),
   revision: Int = 0,
   setup: Setup = Setup {},
@@ -19,46 +18,46 @@ type EarlierState {
   upgraded_at: Int? = none,
 }
 
-EarlierState is store.Tables
+Layout2 is store.Tables
 
-EarlierState is saved_state.Stored {
-  fn rules(_before: EarlierState, _after: EarlierState, edit _tx: saved_state.Tx) {}
+Layout2 is saved_state.Stored {
+  fn rules(_before: Layout2, _after: Layout2, edit _tx: saved_state.Tx) {}
 }
 
-const earlier = saved_state.Database<EarlierState>.new()
-
-fn request_for(made: Int) -> Fingerprint { sha256.sha256("{made}") }
+const layout_2 = saved_state.Database<Layout2>.new()
 
 // Saves a conveyor whose every revision after the first was made by a stop.
-fn save_earlier(revision: Int) {
-  with saved_state.Store = earlier.open_in("data") {
-    earlier.change(rules.no_caller(), (state, _) => {
+fn save_in_layout_2(revision: Int) {
+  with saved_state.Store = layout_2.open_in("data") {
+    layout_2.change(rules.no_caller(), (state, _) => {
       state.declaration = Frozen.of(conveyor())
       state.revision = revision
       state.setup = conveyor_with([])
       state.upgraded_at = 0
-      for made in 2..=revision { state.stops.put(request_for(made), made) }
+      for made in 2..=revision { state.stops.put(request_number(made), made) }
     })
   }
 }
 
-test "an earlier release's data opens with its last 10,000 stops, even if they've filled memory" {
+test "data in layout 2 opens with its last 10,000 stops, even if they've filled memory" {
   set_time_limit(120s)
   (revision, is_short) = each((10_002, false), (60_002, true))
-  save_earlier(revision)
+  save_in_layout_2(revision)
   runtime.simulate_memory_shortage(is_short)
 
   for _ in 0..2 {
-    with saved_state.Store = without_old_stops(database.open_in("data"), "data") {
+    with saved_state.Store = trimmed(database.open_in("data"), "data") {
       now = database.state()
-      expect now.revision == revision and now.setup == conveyor_with([]) and not now.has_old_stops()
+      expect now.revision == revision
+        and now.setup == conveyor_with([])
+        and not now.needs_trimming()
 
       forgotten = revision - 10_000
       stop = Change { revision: 1, running: false }
       expect now.revisions().oldest_for_stop == forgotten
-      expect now.revision_made_by(stop, request_for(forgotten)) is none
+      expect now.revision_made_by(stop, request_number(forgotten)) is none
       for made in forgotten + 1..=revision {
-        expect now.revision_made_by(stop, request_for(made)) == made
+        expect now.revision_made_by(stop, request_number(made)) == made
       }
     }
   }
