@@ -13,6 +13,8 @@ import ./meaning {
   may_move, names_of_broken, satisfies, is_stop, keeps_settings, lists_dropped, drops_while_running,
 }
 
+part state/rules
+
 const max_receipts = 10_000
 const max_stops = 10_000
 const stops_per_batch = 2_000
@@ -58,100 +60,6 @@ pub type State {
 pub State is store.Tables { untrimmed_stops as "stops" }
 
 pub const database = saved_state.Database<State>.new()
-
-pub State is saved_state.Stored {
-  // This runs after every change, and nothing is saved if a rule is broken.
-  fn rules(before: State, after: State, edit tx: saved_state.Tx) {
-    claim never panics except [store.panic_row_holds_nan]
-
-    is_redeclared = after.declaration.value != before.declaration.value
-    is_same =
-      not is_redeclared and after.setup == before.setup and after.revision == before.revision
-    tx.guard_rule(
-      "each change makes the next revision",
-      is_same or after.revision.checked_sub(1) == before.revision,
-    )
-
-    // A new declaration may add settings, which have no earlier value to have moved from.
-    origin = if is_redeclared { after.setup } else { before.setup }
-    agree = constraints.can_compute(after.declaration, after.setup)
-      and after.setup.values.all((name, _) => origin.values.has(name))
-      and constraints.broken(after.declaration, origin, after.setup).is_empty()
-    tx.guard_rule("the settings satisfy every constraint", agree)
-
-    // Or else a change could get around a limit by bringing a declaration with it.
-    keeps_values = not is_redeclared or alters_nothing(before.setup, after.setup)
-    tx.guard_rule("a new declaration alters no value", keeps_values)
-
-    swaps_no_unit = not is_redeclared or after.declaration.unit_swaps(before.declaration).is_empty()
-    tx.guard_rule("a new declaration swaps no unit", swaps_no_unit)
-
-    drops_nothing =
-      not before.setup.running or before.setup.values.all((name, _) => after.setup.values.has(name))
-    tx.guard_rule("a running conveyor keeps its settings", drops_nothing)
-
-    is_change = not is_redeclared and after.revision != before.revision
-    receipts_are_true = after.receipts.all_changes(before.receipts, (revision, was, now) => {
-      match (was, now) {
-        (none, _) => is_change and revision == before.revision
-        (_, none) => i128(before.revision) - revision >= max_receipts
-        else => false
-      }
-    })
-
-    tx.guard_rule("a receipt comes with its change, and is kept as it is", receipts_are_true)
-
-    stops_are_true = after.forgotten_stop >= before.forgotten_stop
-      and after.latest_stops.all_changes(before.latest_stops, (request, _, _) => {
-        accounts_for_stop(before, after, request, is_change)
-      })
-      and after.untrimmed_stops.all_changes(before.untrimmed_stops, (request, _, now) => {
-        now is none and accounts_for_stop(before, after, request, is_change)
-      })
-
-    tx.guard_rule(
-      "a stop's receipt comes with its revision, and is kept until that's too old",
-      stops_are_true,
-    )
-
-    is_start = after.setup.running and not before.setup.running
-    records_start = after.recorded_since() == before.recorded_since()
-      and after.started_at == if is_start { after.revision } else { before.started_at }
-    tx.guard_rule("the latest start is recorded", records_start)
-
-    if not tx.skips_proof {
-      proved require if before.is_valid() {
-        after.is_valid() and agree and keeps_values and receipts_are_true and stops_are_true
-      }
-
-      proved require records_start
-      proved require after.latest_stops.size() <= max(before.latest_stops.size(), 10_000)
-      proved require is_same or after.revision == before.revision + 1
-      proved require swaps_no_unit and keeps_units(before.declaration, after.declaration)
-      proved require drops_nothing
-        and (not before.setup.running or keeps_settings(before.setup, after.setup))
-      proved require if is_redeclared {
-        is_well_formed(after.declaration)
-          and is_carried_over(after.declaration, before.setup, after.setup)
-      } else if before.is_valid() {
-        may_move(before.declaration, before.setup, after.setup)
-      }
-    }
-  }
-}
-
-fn accounts_for_stop(before: State, after: State, request: Fingerprint, is_change: Bool) -> Bool {
-  match (before.made_by_stop(request), after.made_by_stop(request)) {
-    (none, some(made)) => is_change and made == after.revision
-    (some(made), none) => made <= after.forgotten_stop
-    (was, now) => was == now
-  }
-}
-
-fn alters_nothing(before: Setup, after: Setup) -> Bool {
-  after.running == before.running
-    and after.values.all((name, value) => value == (before.values.get(name) else value))
-}
 
 spec fn State.is_valid(self) -> Bool {
   satisfies(@declaration, @setup)
@@ -447,6 +355,8 @@ pub fn State.declare(edit self, declaration: Declaration) fails Misfit {
       and is_carried_over(declaration, old @setup, @setup)
       and satisfies(@declaration, @setup)
       and identical(@receipts, old @receipts)
+      and @started_at == old @started_at
+      and @recorded_since() == (old self).recorded_since()
   } else {
     identical(self, old self)
   }
