@@ -19,9 +19,8 @@ import ./declaration { Declaration }
 import ./doubts { Doubts, Unsettled }
 import ./exchanges { Sender }
 import ./memory { Memory, Recent }
-import ./state { database, Misfit }
+import ./state { database, Misfit, trimmed }
 import ./turns { Room, Turn }
-import ./upgrade
 
 // No message that the server writes permits a cache to reuse it.
 claim before coap.encode(message) { coap.is_empty_reset(message) or coap.forbids_reuse(message) }
@@ -181,7 +180,7 @@ fn main() {
   }
 
   socket = net.listen_udp(options.listen.host, options.listen.port)
-  with saved_state.Store = upgrade.trimmed(opened, data) {
+  with saved_state.Store = trimmed(opened, data) {
     declare(declaration)
     database.upkeep().run(() => serve(options.listen, socket))
   }

@@ -3,7 +3,10 @@
 // The data has had three layouts. Layout 1 recorded no starts or stops, layout 2 kept every stop's
 // receipt, and layout 3 is today's. A *late* stop is one that's based on a revision before the
 // current one.
-import server/saved_state
+import serving
+import tasks
+import server/rules
+import server/saved_state { OpenStore }
 import server/store
 import ./changes { Change, Revisions, Verdict }
 import ./constraints { Setup }
@@ -13,11 +16,10 @@ import ./meaning {
   may_move, names_of_broken, satisfies, is_stop, keeps_settings, lists_dropped, drops_while_running,
 }
 
-part state/rules
+part state/rules, state/trimming
 
 const max_receipts = 10_000
 const max_stops = 10_000
-const stops_per_batch = 2_000
 
 // A hash of a request and its sender's address, which a duplicate shares.
 pub type Fingerprint = [u8; 32]
@@ -90,19 +92,6 @@ spec fn State.keeps_stop_unless_stale(self, before: State, request: Fingerprint)
   match (before.latest_stops.row(request), @latest_stops.row(request)) {
     (some(made), none) => made <= @forgotten_stop
     (was, now) => was == now
-  }
-}
-
-// Whether this stop's receipt is still waiting, has moved among the latest as it was, or has gone
-// and its duplicate would now be stale.
-spec fn State.moves_stop_unless_stale(self, before: State, request: Fingerprint) -> Bool {
-  if @untrimmed_stops.row(request) is some(made) {
-    before.untrimmed_stops.row(request) == made and @latest_stops.row(request) is none
-  } else {
-    @latest_stops.row(request) == before.stop_receipt(request)
-      or (@latest_stops.row(request) is none
-        and before.stop_receipt(request) is some(made)
-        and made <= @forgotten_stop)
   }
 }
 
@@ -235,47 +224,6 @@ fn State.make_revision(edit self, take setup: Setup) {
   @revision += 1
   if setup.running and not @setup.running { @started_at = @revision }
   @setup = setup
-}
-
-pub fn State.needs_trimming(self) -> Bool { @untrimmed_stops.size() > 0 }
-
-// The revision that was made by the latest untrimmed stop that there's no room for, or else 0.
-pub fn State.last_stop_to_forget(self) -> Int {
-  var latest = Heap<Int>(), forgotten = 0
-  for row in @untrimmed_stops.all() {
-    latest.push(row.value(), (a, b) => a < b)
-    if latest.size > max_stops and latest.pop((a, b) => a < b) is some(made) {
-      forgotten = max(forgotten, made)
-    }
-  }
-
-  forgotten
-}
-
-// Moves or drops a batch of the stops. A full store takes only a change that frees memory, so even
-// the first batch has to know which to drop, and none may be so small that it happens to drop none.
-pub fn State.trim_batch(edit self, forgotten: Int) {
-  claim identical(self, State {
-    ..old self,
-    latest_stops: @latest_stops,
-    untrimmed_stops: @untrimmed_stops,
-    forgotten_stop: @forgotten_stop,
-  })
-
-  claim @forgotten_stop >= old @forgotten_stop
-  claim @latest_stops.size() <= 10_000
-  claim if (old self).is_valid() {
-    every request: Fingerprint { @moves_stop_unless_stale(old self, request) }
-  }
-
-  @forgotten_stop = max(@forgotten_stop, forgotten)
-  count = stops_per_batch + @untrimmed_stops.size() % stops_per_batch
-  for (request, made) in @untrimmed_stops.all().limit(count).to_list() {
-    @untrimmed_stops.remove(request)
-    if made > @forgotten_stop { @latest_stops.put(request, made) }
-  }
-
-  @forget_oldest_stops(keep: max_stops)
 }
 
 fn State.forget_oldest_stops(edit self, keep: Size) {

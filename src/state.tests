@@ -92,21 +92,6 @@ test "a stop is stale just when over 10,000 stops have come since, and other cha
   state.check_stops(made)
 }
 
-test "layout 2's stops are trimmed in the same way, even if that's cut short" {
-  made = List.filled_by(each(1, 10_000, 10_001, 15_001), number => 2 * number + 2)
-  var state = conveyor_at(2 * made.size + 1)
-  for number, revision in made { state.untrimmed_stops.put(request_number(number), revision) }
-
-  is_cut_short = each(false, true)
-  var forgotten = state.last_stop_to_forget()
-  while state.needs_trimming() {
-    state.trim_batch(forgotten)
-    if is_cut_short { forgotten = state.last_stop_to_forget() }
-  }
-
-  state.check_stops(made)
-}
-
 // ## Data in layout 1, which recorded no starts or stops
 
 fn in_layout_1(revision: Int, running: Bool) -> State {

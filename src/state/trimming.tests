@@ -1,13 +1,23 @@
 import runtime
 import system { FakeDisk, FakeEnv }
-import server/store
-import ./changes { Change }
-import ./constraints { Setup }
-import ./declaration { Declaration }
-import ./samples { conveyor, conveyor_with, request_number }
-import ./state { Fingerprint }
+import ../samples { conveyor, conveyor_with, request_number }
 
 with Fs, Disk, FileInfo, FileControl = FakeDisk.new(), Env = FakeEnv.new()
+
+test "layout 2's stops are trimmed to the last 10,000, even if that's cut short" {
+  made = List.filled_by(each(1, 10_000, 10_001, 15_001), number => 2 * number + 2)
+  var state = conveyor_at(2 * made.size + 1)
+  for number, revision in made { state.untrimmed_stops.put(request_number(number), revision) }
+
+  is_cut_short = each(false, true)
+  var forgotten = state.last_stop_to_forget()
+  while state.needs_trimming() {
+    state.trim_batch(forgotten)
+    if is_cut_short { forgotten = state.last_stop_to_forget() }
+  }
+
+  state.check_stops(made)
+}
 
 // Layout 2, apart from its other receipts and its starts.
 type Layout2 {
@@ -53,11 +63,10 @@ test "data in layout 2 opens with its last 10,000 stops, even if they've filled 
         and not now.needs_trimming()
 
       forgotten = revision - 10_000
-      stop = Change { revision: 1, running: false }
       expect now.revisions().oldest_for_stop == forgotten
-      expect now.revision_made_by(stop, request_number(forgotten)) is none
+      expect now.revision_made_by(stop(1), request_number(forgotten)) is none
       for made in forgotten + 1..=revision {
-        expect now.revision_made_by(stop, request_number(made)) == made
+        expect now.revision_made_by(stop(1), request_number(made)) == made
       }
     }
   }
