@@ -1,4 +1,4 @@
-// What's stored, and the rules that every change to it has to follow.
+// What's stored, and how a change is applied to it. Its other jobs are in the parts under state/.
 //
 // The data has had three layouts. Layout 1 recorded no starts or stops, layout 2 kept every stop's
 // receipt, and layout 3 is today's. A *late* stop is one that's based on a revision before the
@@ -16,10 +16,7 @@ import ./meaning {
   may_move, names_of_broken, satisfies, is_stop, keeps_settings, lists_dropped, drops_while_running,
 }
 
-part state/rules, state/trimming
-
-const max_receipts = 10_000
-const max_stops = 10_000
+part state/declaring, state/receipts, state/rules, state/stops, state/trimming
 
 // A hash of a request and its sender's address, which a duplicate shares.
 pub type Fingerprint = [u8; 32]
@@ -73,28 +70,6 @@ spec fn State.is_valid(self) -> Bool {
     and every revision: Int { @applied_to(revision) is none or 0 <= revision < @revision }
 }
 
-// The request that was applied to this revision, if that's still known.
-pub spec fn State.applied_to(self, revision: Int) -> Fingerprint? {
-  @receipts.row(revision)?.request
-}
-
-// The revision that this request made, according to its receipt.
-pub spec fn State.receipt_for(self, change: Change, request: Fingerprint) -> Int? {
-  if @applied_to(change.revision) == request { change.revision + 1 } else { @stop_receipt(request) }
-}
-
-spec fn State.stop_receipt(self, request: Fingerprint) -> Int? {
-  @latest_stops.row(request) else @untrimmed_stops.row(request)
-}
-
-// Whether this stop's receipt is as it was, or has gone and its duplicate would now be stale.
-spec fn State.keeps_stop_unless_stale(self, before: State, request: Fingerprint) -> Bool {
-  match (before.latest_stops.row(request), @latest_stops.row(request)) {
-    (some(made), none) => made <= @forgotten_stop
-    (was, now) => was == now
-  }
-}
-
 pub proof fn new_state_is_valid() { claim State {}.is_valid() }
 
 fn State.is_ready(self) -> Bool {
@@ -105,33 +80,6 @@ fn State.is_ready(self) -> Bool {
 pub proof fn valid_state_is_ready(state: State) {
   require state.is_valid(), state.revision < Int.max_value()
   claim state.is_ready()
-}
-
-fn State.recorded_since(self) -> Int { @upgraded_at else @revision }
-
-pub fn State.revisions(self) -> Revisions {
-  oldest = if @setup.running {
-    // An older stop would undo a start that its sender never saw, or might, if it wasn't recorded.
-    max(@started_at, @recorded_since())
-  } else {
-    // An older one might be the duplicate of a stop that has no receipt of either kind.
-    min(@revision - max_receipts, @recorded_since())
-  }
-
-  // One from before the forgotten stop might be that stop's duplicate, or an earlier one's.
-  Revisions { current: @revision, oldest_for_stop: max(max(oldest, @forgotten_stop), 1) }
-}
-
-// The revision that this very request made, if it has been accepted before.
-pub fn State.revision_made_by(self, change: Change, request: Fingerprint) -> Int? {
-  claim result == @receipt_for(change, request)
-
-  if @receipts.get(change.revision)?.request == request { return change.revision + 1 }
-  @made_by_stop(request)
-}
-
-fn State.made_by_stop(self, request: Fingerprint) -> Int? {
-  @latest_stops.get(request) else @untrimmed_stops.get(request)
 }
 
 pub fn State.submit(edit self, change: Change, request: Fingerprint) -> Verdict {
@@ -224,132 +172,4 @@ fn State.make_revision(edit self, take setup: Setup) {
   @revision += 1
   if setup.running and not @setup.running { @started_at = @revision }
   @setup = setup
-}
-
-fn State.forget_oldest_stops(edit self, keep: Size) {
-  claim identical(self, State {
-    ..old self,
-    latest_stops: @latest_stops,
-    forgotten_stop: @forgotten_stop,
-  })
-
-  claim @latest_stops.size() == min((old @latest_stops).size(), keep)
-  claim @forgotten_stop >= old @forgotten_stop
-  claim every request: Fingerprint { @keeps_stop_unless_stale(old self, request) }
-  claim if (old @latest_stops).size() <= keep { @forgotten_stop == old @forgotten_stop }
-  claim every request: Fingerprint {
-    if @latest_stops.row(request) is some(made) {
-      @forgotten_stop <= max(old @forgotten_stop, made)
-    }
-  }
-
-  while @latest_stops.size() > keep {
-    (request, made) = @oldest_stop()
-    @latest_stops.remove(request)
-    @forgotten_stop = max(@forgotten_stop, made)
-  }
-}
-
-fn State.oldest_stop(self) -> (Fingerprint, Int) {
-  proved require @latest_stops.size() > 0
-  claim @latest_stops.row(result.0) == result.1
-  claim every other: Fingerprint {
-    if @latest_stops.row(other) is some(made) { result.1 <= made }
-  }
-
-  @latest_stops.all_by(it => it.made).limit(1).to_list()[0]
-}
-
-fn forget_before(edit receipts: store.Table<Int, Receipt>, first: Int) {
-  claim every revision: Int {
-    receipts.row(revision) == if revision < first { none } else { (old receipts).row(revision) }
-  }
-
-  expired = receipts.keys_in(:before(first))
-  for at, revision in expired {
-    invariant every each: Int {
-      receipts.row(each) == if expired[..at].has(each) { none } else { (old receipts).row(each) }
-    }
-
-    receipts.remove(revision)
-  }
-}
-
-// The settings that have a value now, and that this declaration leaves out.
-pub fn State.dropped_by(self, declaration: Declaration) -> List<Text> {
-  claim lists_dropped(result, @setup, declaration)
-
-  @setup.values.keys().filter(name => not declaration.settings.has(name))
-}
-
-// If several of these apply, it's the first that's reported.
-pub type Misfit =
-  | swaps_units(List<UnitSwap>)
-  | drops_while_running(settings: List<Text>)
-  | breaks(constraints: List<Text>)
-
-// Takes up the operator's declaration at startup. Stored values are kept, and are never adjusted to
-// fit. A new setting gets its initial value, and one that's no longer declared is dropped, unless
-// the conveyor is running.
-pub fn State.declare(edit self, declaration: Declaration) fails Misfit {
-  spec is_new = declaration != (old @declaration).value
-  claim if succeeds { @declaration.value == declaration }
-  claim if succeeds and is_new {
-    @revision == old @revision + 1
-      and identical(@declaration.value, declaration)
-      and is_well_formed(declaration)
-      and keeps_units(old @declaration, declaration)
-      and not drops_while_running(old @setup, declaration)
-      and is_carried_over(declaration, old @setup, @setup)
-      and satisfies(@declaration, @setup)
-      and identical(@receipts, old @receipts)
-      and @started_at == old @started_at
-      and @recorded_since() == (old self).recorded_since()
-  } else {
-    identical(self, old self)
-  }
-
-  // It fails only for a reason, which it names.
-  claim if fails Misfit.swaps_units(swaps) {
-    not keeps_units(old @declaration, declaration)
-      and lists_unit_swaps(swaps, old @declaration, declaration)
-  }
-
-  claim if fails Misfit.drops_while_running(names) {
-    keeps_units(old @declaration, declaration)
-      and drops_while_running(old @setup, declaration)
-      and lists_dropped(names, old @setup, declaration)
-  }
-
-  claim if fails Misfit.breaks(_) { not drops_while_running(old @setup, declaration) }
-  claim if fails Misfit.breaks(broken) {
-    is_new and keeps_units(old @declaration, declaration) and any kept: Setup {
-      is_carried_over(declaration, old @setup, kept)
-        and not satisfies(declaration, kept)
-        and broken == names_of_broken(declaration, kept, kept)
-    }
-  }
-
-  if declaration == @declaration.value { return }
-  declaration.validate() catch _ { panic("a declaration is validated when it's read") }
-
-  swaps = declaration.unit_swaps(@declaration)
-  if not swaps.is_empty() { fail Misfit.swaps_units(swaps) }
-
-  dropped = @dropped_by(declaration)
-  if @setup.running and not dropped.is_empty() { fail Misfit.drops_while_running(dropped) }
-
-  var setup = Setup { running: @setup.running }
-  for name, setting in declaration.settings {
-    setup.values[name] = @setup.values.get(name) else setting.initial
-  }
-
-  // It's this setup that a refusal's names are about.
-  prove is_carried_over(declaration, @setup, setup)
-
-  broken = constraints.broken_at_rest(declaration, setup)
-  if not broken.is_empty() { fail Misfit.breaks(broken) }
-
-  @declaration = Frozen.of(declaration)
-  @make_revision(setup)
 }

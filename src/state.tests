@@ -1,4 +1,4 @@
-import ./samples { conveyor, conveyor_in, conveyor_with, request_number }
+import ./samples { conveyor, conveyor_with, request_number }
 
 // A stopped conveyor at revision 1, as a new server has it.
 fn newly_declared() -> State {
@@ -14,54 +14,12 @@ fn conveyor_at(revision: Int, values: [(Str, Int)] = [], running: Bool = false) 
 
 fn stop(revision: Int) -> Change { Change { revision, running: false } }
 
-test "receipts are kept for the latest changes, and an older duplicate is stale" {
-  var state = newly_declared()
-  request = [u8(7); 32]
-  for revision in 1..=max_receipts + 1 {
-    expect state.submit(Change { revision }, request) is :accepted(_)
-  }
-
-  expect state.receipts.size() == max_receipts
-  expect state.revision_made_by(Change { revision: 2 }, request) == 3
-  expect state.revision_made_by(Change { revision: 1 }, request) is none
-  expect state.submit(Change { revision: 1 }, request) is :stale
-}
-
-// Makes this many revisions, which set clearance to 300 and 200 in turn.
-fn State.change_values(edit self, count: Int) {
-  for at in 0..count {
-    var change = Change { revision: @revision }
-    change.values["clearance"] = if at % 2 == 0 { 300 } else { 200 }
-    expect @submit(change, [0; 32]) is :accepted(_)
-  }
-}
-
-test "a stop's receipt outlasts the others" {
-  var state = newly_declared()
-  expect state.submit(stop(1), [1; 32]) is :accepted(_)
-  state.change_values(max_receipts + 1)
-  expect state.revision_made_by(stop(1), [1; 32]) == 2
-  expect state.revision_made_by(stop(1), [2; 32]) is none
-  expect state.latest_stops.size() == 1
-}
-
 test "a start is recorded just when a stopped conveyor begins to run" {
   var state = newly_declared()
   for (running, started_at) in [(false, 0), (true, 3), (true, 3), (false, 3), (true, 6)] {
     expect state.submit(Change { revision: state.revision, running }, [7; 32]) is :accepted(_)
     expect state.started_at == started_at and state.recorded_since() == 0
   }
-}
-
-test "a stop is accepted after more changes than there are receipts" {
-  var state = newly_declared()
-  expect state.submit(Change { revision: 1, running: each(false, true) }, [1; 32]) is :accepted(_)
-  if each(false, true) { expect state.submit(stop(2), [2; 32]) is :accepted(_) }
-
-  state.change_values(max_receipts + 1)
-  expect state.submit(stop(0), [3; 32]) is :stale
-  expect state.submit(stop(2), [4; 32]) is :accepted(_)
-  expect state.setup == conveyor_with([("clearance", 300)])
 }
 
 // `made` has the revision that each stop so far made, and its index is that request's number.
@@ -79,43 +37,4 @@ fn State.check_stops(self, made: [Int]) {
     verdict = changes.judge(@declaration, @revisions(), @setup, stop(revision))
     expect (verdict is :stale) == (stops_since > 10_000)
   }
-}
-
-test "a stop is stale just when over 10,000 stops have come since, and other changes don't count" {
-  var state = newly_declared(), made = List<Int>()
-  for number in 0..each(10_000, 10_001, 10_050) {
-    state.change_values(number % 3)
-    expect state.submit(stop(state.revision), request_number(number)) is :accepted(_)
-    made.push(state.revision)
-  }
-
-  state.check_stops(made)
-}
-
-// ## Data in layout 1, which recorded no starts or stops
-
-fn in_layout_1(revision: Int, running: Bool) -> State {
-  State { ..conveyor_at(revision, running: running), upgraded_at: none }
-}
-
-test "a conveyor that's running at the upgrade may have been started by the last revision" {
-  var state = in_layout_1(5, running: true)
-  if each(false, true) { state.declare(conveyor_in([("clearance", none)])) }
-
-  state.change_values(each(0, 2))
-  expect state.submit(stop(4), [1; 32]) is :stale
-  expect state.submit(stop(5), [2; 32]) is :accepted(_)
-  expect state.submit(stop(1), [3; 32]) is :accepted(_)
-}
-
-test "a stop from before the upgrade is known by its receipt, and is stale once that has gone" {
-  var state = in_layout_1(5, running: false)
-  state.receipts.put(4, Receipt { request: [1; 32] })
-  state.change_values(max_receipts - 1)
-  expect state.revision_made_by(stop(4), [1; 32]) == 5
-  expect state.submit(stop(4), [2; 32]) is :accepted(_)
-
-  expect state.revision_made_by(stop(4), [1; 32]) is none
-  expect state.submit(stop(4), [1; 32]) is :stale
-  expect state.submit(stop(5), [3; 32]) is :accepted(_)
 }
