@@ -120,6 +120,12 @@ pub proof fn stopping_is_always_accepted(
   claim if judge(declaration, revisions, current, stop) returns verdict { verdict is :accepted(_) }
 }
 
+// An accepted change's setup is its outcome, so no stop alters a value.
+pub proof fn stopping_alters_no_value(stop: Change, before: Setup, after: Setup) {
+  require is_stop(stop), is_outcome(stop, before, after)
+  claim after.values == before.values
+}
+
 fn advise(declaration: Declaration, before: Setup, after: Setup) -> List<Advice> {
   proved require is_computable(declaration, before), is_computable(declaration, after)
   claim is_full_advice(result, declaration, before, after)

@@ -86,73 +86,45 @@ pub fn State.submit(edit self, change: Change, request: Fingerprint) -> Verdict 
   // A proof starts from any stored data at all, so this is tested. See `valid_state_is_ready`.
   require @is_ready()
   proved require @receipt_for(change, request) is none  // Or else a stop could be applied twice.
+
+  // These are the store's checks on its own tables, whose insides a proof can't see.
   claim never panics except [
-    store.panic_too_many_rows,
-    store.panic_key_has_wrong_type,
-    store.panic_index_is_not_built,
-    store.panic_row_is_left_out,
-    store.panic_missing_row,
+    store.panic_too_many_rows,  // It takes a walk of over 4 billion rows.
+    store.panic_key_has_wrong_type,  // Each table and index is only given keys of its own type.
+    store.panic_index_is_not_built,  // A table in memory builds its index as the store opens.
+    store.panic_row_is_left_out,  // Only a key that's too long is left out, and `made` is an Int.
   ]
+
+  // The verdict is `judge`'s, and only a stop may be late, just when that's safe.
+  spec before = old self
+  spec is_late = change.revision != before.revision
+  spec is_safe_stop = is_stop(change) and before.is_safe_to_stop_from(change.revision)
   claim identical(
     result,
-    changes.judge(old @declaration, (old self).revisions(), old @setup, change),
+    changes.judge(before.declaration, before.revisions(), before.setup, change),
   )
-  claim if change.revision != old @revision and not is_stop(change) { result is :stale }
+  claim if is_late and not is_safe_stop { result is :stale }
+  claim if is_safe_stop and before.is_valid() { result is :accepted(_) }
+
+  // An accepted change is stored just as it was asked for, with its receipts. Others alter nothing.
   claim if result is :accepted(_) {
-    @revision == old @revision + 1
-      and is_outcome(change, old @setup, @setup)
-      and may_move(@declaration, old @setup, @setup)
+    @revision == before.revision + 1
+      and identical(@declaration, before.declaration)
+      and is_outcome(change, before.setup, @setup)
+      and may_move(@declaration, before.setup, @setup)
       and satisfies(@declaration, @setup)
+      and @adds_receipt(before, request)
+      and identical(@untrimmed_stops, before.untrimmed_stops)
+      and if is_stop(change) { @adds_stop(before, request) } else { @has_same_stops(before) }
   } else {
-    identical(self, old self)
+    identical(self, before)
   }
-
-  claim identical(@declaration, old @declaration)
-
-  // An accepted change gets its own receipt and no other, and the last 10,000 are kept.
-  claim if result is :accepted(_) {
-    @applied_to(old @revision) == request and every earlier: Int {
-      if earlier <= old @revision - 10_000 {
-        @applied_to(earlier) is none
-      } else if earlier != old @revision {
-        @applied_to(earlier) == (old self).applied_to(earlier)
-      }
-    }
-  }
-
-  // So does an accepted stop, among the receipts of the last 10,000 stops.
-  claim identical(@untrimmed_stops, old @untrimmed_stops)
-  claim if result is :accepted(_) and is_stop(change) {
-    @latest_stops.size() == min((old @latest_stops).size() + 1, 10_000)
-      and @latest_stops.row(request) == @revision
-      and @forgotten_stop >= old @forgotten_stop
-      and every other: Fingerprint {
-        other == request or @keeps_stop_unless_stale(old self, other)
-      }
-  } else {
-    identical(@latest_stops, old @latest_stops) and @forgotten_stop == old @forgotten_stop
-  }
-
-  // A stop's revision gets too old only when a receipt has to go, and no sooner than that's needed.
-  claim if (old @latest_stops).size() < 10_000 { @forgotten_stop == old @forgotten_stop }
-  claim every other: Fingerprint {
-    if other != request and @latest_stops.row(other) is some(made) {
-      @forgotten_stop <= max(old @forgotten_stop, made)
-    }
-  }
-
-  claim if is_stop(change) { @setup.values == (old @setup).values }
-
-  // A late stop gets in just when it can't undo a start, or have had a receipt that's now gone.
-  spec undoes_start = (old @setup).running and change.revision < old @started_at
-  spec lacks_records = change.revision < old @forgotten_stop
-    or (change.revision < (old self).recorded_since()
-      and ((old @setup).running or old @revision - change.revision > 10_000))
-  spec is_safe = 1 <= change.revision <= old @revision and not undoes_start and not lacks_records
-  claim if is_stop(change) and is_safe and (old self).is_valid() { result is :accepted(_) }
-  claim if result is :accepted(_) and change.revision != old @revision { is_safe }
 
   verdict = changes.judge(@declaration, @revisions(), @setup, change)
+  prove if is_safe_stop and @is_valid() { verdict is :accepted(_) } by {
+    changes.stopping_is_always_accepted(@declaration, @revisions(), @setup, change)
+  }
+
   if verdict is :accepted(setup) {
     @receipts.put(@revision, Receipt { request })
     @make_revision(setup)

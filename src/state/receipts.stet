@@ -37,3 +37,14 @@ pub spec fn State.applied_to(self, revision: Int) -> Fingerprint? {
 pub spec fn State.receipt_for(self, change: Change, request: Fingerprint) -> Int? {
   if @applied_to(change.revision) == request { change.revision + 1 } else { @stop_receipt(request) }
 }
+
+// Whether the request got its own receipt and no other, and just the last 10,000 are kept.
+spec fn State.adds_receipt(self, before: State, request: Fingerprint) -> Bool {
+  @applied_to(before.revision) == request and every earlier: Int {
+    if earlier <= before.revision - 10_000 {
+      @applied_to(earlier) is none
+    } else if earlier != before.revision {
+      @applied_to(earlier) == before.applied_to(earlier)
+    }
+  }
+}

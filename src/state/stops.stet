@@ -55,7 +55,9 @@ fn State.oldest_stop(self) -> (Fingerprint, Int) {
     if @latest_stops.row(other) is some(made) { result.1 <= made }
   }
 
-  @latest_stops.all_by(it => it.made).limit(1).to_list()[0]
+  // `to_list` would give the row too, but a proof can't rule out the store's check that it's there.
+  request = @latest_stops.all_by(it => it.made).limit(1).keys()[0]
+  (request, @latest_stops.get(request) else panic("an index has only keys that have rows"))
 }
 
 spec fn State.stop_receipt(self, request: Fingerprint) -> Int? {
@@ -68,4 +70,31 @@ spec fn State.keeps_stop_unless_stale(self, before: State, request: Fingerprint)
     (some(made), none) => made <= @forgotten_stop
     (was, now) => was == now
   }
+}
+
+// Whether the request got its own receipt among those of the last 10,000 stops. A revision gets too
+// old only when a receipt has to go, and no sooner than that's needed.
+spec fn State.adds_stop(self, before: State, request: Fingerprint) -> Bool {
+  @latest_stops.row(request) == @revision
+    and @latest_stops.size() == min(before.latest_stops.size() + 1, 10_000)
+    and @forgotten_stop >= before.forgotten_stop
+    and (before.latest_stops.size() >= 10_000 or @forgotten_stop == before.forgotten_stop)
+    and (every other: Fingerprint { other == request or @keeps_stop_unless_stale(before, other) })
+    and every other: Fingerprint {
+      if other != request and @latest_stops.row(other) is some(made) {
+        @forgotten_stop <= max(before.forgotten_stop, made)
+      }
+    }
+}
+
+spec fn State.has_same_stops(self, before: State) -> Bool {
+  identical(@latest_stops, before.latest_stops) and @forgotten_stop == before.forgotten_stop
+}
+
+// Whether a stop on this revision can't undo a start, or have had a receipt that's now gone.
+spec fn State.is_safe_to_stop_from(self, revision: Int) -> Bool {
+  undoes_start = @setup.running and revision < @started_at
+  lacks_records = revision < @forgotten_stop
+    or (revision < @recorded_since() and (@setup.running or @revision - revision > 10_000))
+  1 <= revision <= @revision and not undoes_start and not lacks_records
 }
