@@ -1,4 +1,5 @@
 // These tests run the real main on a simulated network, disk and clock.
+import json
 import runtime
 import tasks
 import server/scenarios {
@@ -6,7 +7,7 @@ import server/scenarios {
   send_sigterm, start, udp_connect_to, write_bytes, write_file,
 }
 import ./coap { Message, Option }
-import ./declaration { Setting, Value }
+import ./declaration { Declaration, Setting, Value }
 import ./requests { number_option }
 import ./samples { conveyor, conveyor_in, conveyor_json }
 
