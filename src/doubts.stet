@@ -3,7 +3,8 @@
 // until it has kept or dropped that one for good, so any later one that succeeds ends the doubt.
 import tasks
 import server/rules
-import ./state { database, Fingerprint }
+import ./requests { Problem }
+import ./state { database, Fingerprint, State }
 
 const retry_pause = 500ms
 const raised = tasks.Notify.new()
@@ -28,6 +29,18 @@ pub fn Unsettled.raise(edit self, request: Fingerprint) {
 // A change that succeeded says nothing of the doubts that arose after it began.
 pub fn Unsettled.settle(edit self, through: Int) {
   @requests.retain((_, number) => number > through)
+}
+
+// Returns settings that a restart would find too, unless it finds a later change's.
+pub fn settled_state() -> Frozen<State> fails Problem {
+  if Doubts.any() {
+    fail Problem {
+      status: :unavailable,
+      reason: "a change may have been saved, so ask again later",
+    }
+  }
+
+  database.state()
 }
 
 // A change that's under way. Unless it's told how that ended, it raises a doubt, so one whose task
