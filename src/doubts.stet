@@ -1,8 +1,10 @@
 // A change that may or may not have been saved leaves the settings in doubt. The store goes on
 // showing the earlier ones, though a restart might find that change. It finishes no other change
 // until it has kept or dropped that one for good, so any later one that succeeds ends the doubt.
+import error
 import tasks
 import server/rules
+import server/saved_state
 import ./requests { Problem }
 import ./state { database, Fingerprint, State }
 
@@ -43,20 +45,39 @@ pub fn settled_state() -> Frozen<State> fails Problem {
   database.state()
 }
 
+pub type Fate = not_saved | in_doubt
+pub data Unconfirmed { fate: Fate, cause: error.Error }
+
+// Makes a request's change, and keeps track of the doubts that it raises or ends.
+pub fn save<T: Copy + Owned>(request: Fingerprint, change: saved_state.Edit<State, T>) -> T
+    fails Unconfirmed {
+  attempt = Attempt(request)
+  saved = database.change(rules.no_caller(), change) catch cause {
+    if not cause.had_no_effect() { fail Unconfirmed { fate: :in_doubt, cause } }
+    attempt.had_no_effect()
+
+    // An earlier copy of this request may be the change that's in doubt.
+    fail Unconfirmed { fate: if Doubts.has(request) { :in_doubt } else { :not_saved }, cause }
+  }
+
+  attempt.succeeded()
+  saved
+}
+
 // A change that's under way. Unless it's told how that ended, it raises a doubt, so one whose task
 // is stopped does too.
-pub unique type Attempt { request: Fingerprint, earlier_doubts: Int } cleanup Doubts.raise(request)
+unique type Attempt { request: Fingerprint, earlier_doubts: Int } cleanup Doubts.raise(request)
 
-pub fn Attempt.new(request: Fingerprint) -> Attempt {
+fn Attempt.new(request: Fingerprint) -> Attempt {
   Attempt { request, earlier_doubts: Doubts.count() }
 }
 
-pub fn Attempt.succeeded(take self) {
+fn Attempt.succeeded(take self) {
   Doubts.settle(@earlier_doubts)
   @cancel_cleanup()
 }
 
-pub fn Attempt.had_no_effect(take self) { @cancel_cleanup() }
+fn Attempt.had_no_effect(take self) { @cancel_cleanup() }
 
 // Runs until it's canceled. The store only tries a failed disk again when it's given a change, so
 // this gives it empty ones.

@@ -1,8 +1,7 @@
 // Answers POST /settings, which makes a change.
-import server/rules
 import server/saved_state
 import ../changes { Change, Refusal }
-import ../doubts { Attempt, Doubts }
+import ../doubts { Fate }
 import ../meaning { is_in_time, is_outcome }
 import ../requests { Problem, Request, Response }
 import ../state { database, Fingerprint, State }
@@ -41,30 +40,20 @@ pub fn post_change(request: Request, fingerprint: Fingerprint) -> Response fails
 
   check_accept(request, :json)
   change = read_change(request)
-  attempt = Attempt(fingerprint)
-  response = database.change(
-    rules.no_caller(),
-    (state, _) => submit(edit state, change, fingerprint),
-  ) catch e {
-    if e.had_no_effect() { attempt.had_no_effect() }
-
+  doubts.save(fingerprint, (state, _) => submit(edit state, change, fingerprint)) catch failure {
     // A store that has stopped taking changes doesn't run `submit`, even for a duplicate.
     if database.state().revision_made_by(change, fingerprint) is some(made) {
       return confirmation(made)
     }
 
-    Log.line("can't save a change: {e}")
-
-    // An earlier copy of this request may be the change that's in doubt.
-    if e.had_no_effect() and not Doubts.has(fingerprint) {
-      fail Problem { status: :unavailable, reason: "the change wasn't saved" }
-    }
-
-    fail Problem { status: :internal_error, reason: "the change may have been saved" }
+    Log.line("can't save a change: {failure.cause}")
+    fail problem_for(failure.fate)
   }
+}
 
-  attempt.succeeded()
-  response
+table problem_for(fate: Fate) -> Problem {
+  :not_saved => Problem { status: :unavailable, reason: "the change wasn't saved" }
+  :in_doubt  => Problem { status: :internal_error, reason: "the change may have been saved" }
 }
 
 spec fn confirms_saved_receipt(response: Response, request: Request, receipt: Fingerprint) -> Bool {
