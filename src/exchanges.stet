@@ -35,7 +35,7 @@ pub fn reply_to(sender: Sender, datagram: [u8]) -> List<u8>? {
   // This covers more than the message's id, since a tool that restarts may use an id again too
   // soon, and its new change mustn't be confirmed with the reply to an old one.
   fingerprint = fingerprint_of(sender, datagram)
-  if requests.method_of(message) is none | some(:get) {
+  if resources.method_of(message) is none | some(:get) {
     return answer(sender, message, fingerprint)
   }
 
@@ -62,7 +62,7 @@ fn rejection(kind: coap.Kind, id: u16) -> List<u8>? {
 }
 
 fn answer(sender: Sender, message: Message, fingerprint: Fingerprint) -> List<u8>? {
-  response = respond(sender, requests.parse(message), fingerprint) catch problem {
+  response = respond(sender, resources.parse(message), fingerprint) catch problem {
     problem.response()
   }
 

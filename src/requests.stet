@@ -86,24 +86,19 @@ pub fn Problem.response(self) -> Response { Response { status: @status, body: @r
 
 pub fn is_request(message: Message) -> Bool { 1 <= message.code <= 31 }
 
-// FETCH (RFC 8132) is known only at /plan.
 pub fn method_of(message: Message) -> Method? {
-  method = try Method.all.first_where(method => method.code == message.code)
-  if method is :fetch and not is_for_plan(message) { none } else { method }
+  Method.all.first_where(method => method.code == message.code)
 }
 
-fn is_for_plan(message: Message) -> Bool {
-  message.options.filter(option => option.number == OptionName.uri_path.number) is [part]
-    and part.value == "plan".bytes
+// It can be read even if `parse` would refuse the message.
+pub fn path_of(message: Message) -> List<Text> {
+  message.options.filter_map(option => {
+    if option.number == OptionName.uri_path.number { option.value.utf8_lossy() } else { none }
+  })
 }
 
-pub fn parse(message: Message) -> Request fails Problem {
+pub fn parse(message: Message, method: Method) -> Request fails Problem {
   claim never panics
-
-  method = method_of(message) else {
-    reason = if is_for_plan(message) { "use FETCH" } else { "use GET or POST" }
-    fail Problem { status: :method_not_allowed, reason }
-  }
 
   var request = Request { method, payload: message.payload }
   for at, option in message.options {

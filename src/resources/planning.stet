@@ -29,10 +29,6 @@ pub fn fetch_plan(request: Request) -> Response fails Problem {
 
   claim if succeeds { result.status is not :changed }
 
-  if request.method is not :fetch {
-    fail Problem { status: :method_not_allowed, reason: "use FETCH" }
-  }
-
   check_accept(request, :json)
   wish = read_json<Wish>(request)
   if wish.mistake() is some(reason) { fail Problem { status: :bad_request, reason } }
