@@ -5,7 +5,8 @@ import ./declaration { Constraint, Declaration, Ratio, Setting, Value }
 import ./meaning {
   is_computable, is_computable_rule, keeps_limits, may_move, obeys, satisfies, total_of, value_in,
 }
-import ./search { Addend, Axis, Budget, is_inside, Row, solves, Span, TooHard }
+import ./search { Addend, Axis, Budget, is_inside, Row, solves, TooHard }
+import ./spans { Span }
 
 // A setting that may move, from `low` to `high`.
 pub data Goal {

@@ -8,6 +8,7 @@ import ./meaning {
   is_computable, is_computable_rule, is_computable_sum, is_in, is_trial, keeps_own_constraints,
   keeps_ratio, keeps_sum, mentions, obeys, total_of, value_in,
 }
+import ./spans { everything, nothing, Span }
 
 // The multiples of `step` from `min` to `max`, which are both multiples themselves.
 pub data Range { min: Value, max: Value, step: Step }
@@ -57,18 +58,6 @@ fn multiples(low: Value, high: Value, step: Step) -> Range? {
   max = high.floor_div(step) * step
   if min > max { return none }
   Range { min, max, step }
-}
-
-// Both ends are included, so it's empty if `low` is over `high`.
-data Span { low: Int, high: Int }
-
-const everything = Span { low: Int.min_value(), high: Int.max_value() }
-const nothing = Span { low: 1, high: 0 }
-
-spec fn Span.has(self, x: Int) -> Bool { @low <= x <= @high }
-
-fn Span.overlap(self, other: Span) -> Span {
-  Span { low: max(@low, other.low), high: min(@high, other.high) }
 }
 
 fn span_of(constraint: Constraint, name: Text, before: Setup, after: Setup) -> Span {

@@ -4,14 +4,13 @@
 // the nearest point. If that point is a solution, then no other can be nearer. If it isn't, the box
 // is cut into parts, and each loses the edges where no solution can be.
 import ./declaration { Step, Value }
+import ./spans { Span }
 
 part search_lemmas
 
-// A coordinate is a number of steps, and the target needn't be on one.
+// A coordinate is a number of steps, and the target needn't be on one. A box has a span for each
+// axis.
 pub data Axis { step: Step, target: Value }
-
-// Both ends are included, so it's empty if `low` is over `high`. A box has one for each axis.
-pub data Span { low: Int, high: Int }
 
 pub data Addend { axis: Size, times: Int }
 
@@ -198,25 +197,6 @@ fn first_free_axis(rows: [Row], box: [Span]) -> Size? {
     .min()
 }
 
-// That coordinate gets a span to itself, since it's often right, and each side of it is halved.
-fn Span.cut_around(self, own: Int) -> List<Span> {
-  proved require @low <= own <= @high
-  claim every span in result { @low <= span.low <= span.high <= @high }
-  claim every x in @low..=@high {
-    any span in result { span.low <= x <= span.high }
-  }
-
-  below = own - (own - @low) / 2
-  above = own + (@high - own) / 2
-  [
-    Span { low: @low, high: below - 1 },
-    Span { low: below, high: own - 1 },
-    Span { low: own, high: own },
-    Span { low: own + 1, high: above },
-    Span { low: above + 1, high: @high },
-  ].filter(span => span.low <= span.high)
-}
-
 // ## Narrowing a box
 
 // Returns a box that has all of this one's solutions, or none if it's plain that there aren't any.
@@ -306,23 +286,6 @@ fn Row.narrow(self, edit box: [Span]) -> Narrowing {
   }
 
   narrowing
-}
-
-// Keeps each x for which `times * x` is within `rise` of its least, and `fall` of its most.
-fn Span.narrowed(self, times: Int, rise: Int, fall: Int) -> Span {
-  proved require rise >= 0, fall >= 0, @low <= @high
-  claim @low <= result.low and result.high <= @high
-  claim every x in @low..=@high {
-    if times * x - @least(times) <= rise and @most(times) - times * x <= fall {
-      result.low <= x <= result.high
-    }
-  }
-
-  size = times.abs()
-  if size * (@high - @low) <= min(rise, fall) { return self }
-
-  (up, down) = if times > 0 { (rise, fall) } else { (fall, rise) }
-  Span { low: @high - min(down / size, @high - @low), high: @low + min(up / size, @high - @low) }
 }
 
 // Any two of its totals in the box differ by a multiple of this.

@@ -11,14 +11,6 @@ spec fn is_covered(point: [Int], candidates: [Candidate]) -> Bool {
   any each in candidates { is_inside(point, each.box) }
 }
 
-spec fn Span.least(self, times: Int) -> Int {
-  times * if times > 0 { @low } else { @high }
-}
-
-spec fn Span.most(self, times: Int) -> Int {
-  times * if times > 0 { @high } else { @low }
-}
-
 spec fn Addend.least_in(self, box: [Span]) -> Int {
   span = box.get(@axis) else return 0
   span.least(@times)
