@@ -62,7 +62,7 @@ pub fn broken_at_rest(declaration: Declaration, setup: Setup) -> List<Text> {
 }
 
 // The settings that are outside their own limits, and the constraints that are broken.
-pub type Breaches { misfits: List<Text>, broken: List<Constraint> }
+pub type Breaches { outside_limits: List<Text>, broken: List<Constraint> }
 
 pub fn Breaches.find(declaration: Declaration, before: Setup, after: Setup) -> Breaches {
   proved require is_computable(declaration, before), is_computable(declaration, after)
@@ -71,10 +71,10 @@ pub fn Breaches.find(declaration: Declaration, before: Setup, after: Setup) -> B
       and result.all_involve(name) == keeps_other_constraints(declaration, name, before, after)
   }
 
-  var misfits = List<Text>()
+  var outside_limits = List<Text>()
   for name, setting in declaration.settings {
     invariant every each: Text {
-      misfits.has(each)
+      outside_limits.has(each)
         == (declaration.settings.get(each) is some(limits)
           and not _rest.has(each)
           and not keeps_limits(limits, value_in(after, each)))
@@ -82,7 +82,7 @@ pub fn Breaches.find(declaration: Declaration, before: Setup, after: Setup) -> B
 
     invariant every each, _ in declaration.settings { _rest.has(each) or after.values.has(each) }
 
-    if not fits(setting, after.value(name)) { misfits.push(name) }
+    if not fits(setting, after.value(name)) { outside_limits.push(name) }
   }
 
   broken = declaration.constraints.filter(constraint => is_broken(constraint, before, after))
@@ -94,15 +94,15 @@ pub fn Breaches.find(declaration: Declaration, before: Setup, after: Setup) -> B
     obeys(constraint, before, after) or broken.has(constraint)
   }
 
-  Breaches { misfits, broken }
+  Breaches { outside_limits, broken }
 }
 
 pub fn Breaches.any_involves(self, name: Text) -> Bool {
-  @misfits.has(name) or @broken.any(each => each.rule.involves(name))
+  @outside_limits.has(name) or @broken.any(each => each.rule.involves(name))
 }
 
 pub fn Breaches.all_involve(self, name: Text) -> Bool {
-  @misfits.all(misfit => misfit == name) and @broken.all(each => each.rule.involves(name))
+  @outside_limits.all(each => each == name) and @broken.all(each => each.rule.involves(name))
 }
 
 fn fits(setting: Setting, value: Value) -> Bool {

@@ -12,6 +12,16 @@ const lifetime = 247s
 const max_entries = 100_000
 const max_bytes = 32 << 20
 
+// Under a memory limit, the two caches take about a third of it at most, in these three shares.
+// Each may have an entry for every so many bytes of the limit. An entry takes up to 400 bytes
+// besides its body, so that's under a sixth in all, and reaches `max_entries` at 512 MB.
+const limit_per_entry = 5_120
+
+// The answers' bodies get a sixteenth of the limit, and the long responses an eighth. At 32 MB,
+// that's room to hold the longest plan under both its keys.
+const limit_per_answer_byte = 16
+const limit_per_transfer_byte = 8
+
 pub shared port Recent = Memory { next_id, begin, finish, abandon, hold, held }
 
 type Progress = in_progress | answered(reply: List<u8>)
@@ -24,21 +34,21 @@ pub type Arrival = first(Handling) | in_progress | answered(reply: List<u8>)
 
 pub type Memory {
   last_id: u16,
-  posts: Lru<Fingerprint, Progress>,
+
+  // Each POST or FETCH that's under way or has been answered, for its duplicates.
+  answers: Lru<Fingerprint, Progress>,
 
   // The latest long response for each sender, method, path and body, for its later blocks.
   transfers: Lru<Fingerprint, Frozen<Whole>>,
 }
 
-// An entry takes up to 400 bytes besides its weight, so the caches take about a third of the
-// process's limit at most. At 32 MB, that leaves room to hold the longest plan under both its keys.
 pub fn Memory.new(process_limit: Int? = none) -> Memory {
   limit = process_limit else Int.max_value()
-  entries = min(max_entries, limit / 5_120)
+  entries = min(max_entries, limit / limit_per_entry)
   Memory {
     last_id: u16(Random.below(1 << 16)),
-    posts: Lru.new(entries, min(max_bytes, limit / 16)),
-    transfers: Lru.new(entries, min(max_bytes, limit / 8)),
+    answers: Lru.new(entries, min(max_bytes, limit / limit_per_answer_byte)),
+    transfers: Lru.new(entries, min(max_bytes, limit / limit_per_transfer_byte)),
   }
 }
 
@@ -46,7 +56,7 @@ pub fn Memory.new(process_limit: Int? = none) -> Memory {
 // store starts to refuse changes, and the runtime to refuse edits of the caches themselves.
 fn Memory.forget_if_short(edit self) {
   if config.has_memory_for_growth() { return }
-  @posts.clear()
+  @answers.clear()
   @transfers.clear()
 }
 
@@ -58,22 +68,22 @@ pub fn Memory.next_id(edit self) -> u16 {
 
 pub fn Memory.begin(edit self, request: Fingerprint, now: MonotonicTime) -> Arrival {
   @forget_if_short()
-  match @posts.get(request, now) {
+  match @answers.get(request, now) {
     some(:in_progress) => :in_progress
     some(:answered(reply)) => :answered(reply)
     none => {
-      _ = @posts.put(request, :in_progress, weight: 0, expires: now + lifetime)
+      _ = @answers.put(request, :in_progress, weight: 0, expires: now + lifetime)
       :first(Handling { request, began: now })
     }
   }
 }
 
 pub fn Memory.finish(edit self, request: Fingerprint, reply: [u8], now: MonotonicTime) {
-  _ = @posts.put(request, :answered(reply), weight: reply.size, expires: now + lifetime)
+  _ = @answers.put(request, :answered(reply), weight: reply.size, expires: now + lifetime)
 }
 
 pub fn Memory.abandon(edit self, request: Fingerprint, began: MonotonicTime) {
-  if @posts.get(request, began) is some(:in_progress) { @posts.remove(request) }
+  if @answers.get(request, began) is some(:in_progress) { @answers.remove(request) }
 }
 
 pub fn Memory.hold(edit self, transfer: Fingerprint, whole: Frozen<Whole>, now: MonotonicTime) {

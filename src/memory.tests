@@ -15,7 +15,7 @@ fn Memory.fill(edit self, count: Int, size: Int) {
 
 test "with no limit, or one of 512 MB or more, it keeps 100,000 entries or 32 MB of each kind" {
   memory = Memory.new(each<Int?>(none, 512 << 20, 24 << 30))
-  expect memory.posts.max_entries == 100_000 and memory.posts.max_weight == 32 << 20
+  expect memory.answers.max_entries == 100_000 and memory.answers.max_weight == 32 << 20
   expect memory.transfers.max_entries == 100_000 and memory.transfers.max_weight == 32 << 20
 }
 
@@ -41,5 +41,5 @@ test "when memory is short all the same, the next request frees what's remembere
     )
   }
 
-  expect memory.posts.size() + memory.transfers.size() == 1
+  expect memory.answers.size() + memory.transfers.size() == 1
 }

@@ -7,7 +7,7 @@ import ./meaning {
   has_end, is_computable, is_end, is_involved, is_leg, is_outcome, is_route, is_way_out,
   keeps_locks, may_move, obeys, satisfies, setup_after, value_in,
 }
-import ./moves { are_sound, Goal, has_goal, is_within }
+import ./moves { Goal, has_goal, is_within }
 import ./search { Budget, TooHard }
 
 const max_adjusted = 8
