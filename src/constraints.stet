@@ -1,7 +1,5 @@
 // Finds the constraints that a move from one setup to another would break.
-import ./declaration {
-  ChangeLimit, Constraint, Declaration, max_terms, Ratio, Rule, Setting, Sum, Value,
-}
+import ./declaration { Constraint, Declaration, max_terms, Ratio, Rule, Setting, Sum, Value }
 import ./meaning {
   is_computable, is_computable_rule, is_computable_sum, keeps_limits, keeps_other_constraints,
   may_move, names_of_broken, offends, obeys, total_of, keeps_sum, value_in,

@@ -3,7 +3,7 @@
 // With the others fixed, each bound of a sum or a ratio comes to `slope * x >= needed`. So the
 // answer is one unbroken span, which is then trimmed to the setting's step.
 import ./constraints { factor_scale, Setup }
-import ./declaration { Constraint, Declaration, Ratio, Step, Sum, Term, Value }
+import ./declaration { Constraint, Declaration, Ratio, Step, Sum, Value }
 import ./meaning {
   is_computable, is_computable_rule, is_computable_sum, is_in, is_trial, keeps_own_constraints,
   keeps_ratio, keeps_sum, mentions, obeys, total_of, value_in,
