@@ -10,93 +10,30 @@ import ./coap { Message, Option }
 import ./declaration { Declaration, Setting, Value }
 import ./requests { number_option }
 import ./samples { conveyor, conveyor_in, conveyor_json }
+import ./scenes/tools {
+  ask, confirmed, exchange, fetch, follow, for_block, four, get, initial_settings, max_ages,
+  opening, option_of, plan_for_750, plan_request, post, restart_with, restart_with_json, send,
+  send_bytes, set_clearance, set_running, speed_up, start_conveyor, stop, stored, Stored, wish,
+  with_option,
+}
 
 with scenarios
 
-fn with_server(scenario: fn()) {
+// Starts the server on a simulated network, disk and clock, and runs a scene against it.
+pub fn with_declaration(declaration: [u8], scene: fn()) {
   scenarios.run(
     main,
-    settings: ["--listen", "127.0.0.1:8090", "--constraints", "conveyor.json"],
-    files: [("conveyor.json", conveyor_json)],
-    scenario,
+    settings: ["--listen", "127.0.0.1:8090", "--constraints", "declared.json"],
+    files: [("declared.json", declaration)],
+    scene,
   )
 }
 
-// Sends a datagram from the named client, and returns the reply, which is empty if none came.
-fn send_bytes(client: Str, datagram: [u8]) -> List<u8> {
-  udp_connect_to(client, 8090)
-  write_bytes(client, datagram, 5s).bytes()
-}
+pub fn with_server(scene: fn()) { with_declaration(conveyor_json, scene) }
 
-// Whatever a test is about, no response in it may permit a cache to reuse it.
-fn send(client: Str, message: Message) -> Message? {
-  datagram = send_bytes(client, coap.encode(message))
-  if datagram.is_empty() { return none }
-
-  reply = coap.decode(datagram) catch _ { panic("the server sent a malformed message") }
-  expect reply.max_ages() == [[]]
-  reply
-}
-
-// Returns the reply's code and payload, as in "4.04 there's no such resource".
-fn ask(client: Str, message: Message) -> Text {
-  reply = send(client, message) else return "no reply"
-  "{reply.code >> 5}.{(reply.code & 31).zero_pad(2)} {reply.payload.utf8_lossy()}"
-}
-
-fn get(path: Str) -> Message {
-  options = path.split('/').map(part => Option { number: 11, value: copy part.bytes })
-  Message { kind: :confirmable, code: 1, id: 1, token: [7], options }
-}
-
-fn post(body: Str, id: u16 = 1) -> Message {
-  Message { ..get("settings"), code: 2, id, payload: copy body.bytes }
-}
-
-fn set_clearance(revision: Int, clearance: Int) -> Message {
-  post(
-    concat([`{"revision":`, "{revision}", `,"values":{"clearance":`, "{clearance}", "}}"])
-      .utf8_lossy()
-  )
-}
-
-fn Message.option(self, number: u16) -> List<u8>? {
-  @options.first_where(option => option.number == number)?.value
-}
-
-// The value of each Max-Age option. A number that's 0 has no bytes.
-fn Message.max_ages(self) -> List<List<u8>> {
-  @options.filter(option => option.number == 14).map(option => option.value)
-}
-
-fn Message.for_block(take self, number: Int, size_exponent: Int) -> Message {
-  Message { ..self, id: u16(100 + number) }.plus(
-    number_option(:block2, number * 16 + size_exponent)
-  )
-}
-
-// Returns a response's whole body, which it asks for in blocks.
-fn fetch(client: Str, request: Message, size_exponent: Int) -> List<u8> {
-  var body = List<u8>(), number = 0
-  loop {
-    reply = send(client, request.for_block(number, size_exponent)) else panic("no reply")
-    body.extend(reply.payload)
-    block = reply.option(23) else panic("a block has a Block2 option")
-    if ((block.last() else 0) & 8) == 0 { return body }
-    expect reply.payload.size == 16 << size_exponent
-    number += 1
-  }
-}
-
-data Stored is json.Json { revision: Int, running: Bool, values: Map<Text, Int> }
-
-fn stored() -> Stored {
-  reply = send("reader", get("settings")) else panic("no reply")
-  json.decode<Stored>(reply.payload) catch _ { panic("those aren't the settings") }
-}
-
-fn Message.plus(take self, take option: Option) -> Message {
-  Message { ..self, options: @options + [option] }
+// The scene starts the server itself.
+pub fn with_no_server(scene: fn()) {
+  scenarios.run(main, autostart: false, files: [("conveyor.json", conveyor_json)], scene)
 }
 
 // ## CoAP
@@ -111,11 +48,11 @@ test "a confirmable request is answered in its acknowledgment" {
 test "a non-confirmable request gets a non-confirmable response, with an id of its own" {
   with_server(() => {
     request = Message { ..get("settings"), kind: :non_confirmable }
-    first = send("tool", request) else panic("no reply")
-    second = send("tool", Message { ..request, id: 2 }) else panic("no reply")
+    first = exchange("tool", request)
+    second = exchange("tool", Message { ..request, id: 2 })
     expect first.kind == :non_confirmable and first.code == 0x45 and first.token == [7]
     expect first.id != second.id
-    expect ask("tool", request.plus(Option { number: 1, value: [1] })) == "no reply"
+    expect ask("tool", with_option(request, Option { number: 1, value: [1] })) == "no reply"
   })
 }
 
@@ -138,16 +75,19 @@ test "a request that can't be served gets CoAP's code for the reason" {
     accept_json = number_option(:accept, 50)
     expect ask("tool", get("settings/speed")) == "4.04 there's no such resource"
     expect ask("tool", Message { ..settings, code: 4 }) == "4.05 use GET or POST"
-    expect ask("tool", settings.plus(number_option(:accept, 60))) == "4.06 the content format is 50"
-    expect ask("tool", settings.plus(accept_json)).starts_with("2.05")
-    expect ask("tool", settings.plus(accept_json).plus(accept_json)).starts_with("4.02")
-    expect ask("tool", settings.plus(number_option(:accept, 1 << 16))).starts_with("4.02")
-    expect ask("tool", settings.plus(Option { number: 35, value: ['x'] })).starts_with("5.05")
+    expect ask("tool", with_option(settings, number_option(:accept, 60)))
+      == "4.06 the content format is 50"
+    expect ask("tool", with_option(settings, accept_json)).starts_with("2.05")
+    expect ask("tool", with_option(with_option(settings, accept_json), accept_json))
+      .starts_with("4.02")
+    expect ask("tool", with_option(settings, number_option(:accept, 1 << 16))).starts_with("4.02")
+    expect ask("tool", with_option(settings, Option { number: 35, value: ['x'] }))
+      .starts_with("5.05")
 
     // An unknown option is ignored if its number is even, as Observe's is.
-    expect ask("tool", settings.plus(Option { number: 6, value: [] })).starts_with("2.05")
-    expect ask("tool", settings.plus(number_option(:max_age, 60))).starts_with("2.05")
-    expect ask("tool", settings.plus(Option { number: 1, value: [] }))
+    expect ask("tool", with_option(settings, Option { number: 6, value: [] })).starts_with("2.05")
+    expect ask("tool", with_option(settings, number_option(:max_age, 60))).starts_with("2.05")
+    expect ask("tool", with_option(settings, Option { number: 1, value: [] }))
       == "4.02 option 1 isn't supported"
   })
 }
@@ -157,7 +97,7 @@ test "each kind of response has one Max-Age, of 0, and a reset stays empty" {
     for (request, code) in [
       (get("settings"), 205),
       (get("constraints"), 205),
-      (get("constraints").for_block(1, 6), 205),
+      (for_block(get("constraints"), 1, 6), 205),
       (get("nothing"), 404),
       (post(`{"revision":1,"values":{"belt_speed":600}}`), 422),
       (post(`{"revision":9}`), 409),
@@ -165,9 +105,9 @@ test "each kind of response has one Max-Age, of 0, and a reset stays empty" {
       (post(`{"revision":1}`), 204),  // A duplicate.
       (Message { ..get("settings"), kind: :non_confirmable }, 205),
     ] {
-      reply = send("tool", request) else panic("no reply")
+      reply = exchange("tool", request)
       expect Int(reply.code) == code / 100 * 32 + code % 100
-      expect reply.max_ages() == [[]]
+      expect max_ages(reply) == [[]]
     }
 
     expect send_bytes("tool", [0x40, 0, 0, 9]) == [0x70, 0, 0, 9]
@@ -177,14 +117,17 @@ test "each kind of response has one Max-Age, of 0, and a reset stays empty" {
 test "a change that's sent in blocks gets 4.02, and changes nothing" {
   with_server(() => {
     block1 = Option { number: 27, value: [each(0x06, 0x0e)] }  // The last block, or one of several.
-    expect ask("tool", post(speed_up).plus(block1)) == "4.02 option 27 isn't supported"
+    expect ask("tool", with_option(post(speed_up), block1)) == "4.02 option 27 isn't supported"
     expect ask("tool", get("settings")) == initial_settings
   })
 }
 
 test "a change with a query gets 4.02, or no reply if it's non-confirmable, and changes nothing" {
-  change =
-    post(`{"revision":1,"running":true}`).plus(Option { number: 15, value: copy "x=1".bytes })
+  change = with_option(post(`{"revision":1,"running":true}`), Option {
+    number: 15,
+    value: copy "x=1".bytes,
+  })
+
   with_server(() => {
     expect ask("tool", change) == "4.02 option 15 isn't supported"
     expect ask("tool", Message { ..change, kind: :non_confirmable }) == "no reply"
@@ -211,9 +154,6 @@ test "a tool can find the resources, and read the declaration" {
   })
 }
 
-const initial_settings = `2.05 {"revision":1,"running":false,"values":{"belt_speed":500,`
-  + `"infeed_speed":450,"ramp_up":1000,"ramp_down":1000,"stop_distance":400,"clearance":200}}`
-
 test "the settings begin at their initial values, and a restart leaves the revision alone" {
   with_server(() => {
     expect ask("tool", get("settings")) == initial_settings
@@ -237,11 +177,10 @@ test "reordering the settings makes no new declaration, but reordering the const
 
 test "a new declaration keeps the stored values, and adds and drops settings" {
   with_server(() => {
-    write_file("conveyor.json", concat([
+    restart_with_json(concat([
       `{"settings":{"belt_speed":{"min":0,"max":900,"initial":0},`,
       `"tilt":{"min":-9,"max":9,"initial":-1}}}`,
     ]))
-    start([])
     expect ask("tool", get("settings"))
       == `2.05 {"revision":2,"running":false,"values":{"belt_speed":500,"tilt":-1}}`
   })
@@ -253,8 +192,7 @@ test "a new declaration keeps what was changed, makes older changes stale, and i
     expect ask("tool", start_up) == `2.04 {"revision":2}`
     before = stored()
 
-    write_file("conveyor.json", conveyor_json.replace(`"max": 1500`, `"max": 700`))
-    start([])
+    restart_with_json(conveyor_json.replace(`"max": 1500`, `"max": 700`))
     expect stored() == Stored { ..before, revision: 3 }
     expect ask("tool", start_up) == `2.04 {"revision":2}`
     expect ask("tool", set_clearance(2, 250)).starts_with("4.09")
@@ -287,11 +225,6 @@ test "the server won't start without its declaration" {
 }
 
 // ## Units
-
-fn restart_with(declaration: Declaration) {
-  write_file("conveyor.json", json.encode(declaration))
-  start([])
-}
 
 // Stops the server, and returns why it won't start with this declaration.
 fn refusal_of(declaration: Declaration) -> Text {
@@ -388,7 +321,7 @@ test "a start whose port is taken leaves the settings as they were" {
 }
 
 test "a first start that's refused leaves no data for DATA_THERE to find" {
-  scenarios.run(main, autostart: false, files: [("conveyor.json", conveyor_json)], () => {
+  with_no_server(() => {
     write_file("edited.json", conveyor_json.replace(`"initial": 450`, `"initial": 100`))
     expect run_command("--listen 127.0.0.1:8090 --constraints edited.json").exit_code == 2
 
@@ -400,8 +333,9 @@ test "a first start that's refused leaves no data for DATA_THERE to find" {
   })
 }
 
-// Each declaration has `base`, and may have `a` and `b`. If it starts, `running` is then set.
-data Attempt {
+// One try at starting the server. Its declaration has `base`, and may have `a` and `b`. If it
+// starts, `running` is then set.
+data Launch {
   has_a: Bool,
   has_b: Bool,
   flaw: Flaw?,
@@ -411,9 +345,9 @@ data Attempt {
 }
 
 type Flaw = other_unit | broken | other_unit_and_broken
-type Attempts = List<Attempt> where it.size <= 6
+type Launches = List<Launch> where it.size <= 6
 
-fn Attempt.declaration(self) -> Declaration {
+fn Launch.declaration(self) -> Declaration {
   unit = if @flaw is some(:other_unit | :other_unit_and_broken) { "cm" } else { "mm" }
   max = if @flaw is some(:broken | :other_unit_and_broken) { 0 } else { 99 }
   var declaration = Declaration {}
@@ -436,11 +370,11 @@ fn Kept.dropped_by(self, declaration: Declaration) -> List<Text> {
 }
 
 // Returns the exit code and a part of the message, or none if it starts.
-fn Kept.refusal_of(self, attempt: Attempt) -> (Int, Text)? {
-  declaration = attempt.declaration()
+fn Kept.refusal_of(self, launch: Launch) -> (Int, Text)? {
+  declaration = launch.declaration()
   base = declaration.settings["base"]
   dropped = @dropped_by(declaration)
-  if @settings is none and attempt.expects_data { return (2, "DATA_THERE") }
+  if @settings is none and launch.expects_data { return (2, "DATA_THERE") }
   if @declaration.settings.get("base") is some(was) and was.unit != base.unit {
     return (2, "can't be swapped: base")
   }
@@ -450,24 +384,24 @@ fn Kept.refusal_of(self, attempt: Attempt) -> (Int, Text)? {
   }
 
   if base.max == 0 { return (2, "constraints: base.range") }
-  if attempt.is_port_taken { (1, "8091") } else { none }
+  if launch.is_port_taken { (1, "8091") } else { none }
 }
 
 test "in any series of starts, only one that succeeds alters anything, and it tells what's lost" (
-  attempts: Attempts,
+  launches: Launches,
 ) {
-  scenarios.run(main, autostart: false, () => {
+  with_no_server(() => {
     udp_listen_at("squatter", 8091)
     var kept = Kept {}
-    for attempt in attempts {
-      declaration = attempt.declaration()
+    for launch in launches {
+      declaration = launch.declaration()
       write_file("next.json", json.encode(declaration))
       process = start_command(
-        "DATA_THERE={if attempt.expects_data { 1 } else { 0 }} --constraints next.json"
-          + " --listen 127.0.0.1:{if attempt.is_port_taken { 8091 } else { 8090 }}"
+        "DATA_THERE={if launch.expects_data { 1 } else { 0 }} --constraints next.json"
+          + " --listen 127.0.0.1:{if launch.is_port_taken { 8091 } else { 8090 }}"
       )
       exit_code = process.wait_for_exit(1s)
-      if kept.refusal_of(attempt) is some((code, message)) {
+      if kept.refusal_of(launch) is some((code, message)) {
         expect exit_code == code and process.stderr().contains(message)
         expect not process.stderr().contains("dropping")
         continue
@@ -485,7 +419,7 @@ test "in any series of starts, only one that succeeds alters anything, and it te
 
       change = Stored {
         revision,
-        running: attempt.running,
+        running: launch.running,
         values: Map.of(names, name => (name, revision + 1)),
       }
 
@@ -498,8 +432,6 @@ test "in any series of starts, only one that succeeds alters anything, and it te
 }
 
 // ## Changes
-
-const speed_up = `{"revision":1,"values":{"belt_speed":700,"infeed_speed":650,"stop_distance":450}}`
 
 test "values that can't change one at a time change together" {
   with_server(() => {
@@ -577,8 +509,9 @@ test "a change that can't be understood changes nothing" {
 
     expect ask("tool", post(`{"revision":1,"values":{"clearance":300,"tilt":1}}`))
       == `4.00 there's no setting named "tilt"`
-    expect ask("tool", post(speed_up).plus(number_option(:content_format, 60))) == "4.15 send JSON"
-    expect ask("tool", post(speed_up).plus(number_option(:accept, 60))).starts_with("4.06")
+    expect ask("tool", with_option(post(speed_up), number_option(:content_format, 60)))
+      == "4.15 send JSON"
+    expect ask("tool", with_option(post(speed_up), number_option(:accept, 60))).starts_with("4.06")
     expect ask("tool", get("settings")) == initial_settings
   })
 }
@@ -640,20 +573,20 @@ test "after a 5.00, the settings and plans get 5.03 until the disk has recovered
 test "a plan from before a 5.00 is still repeated, and its later blocks are still served" {
   request = plan_request(`{"revision":1,"values":{"clearance":300}}`)
   with_server(() => {
-    first = send("tool", request.for_block(0, 0)) else panic("no reply")
+    first = exchange("tool", for_block(request, 0, 0))
     expect first.code == 0x45 and first.payload.size == 16
     set_disk_fault(:error)
     expect ask("other", post(`{"revision":1,"running":true}`)).starts_with("5.00")
 
-    expect send("tool", request.for_block(0, 0)) == first
+    expect send("tool", for_block(request, 0, 0)) == first
     var whole = first.payload.utf8_lossy()
     for block in 1..=2 {
-      whole.add(ask("tool", request.for_block(block, 0)).trim_prefix("2.05 "))
+      whole.add(ask("tool", for_block(request, block, 0)).trim_prefix("2.05 "))
     }
 
     expect whole == `{"revision":1,"changes":[{"clearance":300}]}`
     expect ask("tool", request) == in_doubt
-    expect ask("tool", Message { ..request.for_block(0, 0), id: 2 }).starts_with("5.03")
+    expect ask("tool", Message { ..for_block(request, 0, 0), id: 2 }).starts_with("5.03")
   })
 }
 
@@ -837,7 +770,7 @@ test "a duplicate of a non-confirmable change is ignored" {
 test "a non-confirmable request for a plan gets a non-confirmable reply, and its duplicate none" {
   request = plan_request(`{"revision":1,"values":{"clearance":300}}`)
   with_server(() => {
-    reply = send("tool", Message { ..request, kind: :non_confirmable }) else panic("no reply")
+    reply = exchange("tool", Message { ..request, kind: :non_confirmable })
     expect reply.kind == :non_confirmable and reply.code == 0x45
     expect reply.payload.utf8_lossy() == `{"revision":1,"changes":[{"clearance":300}]}`
     expect ask("tool", Message { ..request, kind: :non_confirmable }) == "no reply"
@@ -878,10 +811,10 @@ test "whatever fails, a tool that sends its change again is told the truth" {
 
 test "a response of over 1,024 bytes comes in blocks, and a shorter one whole" {
   with_server(() => {
-    long = send("tool", get("constraints")) else panic("no reply")
-    expect long.payload.size == 1024 and long.option(23) == [0x0e]
-    expect long.option(28)?.be16(0) == u16(json.encode(conveyor()).size)
-    short = send("tool", get("settings")) else panic("no reply")
+    long = exchange("tool", get("constraints"))
+    expect long.payload.size == 1024 and option_of(long, 23) == [0x0e]
+    expect option_of(long, 28)?.be16(0) == u16(json.encode(conveyor()).size)
+    short = exchange("tool", get("settings"))
     expect short.options.map(option => option.number) == [12, 14]
   })
 }
@@ -891,8 +824,8 @@ test "a body that ends at a block's edge, or a byte from it, comes whole" {
   name = "x".repeat(size - `there's no setting named ""`.size)
   change = post(`{"revision":1,"values":{"NAME":1}}`.replace("NAME", name))
   with_server(() => {
-    first = send("tool", change) else panic("no reply")
-    expect (first.option(23) is not none) == (size > 1024)
+    first = exchange("tool", change)
+    expect (option_of(first, 23) is not none) == (size > 1024)
     expect first.payload.size == min(size, 1024)
     expect fetch("tool", change, 6).utf8_lossy() == "there's no setting named \"{name}\""
   })
@@ -901,20 +834,21 @@ test "a body that ends at a block's edge, or a byte from it, comes whole" {
 test "blocks of any size add up to the whole body" {
   with_server(() => {
     expect "2.05 {fetch("tool", get("settings"), each(0..=6)).utf8_lossy()}" == initial_settings
-    expect ask("tool", get("settings").for_block(1, 6)) == "4.00 there's no such block"
-    expect ask("tool", get("settings").for_block(0, 7)) == "4.00 that block size is reserved"
+    expect ask("tool", for_block(get("settings"), 1, 6)) == "4.00 there's no such block"
+    expect ask("tool", for_block(get("settings"), 0, 7)) == "4.00 that block size is reserved"
   })
 }
 
 test "a read in blocks shows one revision, or else its ETag changes" {
   with_server(() => {
-    first = send("reader", get("settings").for_block(0, 0))?.option(4)
-    expect first is not none and send("reader", get("settings").for_block(1, 0))?.option(4) == first
+    first = option_of(exchange("reader", for_block(get("settings"), 0, 0)), 4)
+    expect first is not none
+      and option_of(exchange("reader", for_block(get("settings"), 1, 0)), 4) == first
     expect ask("tool", post(speed_up)) == `2.04 {"revision":2}`
-    expect send("reader", get("settings").for_block(2, 0))?.option(4) == first
+    expect option_of(exchange("reader", for_block(get("settings"), 2, 0)), 4) == first
 
     wait(5m)
-    later = send("reader", get("settings").for_block(3, 0))?.option(4)
+    later = option_of(exchange("reader", for_block(get("settings"), 3, 0)), 4)
     expect later is not none and later != first
   })
 }
@@ -922,11 +856,11 @@ test "a read in blocks shows one revision, or else its ETag changes" {
 test "a refusal comes in blocks, which other tools' changes don't disturb" {
   with_server(() => {
     too_fast = post(`{"revision":1,"values":{"belt_speed":700}}`)
-    whole = send("tool", too_fast)?.payload else panic("no reply")
+    whole = exchange("tool", too_fast).payload
     expect fetch("tool", too_fast, 1) == whole
 
     expect ask("other", post(speed_up)) == `2.04 {"revision":2}`
-    expect send("tool", post("").for_block(1, 1))?.payload == copy whole[32..64]
+    expect send("tool", for_block(post(""), 1, 1))?.payload == copy whole[32..64]
   })
 }
 
@@ -941,7 +875,7 @@ test "each long response is held apart from other tools', and from the same tool
     wholes = transfers.map(((tool, request)) => fetch("{tool}-alone", request, 6))
     for block in 0..3 {
       for at, (tool, request) in transfers {
-        expect send(tool, request.for_block(block, 1))?.payload
+        expect send(tool, for_block(request, block, 1))?.payload
           == copy wholes[at][32 * block..32 * (block + 1)]
       }
     }
@@ -952,19 +886,19 @@ test "a later block of one change's refusal isn't cut from another's" {
   with_server(() => {
     too_fast = post(`{"revision":1,"values":{"belt_speed":700}}`)
     whole = fetch("tool", too_fast, 1)
-    expect ask("tool", set_clearance(1, 5).for_block(0, 1)).starts_with("4.22")
-    expect ask("tool", Message { ..too_fast.for_block(1, 1), id: 2 })
+    expect ask("tool", for_block(set_clearance(1, 5), 0, 1)).starts_with("4.22")
+    expect ask("tool", Message { ..for_block(too_fast, 1, 1), id: 2 })
       == "4.22 {whole[32..64].utf8_lossy()}"
   })
 }
 
 test "a stray copy of an earlier change doesn't disturb the refusal that's being read" {
   with_server(() => {
-    earlier = set_clearance(1, 5).for_block(0, 1)
+    earlier = for_block(set_clearance(1, 5), 0, 1)
     first = send("tool", earlier)
     whole = fetch("tool", post(`{"revision":1,"values":{"belt_speed":700}}`), 1)
     expect send("tool", earlier) == first
-    expect send("tool", post("").for_block(1, 1))?.payload == copy whole[32..64]
+    expect send("tool", for_block(post(""), 1, 1))?.payload == copy whole[32..64]
   })
 }
 
@@ -987,16 +921,16 @@ type Transfers = List<(Tool, LongRequest)> where it.size <= 6
 
 test "in any order, a later block is cut from the response to its own request" (begun: Transfers) {
   with_server(() => {
-    for (tool, at) in begun { _ = send(tool.name, long_requests()[at].for_block(0, 0)) }
+    for (tool, at) in begun { _ = send(tool.name, for_block(long_requests()[at], 0, 0)) }
 
     for at, request in long_requests() {
-      _ = send("alone", request.for_block(0, 0))
-      own = send("alone", request.for_block(1, 0)) else panic("no reply")
+      _ = send("alone", for_block(request, 0, 0))
+      own = exchange("alone", for_block(request, 1, 0))
       for tool in Tool.all {
         if request.code == 1 or begun.has((tool, LongRequest(at))) {
-          expect send(tool.name, request.for_block(1, 0)) == own
+          expect send(tool.name, for_block(request, 1, 0)) == own
         } else {
-          expect ask(tool.name, request.for_block(1, 0)).starts_with("4.08")
+          expect ask(tool.name, for_block(request, 1, 0)).starts_with("4.08")
         }
 
         // With no body, it's the tool's latest change that's meant, and a duplicate isn't one.
@@ -1004,7 +938,7 @@ test "in any order, a later block is cut from the response to its own request" (
           .keys()
           .filter(((sender, sent)) => sender == tool and long_requests()[sent].code == 2)
         if changes.last() is some((_, latest)) and latest == at {
-          expect send(tool.name, post("").for_block(1, 0)) == own
+          expect send(tool.name, for_block(post(""), 1, 0)) == own
         }
       }
     }
@@ -1013,42 +947,16 @@ test "in any order, a later block is cut from the response to its own request" (
 
 test "a request for a later block never makes a change" {
   with_server(() => {
-    expect ask("tool", post(speed_up).for_block(1, 0)) == "4.08 that response is no longer held"
+    expect ask("tool", for_block(post(speed_up), 1, 0)) == "4.08 that response is no longer held"
     expect ask("tool", get("settings")) == initial_settings
   })
 }
 
 // ## Plans
 
-const four = `["infeed_speed","ramp_up","ramp_down","stop_distance"]`
-
-fn plan_request(body: Str, id: u16 = 1) -> Message {
-  Message { ..get("plan"), code: 5, id, payload: copy body.bytes }
-}
-
-fn wish(revision: Int, values: Str, adjust: Str = "[]") -> Message {
-  plan_request(`{"revision":` + "{revision}" + `,"values":` + values + `,"adjust":` + adjust + "}")
-}
-
 // Asks for a plan on the current revision.
 fn plan_for(values: Str, adjust: Str = "[]") -> Text {
   ask("tool", wish(stored().revision, values, adjust))
-}
-
-data Planned is json.Json { revision: Int, changes: List<json.RawJson> }
-
-// Posts a plan's changes in turn, each of which has to be accepted.
-fn follow(reply: Str) {
-  plan = json.decode<Planned>(reply.trim_prefix("2.05 ")) catch _ { panic("that isn't a plan") }
-  for at, values in plan.changes {
-    revision = plan.revision + at
-    change = post(`{"revision":` + "{revision}" + `,"values":` + json.encode(values) + "}")
-    expect ask("tool", change) == `2.04 {"revision":` + "{revision + 1}}"
-  }
-}
-
-fn start_conveyor() {
-  expect ask("tool", post(`{"revision":1,"running":true}`)).starts_with("2.04")
 }
 
 test "a plan works out the other settings, and stores nothing" {
@@ -1077,10 +985,6 @@ test "values that are impossible are answered with the nearest that aren't" {
   })
 }
 
-const plan_for_750 = `2.05 {"revision":2,"changes":[`
-  + `{"belt_speed":600,"infeed_speed":600,"stop_distance":450},`
-  + `{"belt_speed":700},{"belt_speed":750}]}`
-
 test "while it's running, a large move is split up" {
   with_server(() => {
     start_conveyor()
@@ -1101,15 +1005,6 @@ test "a locked setting can call for a stop, and an adjusted one can set the pace
       == `2.05 {"revision":2,"changes":[{"belt_speed":400,"infeed_speed":320},`
         + `{"belt_speed":370,"infeed_speed":300}]}`
   })
-}
-
-fn with_declaration(declaration: Str, scenario: fn()) {
-  scenarios.run(
-    main,
-    settings: ["--listen", "127.0.0.1:8090", "--constraints", "declared.json"],
-    files: [("declared.json", declaration.bytes)],
-    scenario,
-  )
 }
 
 // MORE stands for any further constraints.
@@ -1175,8 +1070,9 @@ test "a request for a plan that can't be understood gets 4.00" {
     expect plan_for(faster, `["nope"]`) == `4.00 there's no setting named "nope"`
     expect plan_for(faster, `["ramp_up","ramp_up"]`) == `4.00 "ramp_up" is adjusted twice`
     expect plan_for(faster, `["belt_speed"]`) == `4.00 "belt_speed" is both wanted and adjusted`
-    expect ask("tool", wish(1, faster).plus(number_option(:content_format, 60))) == "4.15 send JSON"
-    expect ask("tool", wish(1, faster).plus(number_option(:accept, 60))).starts_with("4.06")
+    expect ask("tool", with_option(wish(1, faster), number_option(:content_format, 60)))
+      == "4.15 send JSON"
+    expect ask("tool", with_option(wish(1, faster), number_option(:accept, 60))).starts_with("4.06")
     expect ask("tool", get("settings")) == initial_settings
   })
 }
@@ -1210,7 +1106,7 @@ test "only /plan takes FETCH, and it takes nothing else" {
     for path in ["settings", "constraints", ".well-known/core", "nothing", "plan/more"] {
       elsewhere = Message { ..request, options: get(path).options }
       expect ask("tool", elsewhere) == "4.05 use GET or POST"
-      expect ask("tool", elsewhere.for_block(1, 0)) == "4.05 use GET or POST"
+      expect ask("tool", for_block(elsewhere, 1, 0)) == "4.05 use GET or POST"
     }
 
     expect ask("tool", get("settings")) == initial_settings
@@ -1222,13 +1118,13 @@ test "a plan's blocks add up to one plan, even if the settings change meanwhile"
   later = each(request, plan_request(""))
   with_server(() => {
     start_conveyor()
-    first = ask("tool", request.for_block(0, 0))
+    first = ask("tool", for_block(request, 0, 0))
     expect ask("other", set_clearance(2, 300)) == `2.04 {"revision":3}`
 
     var whole = copy first
     for block in 1..(plan_for_750.size - "2.05 ".size).ceil_div(16) {
-      expect ask("tool", request.for_block(0, 0)) == first  // A stray copy does no harm.
-      whole.add(ask("tool", later.for_block(block, 0)).trim_prefix("2.05 "))
+      expect ask("tool", for_block(request, 0, 0)) == first  // A stray copy does no harm.
+      whole.add(ask("tool", for_block(later, block, 0)).trim_prefix("2.05 "))
     }
 
     expect whole == plan_for_750
@@ -1240,17 +1136,17 @@ test "a plan's blocks add up to one plan, even if the settings change meanwhile"
 test "a plan is held for its own tool and request, and for 247 seconds" {
   request = wish(1, `{"belt_speed":1200}`, four)
   with_server(() => {
-    whole = send("tool", request)?.payload else panic("no reply")
-    _ = send("tool", request.for_block(0, 0))
-    _ = send("tool", set_clearance(1, 5).for_block(0, 0))
-    expect send("tool", plan_request("").for_block(1, 0))?.payload == copy whole[16..32]
+    whole = exchange("tool", request).payload
+    _ = send("tool", for_block(request, 0, 0))
+    _ = send("tool", for_block(set_clearance(1, 5), 0, 0))
+    expect send("tool", for_block(plan_request(""), 1, 0))?.payload == copy whole[16..32]
 
-    _ = send("tool", wish(1, `{"clearance":300}`).for_block(0, 0))
+    _ = send("tool", for_block(wish(1, `{"clearance":300}`), 0, 0))
     wait(246s)
-    expect send("tool", request.for_block(2, 0))?.payload == copy whole[32..48]
-    expect ask("other", request.for_block(2, 0)) == "4.08 that response is no longer held"
+    expect send("tool", for_block(request, 2, 0))?.payload == copy whole[32..48]
+    expect ask("other", for_block(request, 2, 0)) == "4.08 that response is no longer held"
     wait(1s)
-    expect ask("tool", request.for_block(3, 0)) == "4.08 that response is no longer held"
+    expect ask("tool", for_block(request, 3, 0)) == "4.08 that response is no longer held"
   })
 }
 
@@ -1276,8 +1172,6 @@ test "plans that are asked for along with a stop are each for one revision, or g
 }
 
 // ## Stops
-
-fn stop(revision: Int) -> Message { post(`{"revision":` + "{revision}" + `,"running":false}`) }
 
 test "a stop is accepted though a value has changed, and leaves it as it is" {
   with_server(() => {
@@ -1367,8 +1261,7 @@ test "a stop is accepted after a new declaration, and survives a kill" {
   with_server(() => {
     start_conveyor()
     expect ask("tool", set_clearance(2, 300)) == `2.04 {"revision":3}`
-    write_file("conveyor.json", conveyor_json.replace(`"max": 1500`, `"max": 1400`))
-    start([])
+    restart_with_json(conveyor_json.replace(`"max": 1500`, `"max": 1400`))
     expect ask("panel", stop(2)) == `2.04 {"revision":5}`
 
     kill()
@@ -1407,7 +1300,7 @@ test "a late stop's duplicate gets the revision that it made, and isn't applied 
     start_conveyor()
     expect ask("tool", set_clearance(2, 300)) == `2.04 {"revision":3}`
     expect ask("panel", stop(2)) == `2.04 {"revision":4}`
-    expect ask("tool", post(`{"revision":4,"running":` + "{running}}")) == `2.04 {"revision":5}`
+    expect ask("tool", set_running(4, running)) == `2.04 {"revision":5}`
 
     power_loss()
     start([])
@@ -1434,7 +1327,7 @@ test "stops that race with changes are each accepted once, and undo none of them
 
     was_changed = replies[0] == `2.04 {"revision":3}`
     last = if was_changed { 5 } else { 4 }
-    expect replies[1..].sorted() == [last - 1, last].map(made => `2.04 {"revision":` + "{made}}")
+    expect replies[1..].sorted() == [last - 1, last].map(made => confirmed(made))
 
     now = stored()
     expect now.revision == last and not now.running
@@ -1463,9 +1356,8 @@ test "starts and stops are refused only while memory is short" (tries: Tries) {
     for at, (running, is_short) in tries {
       runtime.simulate_memory_shortage(is_short)
       revision = stored().revision
-      reply =
-        ask("tool", post(`{"revision":` + "{revision}" + `,"running":` + "{running}}", u16(at)))
-      saved = `2.04 {"revision":` + "{revision + 1}}"
+      reply = ask("tool", Message { ..set_running(revision, running), id: u16(at) })
+      saved = confirmed(revision + 1)
       expect reply == if is_short { "5.03 the change wasn't saved" } else { saved }
     }
   })
@@ -1500,7 +1392,7 @@ data Sent { tool: Tool, revision: Int, wanted: Wanted }
 fn Sent.message(self) -> Message {
   match @wanted {
     :clearance(clearance) => set_clearance(@revision, clearance)
-    :run => post(`{"revision":` + "{@revision}" + `,"running":true}`)
+    :run => set_running(@revision, true)
     :stop => stop(@revision)
   }
 }
@@ -1516,15 +1408,15 @@ data Model {
 
 // Returns how the reply begins.
 fn Model.answer(edit self, sent: Sent) -> Text {
-  if @applied.get(sent) is some(made) { return `2.04 {"revision":` + "{made}}" }
+  if @applied.get(sent) is some(made) { return confirmed(made) }
   if @remembered.get(sent) is some(reply) { return reply }
 
   undoes_start = @running and @starts.any(made => made > sent.revision)
   is_good_stop = sent.wanted is :stop and 1 <= sent.revision <= @revision and not undoes_start
   if sent.revision != @revision and not is_good_stop {
-    @remembered[sent] = `4.09 {"revision":` + "{@revision},"
+    @remembered[sent] = "4.09 {opening(@revision)},"
   } else if sent.wanted is :clearance(clearance) and clearance % 5 != 0 {
-    @remembered[sent] = `4.22 {"revision":` + "{@revision}," + `"broken":["clearance.step"]`
+    @remembered[sent] = "4.22 {opening(@revision)}," + `"broken":["clearance.step"]`
   } else {
     @revision += 1
     @applied[sent] = @revision
@@ -1564,8 +1456,7 @@ test "through duplicates, crashes and new declarations, the server agrees with a
           none
         }
         :redeclare => {
-          write_file("conveyor.json", conveyor_json.replace("6000", "{6000 + model.revision}"))
-          start([])
+          restart_with_json(conveyor_json.replace("6000", "{6000 + model.revision}"))
           model.revision += 1
           none
         }
