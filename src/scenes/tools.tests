@@ -66,6 +66,9 @@ pub fn max_ages(reply: Message) -> List<List<u8>> {
 
 // ## Sending
 
+// The clients of a generated test.
+pub type Tool = first | second
+
 // Sends a datagram from the named client, and returns the reply, which is empty if none came.
 pub fn send_bytes(client: Str, datagram: [u8]) -> List<u8> {
   udp_connect_to(client, 8090)
