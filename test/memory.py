@@ -3,11 +3,10 @@
 import json
 import os
 import random
-import socket
 import sys
 
 sys.dont_write_bytecode = True
-from harness import PORT, ask, connect, plan, server
+from harness import ask, connect, datagram, plan, server
 from client import read_response
 
 START, STOP = {"revision": 1, "running": True}, {"revision": 2, "running": False}
@@ -19,11 +18,7 @@ def limited(data, limit):
 
 def connect_as(number):
     """Returns a tool at an address of its own, since the system would reuse its ports."""
-    tool = connect()
-    tool.socket = socket.socket(socket.AF_INET, socket.SOCK_DGRAM)
-    tool.socket.bind((f"127.1.{number // 250 % 250}.{number % 250 + 1}", 0))
-    tool.socket.connect(("127.0.0.1", PORT))
-    return tool
+    return connect((f"127.1.{number // 250 % 250}.{number % 250 + 1}", 0))
 
 
 def code_for(tool, values):
@@ -113,17 +108,15 @@ def no_mix_of_traffic_keeps_a_request_from_being_served(limit, seed):
         for path, body_for, expected in rng.sample(TRAFFIC * 2, 2 * len(TRAFFIC)):
             tool, largest = connect(), rng.choice([10, 500, 1_100, 9_000, 65_000])
             has_many_senders = rng.random() < 0.7
-            block2 = rng.choice([b"", b"\xc1\x00", b"\xc1\x03"])  # Blocks of 1,024, 16 or 128 bytes.
+            block_size = rng.choice([None, 16, 128])
             revision = ask(tool)[1]["revision"]
             for _ in range(min(6_000, 60_000_000 // largest)):
                 if has_many_senders:
                     senders += 1
                     tool = connect_as(senders)
                 body = body_for(revision, rng.randint(largest // 2, largest))
-                datagram = tool.datagram(path, None if body is None else "") + block2
-                if body is not None:
-                    datagram += b"\xff" + json.dumps(body).encode()
-                assert tool.exchange(datagram)[0] == expected
+                text = None if body is None else json.dumps(body)
+                assert tool.exchange(datagram(tool, path, text, block_size))[0] == expected
                 revision += expected == "2.04"
             check_that_all_is_served()
 

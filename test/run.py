@@ -3,7 +3,6 @@
 import json
 import os
 import random
-import socket
 import subprocess
 import sys
 import time
@@ -11,7 +10,7 @@ from concurrent.futures import ThreadPoolExecutor
 from pathlib import Path
 
 sys.dont_write_bytecode = True
-from harness import PORT, ROOT, ask, command, connect, plan, server
+from harness import PORT, ROOT, ask, command, connect, plan, post_for_block, server
 from client import BLOCK2, read_response
 
 LOW, HIGH = -2**31, 2**31 - 1
@@ -19,11 +18,8 @@ LOW, HIGH = -2**31, 2**31 - 1
 
 def connect_two_on_one_port():
     """Returns two tools that differ only in their addresses, as if on two machines."""
-    first, second = connect(), connect()
-    second.socket = socket.socket(socket.AF_INET, socket.SOCK_DGRAM)
-    second.socket.bind(("127.0.0.2", first.socket.getsockname()[1]))
-    second.socket.connect(("127.0.0.1", PORT))
-    return first, second
+    first = connect()
+    return first, connect(("127.0.0.2", first.socket.getsockname()[1]))
 
 
 def a_confirmed_change_survives_a_kill():
@@ -111,13 +107,10 @@ def a_change_is_not_confirmed_by_a_block_of_another():
         for revision in range(1, 999):
             assert ask(tool, {"revision": revision})[0] == "2.04"
 
-        def ask_for_block(body, number):
-            block2 = bytes([0xC1, number << 4])  # {"revision":1000} takes two blocks of 16 bytes.
-            return tool.exchange(tool.datagram("settings", "") + block2 + b"\xff" + body)[0]
-
-        assert ask_for_block(b'{"revision":999,"running":true}', 0) == "2.04"
-        assert ask_for_block(b'{"revision":999,"running":true}', 1) == "2.04"
-        assert ask_for_block(b'{"revision":1000,"running":false}', 1) == "4.08"
+        # {"revision":1000} takes two blocks.
+        assert post_for_block(tool, 0, '{"revision":999,"running":true}')[0] == "2.04"
+        assert post_for_block(tool, 1, '{"revision":999,"running":true}')[0] == "2.04"
+        assert post_for_block(tool, 1, '{"revision":1000,"running":false}')[0] == "4.08"
         assert ask(tool)[1]["running"]
 
 
@@ -131,16 +124,12 @@ def a_change_from_another_machine_is_no_duplicate():
 
 
 def a_refusal_is_not_mixed_with_that_of_another_machine():
-    def ask_for_block(tool, number, body=b""):
-        block2 = bytes([0xC1, number << 4])  # Blocks of 16 bytes.
-        return tool.exchange(tool.datagram("settings", "") + block2 + (body and b"\xff" + body))
-
     with server("twin_blocks"):
         first, second = connect_two_on_one_port()
-        _, options, whole = ask_for_block(first, 0, b'{"revision":1,"values":{"belt_speed":600}}')
-        assert ask_for_block(second, 0, b'{"revision":1,"values":{"clearance":203}}')[0] == "4.22"
+        _, options, whole = post_for_block(first, 0, '{"revision":1,"values":{"belt_speed":600}}')
+        assert post_for_block(second, 0, '{"revision":1,"values":{"clearance":203}}')[0] == "4.22"
         while options[BLOCK2] & 8:
-            code, options, payload = ask_for_block(first, len(whole) // 16)
+            code, options, payload = post_for_block(first, len(whole) // 16)
             assert code == "4.22"
             whole += payload
 
