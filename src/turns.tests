@@ -1,6 +1,6 @@
 with Room = new_room(), Turn = new_turn()
 
-// Work takes no time here, so the test keeps the turn itself. test/run.py floods the real server.
+// Work takes no time here, so the test keeps the turn itself. test/extremes.py has a real flood.
 test "while a search runs, 32 plans wait for up to 5 seconds, and the rest are turned away at once" {
   busy_for = each(4s, 6s)
   began = Clock.monotonic()
