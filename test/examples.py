@@ -1,5 +1,6 @@
 #!/usr/bin/env python3
 """Runs client.py against the built server, as a new user would."""
+import shlex
 import subprocess
 import sys
 
@@ -15,4 +16,16 @@ def the_sample_client_asks_for_a_plan():
         assert printed == b'2.05 {"revision":1,"changes":[{"belt_speed":600,"infeed_speed":480}]}\n'
 
 
+def the_examples_in_the_readme_run_in_order():
+    lines = [line.strip() for line in (ROOT / "README.md").read_text().splitlines()]
+    examples = [(line, lines[at + 1]) for at, line in enumerate(lines) if line.startswith("$ ")]
+    assert examples
+    with server("readme"):
+        for line, shown in examples:
+            _, _, *arguments = shlex.split(line.replace(":5683", f":{PORT}"))
+            printed = subprocess.check_output([sys.executable, *arguments], cwd=ROOT, timeout=30)
+            assert printed.decode() == shown + "\n", (line, printed)
+
+
 the_sample_client_asks_for_a_plan()
+the_examples_in_the_readme_run_in_order()
