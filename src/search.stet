@@ -260,6 +260,7 @@ fn Row.narrow(self, edit box: [Span]) -> Narrowing {
       }
     }
   } by {
+    // Whatever one addend is, the others add up to between their least and their most.
     sum_is_bounded(@addends, box, point)
   }
 

@@ -20,8 +20,8 @@ pub data Options is cli.Cli {
 pub data Ready { store: OpenStore<State>, socket: net.Socket }
 
 // The first step that fails ends the program, so their order decides its exit code. That's 2 for a
-// bad option, the codes below for these steps, and 1 for any other failure. Whatever can be refused
-// comes before the first change is saved, so a refusal leaves the settings as they were.
+// bad option, the number in parentheses for each step's refusal, and 1 for any other failure. Only
+// steps 5 and 6 save a change, so a server that's refused leaves the settings as they were.
 pub fn prepare(options: Options) -> Ready {
   // 1. Read the declaration (2). A mistake in it is found without touching the data.
   declaration = read_declaration(options.constraints.path())

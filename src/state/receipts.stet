@@ -1,6 +1,6 @@
 // Every accepted change leaves a receipt, under the revision that it was applied to, so that its
-// duplicate can be confirmed. A late stop's duplicate doesn't name that revision, so see
-// stops.stet.
+// duplicate can be confirmed. A late stop's duplicate doesn't name that revision, so stops.stet has
+// a second kind.
 part of state
 
 const max_receipts = 10_000
